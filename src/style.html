@@ -1,0 +1,13 @@
+<style>
+  body { margin: 0; font: 16px/1.5 system-ui, sans-serif; color: #1c2530; background: #f6f7f9; }
+  main { max-width: 72rem; margin: 0 auto; padding: 0 1rem 3rem; }
+  a { color: #14549c; }
+  nav { display: flex; flex-wrap: wrap; gap: 1.25rem; align-items: center; padding: .6rem 1rem; background: #1c2530; }
+  nav a { color: #fff; }
+  nav form { margin-left: auto; }
+  main form { display: flex; flex-wrap: wrap; gap: .75rem; align-items: end; margin: 1rem 0; }
+  label { display: grid; font-size: .875rem; }
+  input, select, button { font: inherit; font-size: 1rem; padding: .3rem .6rem; }
+  button { cursor: pointer; }
+  .warning { padding: .6rem 1rem; border-left: 4px solid #b3261e; background: #fdecea; }
+</style>
