@@ -3,11 +3,13 @@ import error
 import markup
 import server/http { Request, Response, SignedIn, Staff }
 import server/verbs { Verbs }
+import ./grid { max_side }
 import ./layout
 import ./state { Closet, Name, database, lead_role }
 
 pub fn add_routes(edit router: http.Router<Text>) {
   router.read("GET /", list)
+  router.read("GET /closets/:id", show)
   router.write("POST /closets", add)
 }
 
@@ -22,12 +24,41 @@ const new_closet_form: Html = """
 fn list(caller: SignedIn<Text>, request: Request) -> Response {
   database.read(request, state => {
     var items = List<Html>()
-    for row in state.closets.all_by(it => it.name) { items.push("<li>{row.value().name}</li>") }
+    for row in state.closets.all_by(it => it.name) {
+      items.push("<li><a href='/closets/{row.key()}'>{row.value().name}</a></li>")
+    }
 
     closets: Html = if items.is_empty() { "<p>No closets yet.</p>" } else { "<ul>{items}</ul>" }
     form: Html = if caller.role >= lead_role { new_closet_form } else { "" }
     layout.respond("Closets", "{closets}{form}")
   })
+}
+
+fn show(caller: SignedIn<Text>, request: Request, id: Str) -> Response {
+  database.read(request, state => {
+    closet = error.found(state.closets.get(id))
+    var items = List<Html>()
+    for (panel_id, panel) in state.panels_in(id) {
+      size = "{panel.grid.rows.with_noun("row", "rows")} of {panel.grid.columns}"
+      items.push("<li><a href='/panels/{panel_id}'>{panel.name}</a>, {size}</li>")
+    }
+
+    panels: Html = if items.is_empty() { "<p>No panels yet.</p>" } else { "<ul>{items}</ul>" }
+    form: Html = if caller.role >= lead_role { new_panel_form(id) } else { "" }
+    layout.respond(closet.name, "{panels}{form}")
+  })
+}
+
+fn new_panel_form(closet_id: Str) -> Html {
+  """
+    <h2>Add a panel or a switch</h2>
+    <form method="post" action="/closets/{closet_id}/panels">
+      <label>Name <input name="name" maxlength="80" required></label>
+      <label>Rows <input name="rows" type="number" min="1" max="{max_side}" value="2" required></label>
+      <label>Columns <input name="columns" type="number" min="1" max="{max_side}" value="24" required></label>
+      <button>Add panel</button>
+    </form>
+    """
 }
 
 data NewCloset is http.Form { name: Name }
@@ -37,6 +68,6 @@ fn add(lead: Staff<Text>, request: Request, form: NewCloset) -> Response {
     (id, closet) = (tx.new_id(), Closet { name: form.name })
     if state.closets.has_conflict(id, closet) { fail error.conflict("A closet has that name.") }
     state.closets.insert(id, closet)
-    http.redirect("/")
+    http.redirect("/closets/{id}")
   })
 }

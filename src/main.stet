@@ -14,11 +14,13 @@ import server/saved_state
 import ./accounts
 import ./closets
 import ./layout
+import ./panels
 import ./state { database, lead_role }
 
 fn add_routes(edit router: http.Router<Text>) {
   accounts.add_routes(edit router)
   closets.add_routes(edit router)
+  panels.add_routes(edit router)
   router.health("/healthz", () => true)
 }
 

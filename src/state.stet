@@ -2,6 +2,7 @@
 import unicode
 import server/saved_state { Tx }
 import server/store
+import ./grid { Grid }
 
 // A technician's role is 0.
 pub const lead_role = 1
@@ -18,8 +19,30 @@ pub ClosetIndexes is store.Indexes<Text, Closet> {
   }
 }
 
-pub data State { closets: store.Table<Text, Closet, store.InMemory, ClosetIndexes> = store.Table() }
+pub data Panel { closet: Text, name: Name, grid: Grid }
+pub data PanelIndexes { closet_and_name: store.Index<(Text, Text)> }
+
+pub PanelIndexes is store.Indexes<Text, Panel> {
+  fn add_keys(edit self, _id: Text, panel: Panel) {
+    @closet_and_name.add_unique((panel.closet, unicode.name_key(panel.name)))
+  }
+}
+
+pub data State {
+  closets: store.Table<Text, Closet, store.InMemory, ClosetIndexes> = store.Table(),
+  panels: store.Table<Text, Panel, store.InMemory, PanelIndexes> = store.Table(),
+}
+
 pub State is store.Tables
+
+pub fn State.closet_of(self, panel: Panel) -> Closet {
+  @closets.get(panel.closet) else panic("a panel's closet is never removed")
+}
+
+// Returns a closet's panels and their ids, in order of name.
+pub fn State.panels_in(self, closet_id: Str) -> List<(Text, Panel)> {
+  @panels.all_by(it => it.closet_and_name).under(closet_id).to_list()
+}
 
 pub const database = saved_state.Database<State>.new()
 
@@ -28,12 +51,15 @@ pub State is saved_state.Stored {
 
   fn rules(before: State, after: State, edit tx: Tx) {
     // A new table won't compile until it's listed here.
-    State { closets } = after
+    State { closets, panels } = after
 
+    // Cables rely on this, since their ports have to go on existing.
     is_lead = tx.role >= lead_role
-    tx.guard_rule(
-      "only a lead changes the closets",
-      closets.all_changes(before.closets, (_, _, _) => is_lead),
-    )
+    only_added = closets.all_changes(before.closets, (_, was, _) => was is none and is_lead)
+      and panels.all_changes(before.panels, (_, was, _) => was is none and is_lead)
+    tx.guard_rule("closets and panels are only ever added, and by a lead", only_added)
+
+    in_closet = panels.all_new_values(before.panels, panel => panel.closet, id => closets.has(id))
+    tx.guard_rule("a panel is in a closet that exists", in_closet)
   }
 }

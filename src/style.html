@@ -10,4 +10,8 @@
   input, select, button { font: inherit; font-size: 1rem; padding: .3rem .6rem; }
   button { cursor: pointer; }
   .warning { padding: .6rem 1rem; border-left: 4px solid #b3261e; background: #fdecea; }
+  .panel { overflow-x: auto; }
+  .panel table { border-spacing: 4px; padding: .5rem; border-radius: 6px; background: #2b333d; }
+  .panel th { font-size: .7rem; font-weight: normal; color: #b9c2cc; }
+  .panel td { min-width: 2.3rem; padding: 0; text-align: center; font-size: .8rem; background: #fff; }
 </style>
