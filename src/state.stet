@@ -3,6 +3,7 @@ import unicode
 import server/saved_state { Tx }
 import server/store
 import ./grid { Grid }
+import ./patch { PatchRequest, Port, Socket }
 
 // A technician's role is 0.
 pub const lead_role = 1
@@ -28,9 +29,25 @@ pub PanelIndexes is store.Indexes<Text, Panel> {
   }
 }
 
+pub data RequestIndexes { status: store.Index<Text>, claimed: store.Index<Port> }
+
+pub RequestIndexes is store.Indexes<Int, PatchRequest> {
+  fn add_keys(edit self, _number: Int, request: PatchRequest) {
+    @status.add(request.status.name)
+    if request.is_pending() {
+      @claimed.add_unique(request.move.from)
+      @claimed.add_unique(request.move.to)
+    }
+  }
+}
+
+// A cable is recorded at both of its ends, in `sockets`. A port that has never been cabled has no
+// row there. Requests are numbered from 1 in filing order, and are never removed.
 pub data State {
   closets: store.Table<Text, Closet, store.InMemory, ClosetIndexes> = store.Table(),
   panels: store.Table<Text, Panel, store.InMemory, PanelIndexes> = store.Table(),
+  sockets: store.Table<Port, Socket> = store.Table(),
+  requests: store.Table<Int, PatchRequest, store.InMemory, RequestIndexes> = store.Table(),
 }
 
 pub State is store.Tables
@@ -44,6 +61,18 @@ pub fn State.panels_in(self, closet_id: Str) -> List<(Text, Panel)> {
   @panels.all_by(it => it.closet_and_name).under(closet_id).to_list()
 }
 
+pub fn State.has_port(self, port: Port) -> Bool {
+  @panels.get(port.panel) is some(panel) and panel.grid.has_port(port.number)
+}
+
+pub fn State.socket(self, port: Port) -> Socket { @sockets.get(port) else Socket {} }
+
+// Returns the number of the pending request that claims this port.
+pub fn State.claim_on(self, port: Port) -> Int? {
+  (number, _) = try @requests.find(it => it.claimed, port)
+  number
+}
+
 pub const database = saved_state.Database<State>.new()
 
 pub State is saved_state.Stored {
@@ -51,7 +80,7 @@ pub State is saved_state.Stored {
 
   fn rules(before: State, after: State, edit tx: Tx) {
     // A new table won't compile until it's listed here.
-    State { closets, panels } = after
+    State { closets, panels, sockets: _, requests: _ } = after
 
     // Cables rely on this, since their ports have to go on existing.
     is_lead = tx.role >= lead_role
