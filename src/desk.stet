@@ -1,5 +1,5 @@
 // What the desk does with a request.
-import ./patch { Move, PatchRequest, Port, Reason, Stamp, Ticket }
+import ./patch { Move, PatchRequest, Port, Reason, Socket, Stamp, Status, Ticket }
 import ./state { State }
 
 pub type CannotFile =
@@ -31,4 +31,54 @@ pub fn file(edit state: State, move: Move, reason: Reason, ticket: Ticket, filed
   (from_was, to_was) = (state.socket(move.from), state.socket(move.to))
   state.requests.insert(number, PatchRequest { move, from_was, to_was, reason, ticket, filed })
   number
+}
+
+pub type CannotDecide = no_such_request | already_decided | out_of_turn(first: Int)
+
+// Applies a request to the cabling, or rejects it if its ports have changed. Like any rejection,
+// that needn't wait its turn.
+pub fn approve(edit state: State, number: Int, decided: Stamp) {
+  request = pending_request(state, number)
+  if state.ports_changed_since(request) { return close(edit state, number, :outdated, decided) }
+
+  if state.first_pending() is some(first) and first != number {
+    fail CannotDecide.out_of_turn(first)
+  }
+
+  Move { action, from, to } = request.move
+  unplug(edit state, from, number)
+  unplug(edit state, to, number)
+  if action is :join {
+    state.sockets.put(from, Socket { far_end: to, changed_by: number })
+    state.sockets.put(to, Socket { far_end: from, changed_by: number })
+  }
+
+  close(edit state, number, :applied, decided)
+}
+
+pub fn reject(edit state: State, number: Int, decided: Stamp) {
+  _ = pending_request(state, number)
+  close(edit state, number, :rejected, decided)
+}
+
+fn pending_request(state: State, number: Int) -> PatchRequest {
+  request = state.requests.get(number) else fail CannotDecide.no_such_request
+  if not request.is_pending() { fail CannotDecide.already_decided }
+  request
+}
+
+// Removes the cable that's in this port, if there is one, from both of its ends.
+fn unplug(edit state: State, port: Port, request_number: Int) {
+  far_end = state.socket(port).far_end else return
+  state.sockets.put(port, Socket { changed_by: request_number })
+  state.sockets.put(far_end, Socket { changed_by: request_number })
+}
+
+fn close(edit state: State, number: Int, status: Status, decided: Stamp) {
+  is_found = state.requests.update(number, request => {
+    request.status = status
+    request.decided = decided
+  })
+
+  if not is_found { panic("the caller has just read this request") }
 }

@@ -23,3 +23,9 @@ pub fn switch_port(number: Int) -> Port { Port { panel: "switch", number } }
 pub fn ask(edit state: State, action: Action, from: Port, to: Port) -> Int {
   desk.file(edit state, Move { action, from, to }, "a desk move", "T-1", stamp)
 }
+
+// Files a join and approves it.
+pub fn patch_in(edit state: State, from: Port, to: Port) {
+  number = ask(edit state, :join, from, to)
+  desk.approve(edit state, number, stamp)
+}

@@ -73,6 +73,15 @@ pub fn State.claim_on(self, port: Port) -> Int? {
   number
 }
 
+// Returns the number of the request at the front of the queue.
+pub fn State.first_pending(self) -> Int? {
+  @requests.all_with_key(it => it.status, "pending").limit(1).keys().first()
+}
+
+pub fn State.ports_changed_since(self, request: PatchRequest) -> Bool {
+  @socket(request.move.from) != request.from_was or @socket(request.move.to) != request.to_was
+}
+
 pub const database = saved_state.Database<State>.new()
 
 pub State is saved_state.Stored {
