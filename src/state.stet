@@ -1,8 +1,9 @@
-// The stored data, and the rules that every change to it has to pass.
+// The stored data.
 import unicode
 import server/saved_state { Tx }
 import server/store
 import ./grid { Grid }
+import ./guards
 import ./patch { PatchRequest, Port, Socket }
 
 // A technician's role is 0.
@@ -29,6 +30,7 @@ pub PanelIndexes is store.Indexes<Text, Panel> {
   }
 }
 
+// The store refuses a change that would give a `claimed` key to two requests.
 pub data RequestIndexes { status: store.Index<Text>, claimed: store.Index<Port> }
 
 pub RequestIndexes is store.Indexes<Int, PatchRequest> {
@@ -87,17 +89,5 @@ pub const database = saved_state.Database<State>.new()
 pub State is saved_state.Stored {
   keeps_members = true
 
-  fn rules(before: State, after: State, edit tx: Tx) {
-    // A new table won't compile until it's listed here.
-    State { closets, panels, sockets: _, requests: _ } = after
-
-    // Cables rely on this, since their ports have to go on existing.
-    is_lead = tx.role >= lead_role
-    only_added = closets.all_changes(before.closets, (_, was, _) => was is none and is_lead)
-      and panels.all_changes(before.panels, (_, was, _) => was is none and is_lead)
-    tx.guard_rule("closets and panels are only ever added, and by a lead", only_added)
-
-    in_closet = panels.all_new_values(before.panels, panel => panel.closet, id => closets.has(id))
-    tx.guard_rule("a panel is in a closet that exists", in_closet)
-  }
+  fn rules(before: State, after: State, edit tx: Tx) { guards.check_change(before, after, edit tx) }
 }

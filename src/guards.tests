@@ -1,0 +1,80 @@
+// These tests break each rule on purpose. The routes never do, so nothing else would notice if one
+// were weakened.
+import server/saved_state
+import ./desk
+import ./fixtures { ask, building, desk_port, patch_in, stamp, switch_port }
+import ./patch { Socket, Status }
+import ./state { Closet, Panel }
+import ./grid { Grid }
+
+// Returns the name of the rule that an edit breaks, or "". It starts with a cable between the two
+// ports numbered 1, and with two requests pending: 2 joins the ports numbered 2, and 3 those
+// numbered 3.
+fn broken_by(role: Int = lead_role, make_edit: fn(edit State)) -> Text {
+  var before = building()
+  patch_in(edit before, desk_port(1), switch_port(1))
+  for n in [2, 3] { _ = ask(edit before, :join, desk_port(n), switch_port(n)) }
+  broken_from(before, role, make_edit)
+}
+
+fn broken_from(before: State, role: Int, make_edit: fn(edit State)) -> Text {
+  var after = copy before, tx = saved_state.fake_tx("ann", Moment.epoch(), role)
+  make_edit(edit after)
+  saved_state.run_rules(before, after, edit tx)
+  if tx.broken_rule is some(failure) { "{failure.text()}" } else { "" }
+}
+
+fn set_status(edit state: State, number: Int, status: Status) {
+  expect state.requests.update(number, request => { request.status = status })
+}
+
+test "closets and panels are only added, and by a lead" {
+  closet = Closet { name: "South" }
+  expect broken_by(state => state.closets.insert("south", closet)) == ""
+  expect broken_by(0, state => state.closets.insert("south", closet)).contains("only ever added")
+  expect broken_by(state => state.panels.remove("desks")).contains("only ever added")
+
+  stray = Panel { closet: "south", name: "A", grid: Grid { rows: 1, columns: 1 } }
+  expect broken_by(state => state.panels.insert("a", stray)).contains("a closet that exists")
+}
+
+test "a request changes only when a lead decides it" {
+  expect broken_by(state => desk.approve(edit state, 2, stamp)) == ""
+  expect broken_by(0, state => desk.approve(edit state, 2, stamp)).contains("only once")
+  expect broken_by(state => set_status(edit state, 1, :rejected)).contains("only once")
+  expect broken_by(state => state.requests.remove(3)).contains("only once")
+  expect broken_by(state => {
+    _ = state.requests.update(2, request => { request.ticket = "T-2" })
+  }).contains("only once")
+}
+
+test "a request isn't applied out of turn, or after its ports have changed" {
+  expect broken_by(state => set_status(edit state, 3, :applied)).contains("first request")
+
+  var before = building()
+  _ = ask(edit before, :join, desk_port(1), switch_port(1))
+  before.sockets.put(desk_port(1), Socket { changed_by: 9 })
+  expect broken_from(before, lead_role, state => set_status(edit state, 1, :applied))
+    .contains("ports have changed")
+}
+
+test "the cabling changes only by an approval" {
+  expect broken_by(
+    state => for port in [desk_port(1), switch_port(1)] {
+      state.sockets.put(port, Socket { changed_by: 2 })
+    }
+  ).contains("only as a request is applied")
+}
+
+test "an approval can't leave a cable with a bad end" {
+  ends: List<(Port, Port?)> = each(
+    [(desk_port(1), none)],                                            // One end is left behind.
+    [(desk_port(3), desk_port(3))],                                    // It loops back.
+    [(desk_port(3), switch_port(1))],                                  // It shares a port.
+    [(desk_port(3), switch_port(4)), (switch_port(4), desk_port(3))],  // There's no such port.
+  )
+  expect broken_by(state => {
+    desk.approve(edit state, 2, stamp)
+    for (port, far_end) in ends { state.sockets.put(port, Socket { far_end, changed_by: 2 }) }
+  }).contains("two different ports")
+}
