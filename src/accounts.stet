@@ -2,8 +2,10 @@
 import server/account
 import server/http { Anyone, NoLimit, Request, Response, SignedIn }
 import server/members
+import server/saved_state { Tx }
 import server/verbs { Verbs }
 import ./layout
+import ./patch { Stamp }
 import ./state { database }
 
 pub fn add_routes(edit router: http.Router<Text>) {
@@ -24,4 +26,10 @@ fn log_in(_: Anyone<NoLimit>, request: Request, form: Credentials) -> Response {
 
 fn log_out(caller: SignedIn<Text>, request: Request) -> Response {
   members.log_out(request, caller, database, http.redirect("/login"))
+}
+
+// Who is making this change, and when.
+pub fn stamp(tx: Tx) -> Stamp {
+  member = tx.members.get(tx.user_id) else panic("a signed-in caller has an account")
+  Stamp { by: member.name, at: tx.now }
 }

@@ -13,14 +13,18 @@ import server/members
 import server/saved_state
 import ./accounts
 import ./closets
+import ./filing
 import ./layout
 import ./panels
+import ./queue
 import ./state { database, lead_role }
 
 fn add_routes(edit router: http.Router<Text>) {
   accounts.add_routes(edit router)
   closets.add_routes(edit router)
   panels.add_routes(edit router)
+  filing.add_routes(edit router)
+  queue.add_routes(edit router)
   router.health("/healthz", () => true)
 }
 
@@ -32,7 +36,11 @@ fn main() {
   system.private_file_modes()  // so that this machine's other users can't read what it saves
   host = settings.host("HOST") else "127.0.0.1"
   port = settings.port("PORT") else 8080
-  http_config = http.Config { max_body: 65_536, staff_role: lead_role, logged_params: ["id"] }
+  http_config = http.Config {
+    max_body: 65_536,
+    staff_role: lead_role,
+    logged_params: ["id", "number"],
+  }
 
   // Check the settings first, since opening the data may upgrade it, and that can't be undone.
   http_config.validate(host)

@@ -1,4 +1,5 @@
 // These tests run the real server on a simulated network, disk and clock.
+import tasks
 import server/scenarios { Reply, TestClient, anonymous, as_user, kill, start }
 
 fn with_server(scene: fn()) {
@@ -14,6 +15,26 @@ fn log_in(name: Str) -> TestClient {
 fn created(reply: Reply) -> Text {
   expect reply.status() == 303
   reply.header("location")
+}
+
+// The addresses of a closet and of its two panels, which have 2 rows of 3 ports.
+data Site { closet: Text, desks: Text, switch: Text }
+
+fn add_site(lead: TestClient, name: Str = "North") -> Site {
+  closet = created(lead.post("/closets", "name={name}", :form))
+  desks = created(lead.post("{closet}/panels", "name=Desks&rows=2&columns=3", :form))
+  switch = created(lead.post("{closet}/panels", "name=Switch&rows=2&columns=3", :form))
+  Site { closet, desks, switch }
+}
+
+// Files a request about a desk port and a switch port.
+fn Site.ask(self, client: TestClient, action: Str, desk_port: Int, switch_port: Int) -> Reply {
+  to = "to_panel={@switch.trim_prefix("/panels/")}&to_port={switch_port}"
+  client.post(
+    "{@desks}/ports/{desk_port}",
+    "action={action}&{to}&ticket=T-7&reason=%3Cnew%3E+hire",
+    :form,
+  )
 }
 
 test "a stranger is asked to sign in, and a session ends at sign-out" with scenarios {
@@ -69,5 +90,46 @@ test "a panel needs a closet, a size, and a name of its own in that closet" with
     ] {
       expect lee.post("{closet}/panels", form, :form).status() == status
     }
+  })
+}
+
+test "a request is filed from a port's page, with its reason and ticket" with scenarios {
+  with_server(() => {
+    lee = log_in("lee")
+    site = add_site(lee)
+    expect lee.get("{site.desks}/ports/5").contains("Row 2, column 2")
+    expect created(site.ask(lee, "join", 5, 1)) == "/requests/1"
+
+    page = lee.get("/requests/1").body
+    expect page.contains("Join North / Desks / port 5 to North / Switch / port 1")
+    expect page.contains("T-7") and page.contains("&lt;new&gt; hire")
+    expect page.contains("lee, 2027-03-01 09:00 UTC")
+    expect lee.get("{site.switch}/ports/1").contains("/requests/1")
+  })
+}
+
+test "a refused request says why, and keeps what was typed" with scenarios {
+  with_server(() => {
+    lee = log_in("lee")
+    site = add_site(lee)
+    _ = created(site.ask(lee, "join", 1, 1))
+
+    clash = site.ask(lee, "join", 2, 1)
+    expect clash.status() == 409 and clash.contains("Switch / port 1 is claimed by request 1")
+    expect clash.contains(`value="T-7"`)
+    expect site.ask(lee, "join", 2, 7).status() == 400
+    expect site.ask(lee, "join", 7, 2).status() == 404
+    expect site.ask(lee, "pull", 2, 2).status() == 409
+    expect lee.get("/requests/2").status() == 404
+  })
+}
+
+test "when several requests for one port arrive together, only one is filed" with scenarios {
+  with_server(() => {
+    lee = log_in("lee")
+    site = add_site(lee)
+    statuses =
+      simulate(only: [], () => tasks.map_index(3, i => site.ask(lee, "join", i + 1, 1).status()))
+    expect statuses.sorted() == [303, 409, 409]
   })
 }

@@ -58,6 +58,10 @@ pub fn State.closet_of(self, panel: Panel) -> Closet {
   @closets.get(panel.closet) else panic("a panel's closet is never removed")
 }
 
+pub fn State.panel_of(self, port: Port) -> Panel {
+  @panels.get(port.panel) else panic("a port's panel is never removed")
+}
+
 // Returns a closet's panels and their ids, in order of name.
 pub fn State.panels_in(self, closet_id: Str) -> List<(Text, Panel)> {
   @panels.all_by(it => it.closet_and_name).under(closet_id).to_list()

@@ -9,6 +9,9 @@
   label { display: grid; font-size: .875rem; }
   input, select, button { font: inherit; font-size: 1rem; padding: .3rem .6rem; }
   button { cursor: pointer; }
+  dl { display: grid; grid-template-columns: max-content 1fr; gap: .25rem 1.5rem; }
+  dt { color: #55606c; }
+  dd { grid-column: 2; margin: 0; overflow-wrap: anywhere; }
   .warning { padding: .6rem 1rem; border-left: 4px solid #b3261e; background: #fdecea; }
   .panel { overflow-x: auto; }
   .panel table { border-spacing: 4px; padding: .5rem; border-radius: 6px; background: #2b333d; }
