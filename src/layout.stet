@@ -11,6 +11,8 @@ pub fn respond(title: Str, content: Html, status: u16 = 200) -> Response {
   page.html(status, document(title, """
     <nav>
       <a href="/">Closets</a>
+        <a href="/queue">Queue</a>
+        <a href="/history">History</a>
       <form method="post" action="/logout"><button>Sign out</button></form>
     </nav>
     <main><h1>{title}</h1>{content}</main>

@@ -37,6 +37,10 @@ fn Site.ask(self, client: TestClient, action: Str, desk_port: Int, switch_port: 
   )
 }
 
+fn decide(lead: TestClient, verb: Str, number: Int) -> Int {
+  lead.post("/requests/{number}/{verb}", "", :form).status()
+}
+
 test "a stranger is asked to sign in, and a session ends at sign-out" with scenarios {
   with_server(() => {
     stranger = anonymous().get("/")
@@ -131,5 +135,96 @@ test "when several requests for one port arrive together, only one is filed" wit
     statuses =
       simulate(only: [], () => tasks.map_index(3, i => site.ask(lee, "join", i + 1, 1).status()))
     expect statuses.sorted() == [303, 409, 409]
+  })
+}
+
+test "a lead works through the queue in filing order" with scenarios {
+  with_server(() => {
+    lee = log_in("lee")
+    site = add_site(lee)
+    for n in 1..=3 { _ = created(site.ask(lee, "join", n, n)) }
+    expect lee.get("/requests/2").contains("<button disabled")
+    expect decide(lee, "approve", 2) == 409
+    expect decide(lee, "reject", 2) == 303
+    expect decide(lee, "approve", 1) == 303
+    expect decide(lee, "approve", 1) == 409 and decide(lee, "approve", 4) == 404
+
+    expect lee.get("/requests/1").contains("Approved and applied")
+    expect lee.get("{site.desks}/ports/1").contains("North / Switch / port 1")
+    expect lee.get("{site.desks}/ports/2").contains("It has no cable.")
+    queue = lee.get("/queue")
+    expect queue.contains("/requests/3")
+      and not queue.contains("/requests/1")
+      and not queue.contains("/requests/2")
+
+    _ = created(site.ask(lee, "pull", 1, 1))
+    expect decide(lee, "approve", 3) == 303 and decide(lee, "approve", 4) == 303
+    expect lee.get("{site.switch}/ports/1").contains("It has no cable.")
+  })
+}
+
+test "the pages warn of a request whose ports have changed, and approving it rejects it"
+    with scenarios {
+  with_server(() => {
+    lee = log_in("lee")
+    site = add_site(lee)
+    _ = created(site.ask(lee, "join", 1, 1))
+    expect decide(lee, "approve", 1) == 303
+    _ = created(site.ask(lee, "join", 1, 2))
+    _ = created(site.ask(lee, "join", 2, 1))
+    expect decide(lee, "approve", 2) == 303
+
+    expect lee.get("/queue").contains("its ports have changed")
+    expect lee.get("/requests/3").contains("approving it will reject it")
+    expect decide(lee, "approve", 3) == 303
+    expect lee.get("/history").contains("Rejected, because its ports changed")
+    expect lee.get("{site.desks}/ports/2").contains("It has no cable.")
+  })
+}
+
+test "when a request is approved and rejected at once, only one decision counts" with scenarios {
+  with_server(() => {
+    lee = log_in("lee")
+    site = add_site(lee)
+    _ = created(site.ask(lee, "join", 1, 1))
+    verbs = ["approve", "reject"]
+    statuses = simulate(only: [], () => tasks.map_index(2, i => decide(lee, verbs[i], 1)))
+    expect statuses.sorted() == [303, 409]
+    expect lee.get("{site.desks}/ports/1").contains("Cabled to") == (statuses[0] == 303)
+  })
+}
+
+test "whatever fails, an approval is saved whole or not at all" with scenarios {
+  with_server(() => {
+    lee = log_in("lee")
+    site = add_site(lee)
+    _ = created(site.ask(lee, "join", 1, 1))
+    reply = simulate(() => lee.post("/requests/1/approve", "", :form))
+
+    is_applied = lee.get("/requests/1").contains("Approved and applied")
+    if reply.end is :status(303) { expect is_applied }
+    for panel in [site.desks, site.switch] {
+      page = lee.get("{panel}/ports/1")
+      expect page.contains("Cabled to") == is_applied and page.contains("claimed by") != is_applied
+    }
+  })
+}
+
+test "a long queue and history go on to a second page" with scenarios {
+  with_server(() => {
+    lee = log_in("lee")
+    closet = created(lee.post("/closets", "name=North", :form))
+    desks = created(lee.post("{closet}/panels", "name=Desks&rows=2&columns=60", :form))
+    switch = created(lee.post("{closet}/panels", "name=Switch&rows=2&columns=60", :form))
+    site = Site { closet, desks, switch }
+    for n in 1..=101 { _ = created(site.ask(lee, "join", n, n)) }
+
+    for (path, last) in [("/queue", ">request 101<"), ("/history", ">request 1<")] {
+      first_page = lee.get(path).body
+      expect first_page.count(">request ") == 100 and not first_page.contains(last)
+      cursor = (first_page.cut_text("?from=").1 else panic("there's no link")).cut('\'').0
+      second_page = lee.get("{path}?from={cursor}").body
+      expect second_page.count(">request ") == 1 and second_page.contains(last)
+    }
   })
 }

@@ -1,18 +1,96 @@
-// The pages of the requests that have been filed.
+// The queue of requests, and the page on which a lead decides each one.
 import error
 import markup
-import server/http { Request, Response, SignedIn }
+import server/http { Request, Response, SignedIn, Staff }
 import server/verbs { Verbs }
+import ./accounts
+import ./desk { CannotDecide }
 import ./layout
-import ./patch { PatchRequest, Port, Socket }
-import ./state { State, database }
-import ./wording { by_and_when, move_summary, port_link, status_label }
+import ./patch { PatchRequest, Port, Socket, Stamp }
+import ./state { State, database, lead_role }
+import ./wording { by_and_when, move_summary, port_link, request_link, status_label }
 
-pub fn add_routes(edit router: http.Router<Text>) { router.read("GET /requests/:number", show) }
+pub fn add_routes(edit router: http.Router<Text>) {
+  router.read("GET /queue", show_queue)
+  router.read("GET /history", show_history)
+  router.read("GET /requests/:number", show)
+  router.write("POST /requests/:number/approve", approve)
+  router.write("POST /requests/:number/reject", reject)
+}
 
-fn show(_: SignedIn<Text>, request: Request, number: Int) -> Response {
+const page_size = 100
+
+data Cursor is http.Query { from: Text = "" }
+
+// The queue has no buttons, so that a list that moves can't put another request under a click.
+fn show_queue(_: SignedIn<Text>, request: Request, cursor: Cursor) -> Response {
   database.read(request, state => {
-    layout.respond("Request {number}", details(state, error.found(state.requests.get(number))))
+    pending = state.requests.all_with_key(it => it.status, "pending")
+    page = pending.page<Html>(cursor.from, page_size, (number, filed) => row(state, number, filed))
+    more: Html = if page.next is some(next) {
+      "<a href='/queue?from={next}'>Later requests</a>"
+    } else {
+      ""
+    }
+
+    layout.respond("Queue", listing(page.items, more, "No requests are waiting."))
+  })
+}
+
+fn show_history(_: SignedIn<Text>, request: Request, cursor: Cursor) -> Response {
+  database.read(request, state => {
+    all = state.requests.all().reversed()
+    page = all.page<Html>(cursor.from, page_size, (number, filed) => row(state, number, filed))
+    more: Html = if page.next is some(next) {
+      "<a href='/history?from={next}'>Earlier requests</a>"
+    } else {
+      ""
+    }
+
+    layout.respond("History", listing(page.items, more, "No requests have been filed."))
+  })
+}
+
+fn listing(rows: [Html], more: Html, if_empty: Str) -> Html {
+  if rows.is_empty() { return "<p>{if_empty}</p>" }
+  """
+    <table class="listing">
+      <tr><th>Request</th><th>Move</th><th>Ticket</th><th>Filed by</th><th>Status</th></tr>
+      {rows}
+    </table>
+    <p>{more}</p>
+    """
+}
+
+fn row(state: State, number: Int, filed: PatchRequest) -> Html {
+  is_doomed = filed.is_pending() and state.ports_changed_since(filed)
+  status = if is_doomed {
+    "Pending, but its ports have changed"
+  } else {
+    status_label(filed.status)
+  }
+
+  """
+    <tr>
+      <td>{request_link(number)}</td>
+      <td>{move_summary(state, filed.move)}</td>
+      <td>{filed.ticket}</td>
+      <td>{by_and_when(filed.filed)}</td>
+      <td>{status}</td>
+    </tr>
+    """
+}
+
+fn show(caller: SignedIn<Text>, request: Request, number: Int) -> Response {
+  database.read(request, state => {
+    filed = error.found(state.requests.get(number))
+    is_lead = caller.role >= lead_role
+    ending = match filed.decided {
+      some(decided) => outcome(state, decided)
+      none => choices(state, number, filed, is_lead)
+    }
+
+    layout.respond("Request {number}", "{details(state, filed)}{ending}")
   })
 }
 
@@ -34,4 +112,59 @@ fn details(state: State, filed: PatchRequest) -> Html {
 fn as_filed(state: State, port: Port, was: Socket) -> Html {
   far_end = was.far_end else return "{port_link(state, port)} had no cable."
   "{port_link(state, port)} was cabled to {port_link(state, far_end)}."
+}
+
+fn outcome(state: State, decided: Stamp) -> Html {
+  next: Html = if state.first_pending() is some(first) {
+    "Next in the queue is {request_link(first)}."
+  } else {
+    "The queue is empty."
+  }
+
+  "<p>Decided by {by_and_when(decided)}.</p><p>{next}</p>"
+}
+
+// Says what approving a pending request would do, and gives a lead the buttons.
+fn choices(state: State, number: Int, filed: PatchRequest, is_lead: Bool) -> Html {
+  var note: Html =
+    "<p>It's first in the queue. Approving it pulls any cable that's listed above.</p>"
+  var must_wait = false
+  if state.ports_changed_since(filed) {
+    note =
+      layout.warning("Its ports have changed since it was filed, so approving it will reject it.")
+  } else if state.first_pending() is some(first) and first != number {
+    note = "<p>It can be approved once the requests before it are decided, starting with {request_link(first)}.</p>"
+    must_wait = true
+  }
+
+  if not is_lead { return note }
+  """
+    {note}
+    <form method="post" action="/requests/{number}/approve">
+      <button disabled={must_wait}>Approve</button>
+      <button formaction="/requests/{number}/reject">Reject</button>
+    </form>
+    """
+}
+
+fn approve(lead: Staff<Text>, request: Request, number: Int) -> Response {
+  database.write(request, lead, (state, tx) => {
+    desk.approve(edit state, number, accounts.stamp(tx)) catch refusal { fail explain(refusal) }
+    http.redirect("/requests/{number}")
+  })
+}
+
+fn reject(lead: Staff<Text>, request: Request, number: Int) -> Response {
+  database.write(request, lead, (state, tx) => {
+    desk.reject(edit state, number, accounts.stamp(tx)) catch refusal { fail explain(refusal) }
+    http.redirect("/requests/{number}")
+  })
+}
+
+fn explain(refusal: CannotDecide) -> error.Error {
+  match refusal {
+    :no_such_request => error.not_found()
+    :already_decided => error.conflict("That request has already been decided.")
+    :out_of_turn(first) => error.conflict("Request {first} was filed earlier, so decide it first.")
+  }
 }

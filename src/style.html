@@ -12,6 +12,8 @@
   dl { display: grid; grid-template-columns: max-content 1fr; gap: .25rem 1.5rem; }
   dt { color: #55606c; }
   dd { grid-column: 2; margin: 0; overflow-wrap: anywhere; }
+  .listing { width: 100%; border-collapse: collapse; background: #fff; }
+  .listing th, .listing td { padding: .4rem .75rem; border-bottom: 1px solid #dde1e6; text-align: left; }
   .warning { padding: .6rem 1rem; border-left: 4px solid #b3261e; background: #fdecea; }
   .panel { overflow-x: auto; }
   .panel table { border-spacing: 4px; padding: .5rem; border-radius: 6px; background: #2b333d; }
