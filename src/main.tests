@@ -1,4 +1,5 @@
 // These tests run the real server on a simulated network, disk and clock.
+import html
 import tasks
 import server/scenarios { Reply, TestClient, anonymous, as_user, kill, start }
 
@@ -41,6 +42,20 @@ fn decide(lead: TestClient, verb: Str, number: Int) -> Int {
   lead.post("/requests/{number}/{verb}", "", :form).status()
 }
 
+// Returns the class and the title of each port on a panel's page, row by row.
+fn ports_on(page: Reply) -> List<List<(Text, Text)>> {
+  var rows = List<List<(Text, Text)>>()
+  for token in html.tokens(page.body) {
+    :start(tag) = token else continue
+    if tag.get("scope") == "row" { rows.push([]) }
+    if tag.get("title") is some(title) {
+      rows[rows.size - 1].push((tag.get("class") else "", title))
+    }
+  }
+
+  rows
+}
+
 test "a stranger is asked to sign in, and a session ends at sign-out" with scenarios {
   with_server(() => {
     stranger = anonymous().get("/")
@@ -75,7 +90,10 @@ test "a panel is drawn in rows and columns" with scenarios {
     closet = created(lee.post("/closets", "name=North", :form))
     panel = created(lee.post("{closet}/panels", "name=Desks&rows=2&columns=3", :form))
     expect lee.get(closet).contains(panel)
-    expect lee.get(panel).body.contains("2</th><td>4</td><td>5</td><td>6</td></tr></table>")
+
+    rows = ports_on(lee.get(panel))
+    expect rows.size == 2 and rows.all(row => row.size == 3)
+    expect rows[0][2].1 == "Port 3: no cable" and rows[1][0].1 == "Port 4: no cable"
   })
 }
 
@@ -226,5 +244,28 @@ test "a long queue and history go on to a second page" with scenarios {
       second_page = lee.get("{path}?from={cursor}").body
       expect second_page.count(">request ") == 1 and second_page.contains(last)
     }
+  })
+}
+
+test "each port is shaded, and its title names the far end" with scenarios {
+  with_server(() => {
+    lee = log_in("lee")
+    site = add_site(lee, "O%27Hare")
+    for n in [1, 2] {
+      _ = created(site.ask(lee, "join", n, n + 3))
+      expect decide(lee, "approve", n) == 303
+    }
+
+    _ = created(site.ask(lee, "join", 2, 6))
+    desks = ports_on(lee.get(site.desks))[0]
+    expect desks.map(port => copy port.0) == ["cabled", "claimed", "free"]
+    expect desks[0].1 == "Port 1: cabled to O'Hare / Switch / port 4"
+    expect desks[1].1.starts_with(
+      "Port 2: cabled to O'Hare / Switch / port 5. Claimed by request 3"
+    )
+    expect desks[1].1.ends_with("to O'Hare / Switch / port 6")
+
+    switch = ports_on(lee.get(site.switch))[1]
+    expect switch.map(port => copy port.0) == ["cabled", "cabled", "claimed"]
   })
 }

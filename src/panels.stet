@@ -5,7 +5,9 @@ import server/http { Request, Response, SignedIn, Staff }
 import server/verbs { Verbs }
 import ./grid { Grid, Position, Side }
 import ./layout
-import ./state { Name, Panel, database }
+import ./patch { Port }
+import ./state { Name, Panel, State, database }
+import ./wording { move_summary, port_name }
 
 pub fn add_routes(edit router: http.Router<Text>) {
   router.read("GET /panels/:id", show)
@@ -17,25 +19,55 @@ fn show(_: SignedIn<Text>, request: Request, id: Str) -> Response {
     panel = error.found(state.panels.get(id))
     layout.respond(panel.name, """
       <p>In <a href="/closets/{panel.closet}">{state.closet_of(panel).name}</a></p>
-      {draw(panel.grid)}
+      {legend}
+      {draw(state, id, panel.grid)}
       """)
   })
 }
 
-fn draw(grid: Grid) -> Html {
+const legend: Html = """
+  <p class="legend">
+    <span class="free">Free</span> <span class="cabled">Cabled</span>
+    <span class="claimed">Claimed by a pending request</span>
+    Hover over a port to see its far end, or choose it to file a request.
+  </p>
+  """
+
+fn draw(state: State, panel_id: Str, grid: Grid) -> Html {
   var headings = List<Html>(), rows = List<Html>()
   for column in 1..=grid.columns { headings.push("<th scope='col'>{column}</th>") }
 
   for row in 1..=grid.rows {
     var cells = List<Html>()
     for column in 1..=grid.columns {
-      cells.push("<td>{grid.number_at(Position { row, column })}</td>")
+      port = Port { panel: panel_id, number: grid.number_at(Position { row, column }) }
+      cells.push(draw_port(state, port))
     }
 
     rows.push("<tr><th scope='row'>{row}</th>{cells}</tr>")
   }
 
   "<div class='panel'><table><tr><th></th>{headings}</tr>{rows}</table></div>"
+}
+
+type Shade = free | cabled | claimed
+
+// A port that's both cabled and claimed is shaded as claimed, and its title tells of both.
+fn draw_port(state: State, port: Port) -> Html {
+  var shade = Shade.free, title = "Port {port.number}: no cable"
+  if state.socket(port).far_end is some(far_end) {
+    shade = :cabled
+    title = "Port {port.number}: cabled to {port_name(state, far_end)}"
+  }
+
+  if state.claim_on(port) is some(number) {
+    filed = state.requests.get(number) else panic("a claim is a request's")
+    shade = :claimed
+    title.add(". Claimed by request {number}: {move_summary(state, filed.move)}")
+  }
+
+  address: Href = "/panels/{port.panel}/ports/{port.number}"
+  "<td><a class='{shade.name}' href='{address}' title='{title}'>{port.number}</a></td>"
 }
 
 data NewPanel is http.Form { name: Name, rows: Side, columns: Side }

@@ -18,5 +18,11 @@
   .panel { overflow-x: auto; }
   .panel table { border-spacing: 4px; padding: .5rem; border-radius: 6px; background: #2b333d; }
   .panel th { font-size: .7rem; font-weight: normal; color: #b9c2cc; }
-  .panel td { min-width: 2.3rem; padding: 0; text-align: center; font-size: .8rem; background: #fff; }
+  .panel td { padding: 0; }
+  .panel a { display: block; min-width: 2.3rem; border-radius: 3px; font-size: .8rem; line-height: 2.1rem; text-align: center; text-decoration: none; }
+  .panel a:hover, .panel a:focus { outline: 2px solid #fff; }
+  .legend span { margin-right: .5rem; padding: .15rem .6rem; border: 1px solid #8a949f; border-radius: 3px; white-space: nowrap; }
+  .free { color: #1c2530; background: #eef1f4; }
+  .cabled { color: #fff; background: #1f6fc5; }
+  .claimed { color: #1c2530; background: repeating-linear-gradient(45deg, #ffc94d 0 5px, #f0a800 5px 10px); }
 </style>
