@@ -15,6 +15,7 @@ import ./accounts
 import ./closets
 import ./filing
 import ./layout
+import ./live
 import ./panels
 import ./queue
 import ./state { database, lead_role }
@@ -25,6 +26,7 @@ fn add_routes(edit router: http.Router<Text>) {
   panels.add_routes(edit router)
   filing.add_routes(edit router)
   queue.add_routes(edit router)
+  live.add_routes(edit router)
   router.health("/healthz", () => true)
 }
 

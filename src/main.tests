@@ -269,3 +269,30 @@ test "each port is shaded, and its title names the far end" with scenarios {
     expect switch.map(port => copy port.0) == ["cabled", "cabled", "claimed"]
   })
 }
+
+test "an open page is told of each request that's filed or decided, and of nothing else"
+    with scenarios {
+  with_server(() => {
+    lee = log_in("lee")
+    site = add_site(lee)
+    for path in [site.desks[..], "/queue"] {
+      page = lee.get(path)
+      expect page.contains(`<div id="live">`) and page.contains(`<script src="/live.js">`)
+    }
+
+    expect lee.get("/live.js").contains(`new EventSource("/changes")`)
+    expect anonymous().get("/changes").status() == 401
+
+    changes = log_in("lee").stream("/changes")
+    expect changes.read_for(2s).size == 1
+    for (number, verb) in [(1, "approve"), (2, "reject")] {
+      _ = created(site.ask(lee, "join", number, number))
+      expect changes.read_for(2s).size == 1
+      expect decide(lee, verb, number) == 303
+      expect changes.read_for(2s).size == 1
+    }
+
+    expect site.ask(lee, "join", 1, 1).status() == 409
+    expect changes.read_for(2s).is_empty()
+  })
+}

@@ -5,6 +5,7 @@ import server/http { Request, Response, SignedIn, Staff }
 import server/verbs { Verbs }
 import ./grid { Grid, Position, Side }
 import ./layout
+import ./live
 import ./patch { Port }
 import ./state { Name, Panel, State, database }
 import ./wording { move_summary, port_name }
@@ -20,7 +21,7 @@ fn show(_: SignedIn<Text>, request: Request, id: Str) -> Response {
     layout.respond(panel.name, """
       <p>In <a href="/closets/{panel.closet}">{state.closet_of(panel).name}</a></p>
       {legend}
-      {draw(state, id, panel.grid)}
+      {live.region(draw(state, id, panel.grid))}
       """)
   })
 }
@@ -47,7 +48,7 @@ fn draw(state: State, panel_id: Str, grid: Grid) -> Html {
     rows.push("<tr><th scope='row'>{row}</th>{cells}</tr>")
   }
 
-  "<div class='panel'><table><tr><th></th>{headings}</tr>{rows}</table></div>"
+  "<table class='panel'><tr><th></th>{headings}</tr>{rows}</table>"
 }
 
 type Shade = free | cabled | claimed

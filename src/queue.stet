@@ -6,6 +6,7 @@ import server/verbs { Verbs }
 import ./accounts
 import ./desk { CannotDecide }
 import ./layout
+import ./live
 import ./patch { PatchRequest, Port, Socket, Stamp }
 import ./state { State, database, lead_role }
 import ./wording { by_and_when, move_summary, port_link, request_link, status_label }
@@ -33,7 +34,7 @@ fn show_queue(_: SignedIn<Text>, request: Request, cursor: Cursor) -> Response {
       ""
     }
 
-    layout.respond("Queue", listing(page.items, more, "No requests are waiting."))
+    layout.respond("Queue", live.region(listing(page.items, more, "No requests are waiting.")))
   })
 }
 

@@ -15,8 +15,8 @@
   .listing { width: 100%; border-collapse: collapse; background: #fff; }
   .listing th, .listing td { padding: .4rem .75rem; border-bottom: 1px solid #dde1e6; text-align: left; }
   .warning { padding: .6rem 1rem; border-left: 4px solid #b3261e; background: #fdecea; }
-  .panel { overflow-x: auto; }
-  .panel table { border-spacing: 4px; padding: .5rem; border-radius: 6px; background: #2b333d; }
+  #live { overflow-x: auto; }
+  .panel { border-spacing: 4px; padding: .5rem; border-radius: 6px; background: #2b333d; }
   .panel th { font-size: .7rem; font-weight: normal; color: #b9c2cc; }
   .panel td { padding: 0; }
   .panel a { display: block; min-width: 2.3rem; border-radius: 3px; font-size: .8rem; line-height: 2.1rem; text-align: center; text-decoration: none; }
