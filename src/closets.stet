@@ -45,7 +45,8 @@ fn show(caller: SignedIn<Text>, request: Request, id: Str) -> Response {
 
     panels: Html = if items.is_empty() { "<p>No panels yet.</p>" } else { "<ul>{items}</ul>" }
     form: Html = if caller.role >= lead_role { new_panel_form(id) } else { "" }
-    layout.respond(closet.name, "{panels}{form}")
+    sheet: Html = "<p><a href='/closets/{id}/cabling.csv'>Download its cabling (CSV)</a></p>"
+    layout.respond(closet.name, "{panels}{sheet}{form}")
   })
 }
 

@@ -12,6 +12,7 @@ import server/http
 import server/members
 import server/saved_state
 import ./accounts
+import ./audit
 import ./closets
 import ./filing
 import ./layout
@@ -27,6 +28,7 @@ fn add_routes(edit router: http.Router<Text>) {
   filing.add_routes(edit router)
   queue.add_routes(edit router)
   live.add_routes(edit router)
+  audit.add_routes(edit router)
   router.health("/healthz", () => true)
 }
 

@@ -1,4 +1,5 @@
 // These tests run the real server on a simulated network, disk and clock.
+import csv
 import html
 import tasks
 import server/scenarios { Reply, TestClient, anonymous, as_user, kill, start }
@@ -294,5 +295,37 @@ test "an open page is told of each request that's filed or decided, and of nothi
 
     expect site.ask(lee, "join", 1, 1).status() == 409
     expect changes.read_for(2s).is_empty()
+  })
+}
+
+// Returns the rows under the headings, each with its cells joined by |.
+fn sheet_of(client: TestClient, site: Site) -> List<Text> {
+  reply = client.get("{site.closet}/cabling.csv")
+  expect reply.header("content-disposition").starts_with("attachment")
+  csv.rows(reply.body.trim_prefix("\u{feff}"), ',')[1..].map(cells => cells.join("|"))
+}
+
+test "a closet's sheet lists each of its cables once, and none that's pending or pulled"
+    with scenarios {
+  with_server(() => {
+    lee = log_in("lee")
+    (north, south) = (add_site(lee), add_site(lee, "%3DSouth%2C+%22B%2F2%22"))
+    expect sheet_of(lee, north).is_empty()
+
+    across = Site { ..north, switch: south.switch }
+    _ = created(north.ask(lee, "join", 5, 3))
+    _ = created(across.ask(lee, "join", 1, 4))
+    _ = created(north.ask(lee, "join", 2, 2))
+    for number in 1..=3 { expect decide(lee, "approve", number) == 303 }
+    _ = created(north.ask(lee, "pull", 2, 2))
+    expect decide(lee, "approve", 4) == 303
+    _ = created(north.ask(lee, "join", 6, 6))
+
+    // The ' keeps a spreadsheet from running the name as a formula.
+    expect sheet_of(lee, north) == [
+      `North|Desks|1|1|1|'=South, "B/2"|Switch|4|2|1|2|T-7`,
+      "North|Desks|5|2|2|North|Switch|3|1|3|1|T-7",
+    ]
+    expect sheet_of(lee, south) == [`'=South, "B/2"|Switch|4|2|1|North|Desks|1|1|1|2|T-7`]
   })
 }
