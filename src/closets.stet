@@ -13,12 +13,13 @@ pub fn add_routes(edit router: http.Router<Text>) {
   router.write("POST /closets", add)
 }
 
-const new_closet_form: Html = """
+const lead_tools: Html = """
   <h2>Add a closet</h2>
   <form method="post" action="/closets">
     <label>Name <input name="name" maxlength="80" required></label>
     <button>Add closet</button>
   </form>
+  <p><a href="/people">Manage who can use the desk</a></p>
   """
 
 fn list(caller: SignedIn<Text>, request: Request) -> Response {
@@ -29,8 +30,8 @@ fn list(caller: SignedIn<Text>, request: Request) -> Response {
     }
 
     closets: Html = if items.is_empty() { "<p>No closets yet.</p>" } else { "<ul>{items}</ul>" }
-    form: Html = if caller.role >= lead_role { new_closet_form } else { "" }
-    layout.respond("Closets", "{closets}{form}")
+    tools: Html = if caller.role >= lead_role { lead_tools } else { "" }
+    layout.respond("Closets", "{closets}{tools}")
   })
 }
 

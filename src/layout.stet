@@ -13,6 +13,7 @@ pub fn respond(title: Str, content: Html, status: u16 = 200) -> Response {
       <a href="/">Closets</a>
         <a href="/queue">Queue</a>
         <a href="/history">History</a>
+        <a href="/password">Password</a>
       <form method="post" action="/logout"><button>Sign out</button></form>
     </nav>
     <main><h1>{title}</h1>{content}</main>

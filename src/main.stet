@@ -18,11 +18,13 @@ import ./filing
 import ./layout
 import ./live
 import ./panels
+import ./people
 import ./queue
 import ./state { database, lead_role }
 
 fn add_routes(edit router: http.Router<Text>) {
   accounts.add_routes(edit router)
+  people.add_routes(edit router)
   closets.add_routes(edit router)
   panels.add_routes(edit router)
   filing.add_routes(edit router)

@@ -2,6 +2,8 @@
 import csv
 import html
 import tasks
+import server/access_test { Customer }
+import server/request_search
 import server/scenarios { Reply, TestClient, anonymous, as_user, kill, start }
 
 fn with_server(scene: fn()) {
@@ -17,6 +19,18 @@ fn log_in(name: Str) -> TestClient {
 fn created(reply: Reply) -> Text {
   expect reply.status() == 303
   reply.header("location")
+}
+
+// Has a lead add someone, and signs them in.
+fn add_person(lead: TestClient, name: Str, is_lead: Bool = false) -> TestClient {
+  _ = created(lead.post("/people", "name={name}&password={name}+password&is_lead={is_lead}", :form))
+  log_in(name)
+}
+
+// Returns the address that sets a person's access.
+fn access_address(lead: TestClient, name: Str) -> Text {
+  row = lead.get("/people").body.cut_text("<td>{name}</td>").1 else panic("they aren't listed")
+  (row.cut_text(`action="`).1 else panic("there's no form")).cut('"').0
 }
 
 // The addresses of a closet and of its two panels, which have 2 rows of 3 ports.
@@ -328,4 +342,94 @@ test "a closet's sheet lists each of its cables once, and none that's pending or
     ]
     expect sheet_of(lee, south) == [`'=South, "B/2"|Switch|4|2|1|North|Desks|1|1|1|2|T-7`]
   })
+}
+
+test "a technician files requests, and only a lead decides them" with scenarios {
+  with_server(() => {
+    lee = log_in("lee")
+    (ann, site) = (add_person(lee, "ann"), add_site(lee))
+    page = ann.get(created(site.ask(ann, "join", 1, 1)))
+    expect page.contains("ann, 2027-03-01") and not page.contains("/approve")
+    expect decide(ann, "approve", 1) == 403 and decide(ann, "reject", 1) == 403
+    expect decide(add_person(lee, "max", is_lead: true), "approve", 1) == 303
+    expect ann.get("/requests/1").contains("Decided by max")
+  })
+}
+
+test "another site's form can't approve a request" with scenarios {
+  with_server(() => {
+    lee = log_in("lee")
+    _ = created(add_site(lee).ask(lee, "join", 1, 1))
+    var browser = anonymous().with_cookies()
+    expect browser.post("/login", "name=lee&password=lee+password").status() == 200
+    expect browser.post_cross_site("/requests/1/approve", "").status() == 403
+    expect browser.post("/requests/1/approve", "").contains("Approved and applied")
+  })
+}
+
+test "a person changes their password, and can be shut out and let back in" with scenarios {
+  with_server(() => {
+    lee = log_in("lee")
+    before = add_person(lee, "ann")
+    expect before.post("/password", "current=a+guess&password=her+own+words", :form).status() == 403
+    ann = as_user("ann")
+      .with_login(before.post("/password", "current=ann+password&password=her+own+words", :form))
+    expect before.get("/").status() == 401 and ann.get("/").status() == 200
+
+    login = "name=ann&password=her+own+words"
+    _ = created(lee.post(access_address(lee, "ann"), "access=shut", :form))
+    expect ann.get("/").status() == 401 and anonymous().post("/login", login, :form).status() == 403
+    _ = created(lee.post(access_address(lee, "ann"), "access=open", :form))
+    expect anonymous().post("/login", login, :form).status() == 303
+  })
+}
+
+test "one lead remains, even if two shut each other out at once" with scenarios {
+  with_server(() => {
+    lee = log_in("lee")
+    leads = [copy lee, add_person(lee, "max", is_lead: true)]
+    others = [access_address(lee, "max"), access_address(lee, "lee")]
+    expect lee.post(others[1], "access=shut", :form).status() == 409
+    _ = simulate(
+      only: [],
+      () => tasks.map_index(2, i => leads[i].post(others[i], "access=shut", :form)),
+    )
+    expect leads.count(lead => lead.get("/people").status() == 200) == 1
+  })
+}
+
+// Everyone at the desk shares all of its data, so a "customer" here is a lead and a technician. The
+// next two tests find each route by themselves.
+fn set_up_team(name: Str) -> Customer {
+  lead = add_person(log_in("lee"), "{name}-lead", is_lead: true)
+  site = add_site(lead, name)
+  passwords = "current={name}+password&password={name}+password"
+  technician = as_user(name).with_login(add_person(lead, name).post("/password", passwords, :form))
+  leaver = add_person(lead, "{name}-leaver")
+  _ = created(lead.post(access_address(lead, "{name}-leaver"), "access=shut", :form))
+
+  // The queue is shared, so whatever another team left in it has to be decided first.
+  for link in lead.get("/queue").body.split_text("href='/requests/").list()[1..] {
+    _ = created(lead.post("/requests/{link.cut('\'').0}/reject", "", :form))
+  }
+
+  _ = created(lead.post("{created(site.ask(technician, "join", 1, 1))}/approve", "", :form))
+  _ = created(lead.post("{created(site.ask(technician, "pull", 1, 1))}/reject", "", :form))
+  Customer {
+    people: [lead, technician],
+    refused: [
+      (technician, "POST /* except /panels/:id/ports/:number /login /logout /password"),
+      (technician, "GET /people"),
+      (leaver, "/* except /login /live.js"),
+    ],
+  }
+}
+
+test "each route refuses those who may not use it" with scenarios {
+  set_time_limit(5m)
+  access_test.run(with_server, set_up_team, [:shared("/*")])
+}
+
+test "no sequence of requests breaks a rule" (seed: request_search.Seed) with scenarios {
+  request_search.run(with_server, seed, set_up_team)
 }

@@ -14,6 +14,7 @@
   dd { grid-column: 2; margin: 0; overflow-wrap: anywhere; }
   .listing { width: 100%; border-collapse: collapse; background: #fff; }
   .listing th, .listing td { padding: .4rem .75rem; border-bottom: 1px solid #dde1e6; text-align: left; }
+  .listing form { margin: 0; }
   .warning { padding: .6rem 1rem; border-left: 4px solid #b3261e; background: #fdecea; }
   #live { overflow-x: auto; }
   .panel { border-spacing: 4px; padding: .5rem; border-radius: 6px; background: #2b333d; }
