@@ -5,6 +5,7 @@ import server/store
 import ./grid { Grid }
 import ./guards
 import ./patch { PatchRequest, Port, Socket }
+import ./soundness { applies_fairly, is_sound, keeps_filing_order }
 
 // A technician's role is 0.
 pub const lead_role = 1
@@ -93,5 +94,14 @@ pub const database = saved_state.Database<State>.new()
 pub State is saved_state.Stored {
   keeps_members = true
 
-  fn rules(before: State, after: State, edit tx: Tx) { guards.check_change(before, after, edit tx) }
+  fn rules(before: State, after: State, edit tx: Tx) {
+    guards.check_change(before, after, edit tx)
+
+    // Only tests skip the proof, to break a rule on purpose.
+    if not tx.skips_proof {
+      proved require if is_sound(before) { is_sound(after) }
+      proved require if is_sound(before) { applies_fairly(before, after) }
+      proved require if is_sound(before) { keeps_filing_order(before, after) }
+    }
+  }
 }

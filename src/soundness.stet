@@ -1,0 +1,95 @@
+// What's proved of the stored data. These terms are only for claims, and call none of the code that
+// they judge.
+import ./patch { Move, Port, Socket, Status }
+import ./state { State }
+
+pub spec fn exists(state: State, port: Port) -> Bool {
+  state.panels.row(port.panel) is some(panel)
+    and 1 <= port.number <= panel.grid.rows * panel.grid.columns
+}
+
+pub spec fn socket_at(state: State, port: Port) -> Socket { state.sockets.row(port) else Socket {} }
+
+pub spec fn far_end(state: State, port: Port) -> Port? { socket_at(state, port).far_end }
+
+pub spec fn has_status(state: State, number: Int, status: Status) -> Bool {
+  state.requests.row(number) is some(request) and request.status == status
+}
+
+pub spec fn claims(state: State, number: Int, port: Port) -> Bool {
+  state.requests.row(number) is some(request)
+    and request.status is :pending
+    and (request.move.from == port or request.move.to == port)
+}
+
+pub spec fn are_two_ports(state: State, a: Port, b: Port) -> Bool {
+  a != b and exists(state, a) and exists(state, b)
+}
+
+// Whether this request's ports are as they were when it was filed.
+pub spec fn is_current(state: State, number: Int) -> Bool {
+  state.requests.row(number) is some(request)
+    and socket_at(state, request.move.from) == request.from_was
+    and socket_at(state, request.move.to) == request.to_was
+}
+
+pub spec fn is_first(state: State, number: Int) -> Bool {
+  every earlier: Int {
+    if earlier < number { not has_status(state, earlier, :pending) }
+  }
+}
+
+// A port has one far end at most, and that port's far end is this one. So no third port can share
+// either of them.
+pub spec fn cables_are_sound(state: State) -> Bool {
+  every port: Port {
+    if far_end(state, port) is some(far) {
+      are_two_ports(state, port, far) and far_end(state, far) == some(port)
+    }
+  }
+}
+
+pub spec fn no_port_is_claimed_twice(state: State) -> Bool {
+  every a: Int, b: Int, port: Port {
+    if claims(state, a, port) and claims(state, b, port) { a == b }
+  }
+}
+
+// No number is above the count, so a new request's number is above all of the others.
+pub spec fn requests_are_sound(state: State) -> Bool {
+  every number: Int {
+    if state.requests.row(number) is some(request) {
+      number <= state.requests.size() and are_two_ports(state, request.move.from, request.move.to)
+    }
+  }
+}
+
+pub spec fn is_sound(state: State) -> Bool {
+  cables_are_sound(state) and no_port_is_claimed_twice(state) and requests_are_sound(state)
+}
+
+pub proof fn a_new_desk_is_sound() { claim is_sound(State {}) }
+
+// A change applies a request only if none that was filed earlier is still pending, and its ports
+// haven't changed.
+pub spec fn applies_fairly(before: State, after: State) -> Bool {
+  every number: Int {
+    if has_status(after, number, :applied) and not has_status(before, number, :applied) {
+      has_status(before, number, :pending)
+        and is_first(before, number)
+        and is_current(before, number)
+    }
+  }
+}
+
+// A request is numbered above all that were filed before it, and one that's decided stays as it is.
+pub spec fn keeps_filing_order(before: State, after: State) -> Bool {
+  every number: Int, other: Int {
+    if before.requests.row(number) is some(request) {
+      (request.status is :pending or after.requests.row(number) == some(request))
+        and (before.requests.row(other) is not none
+          or after.requests.row(other) is none
+          or number < other)
+    }
+  }
+}
