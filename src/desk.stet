@@ -1,5 +1,8 @@
 // What the desk does with a request.
 import ./patch { Move, PatchRequest, Port, Reason, Socket, Stamp, Status, Ticket }
+import ./soundness {
+  are_two_ports, claims, far_end, has_status, is_current, is_first, is_sound, far_end_after,
+}
 import ./state { State }
 
 pub type CannotFile =
@@ -25,6 +28,24 @@ fn why_not(state: State, move: Move) -> CannotFile? {
 
 // Puts a request at the back of the queue, and returns its number.
 pub fn file(edit state: State, move: Move, reason: Reason, ticket: Ticket, filed: Stamp) -> Int {
+  claim if is_sound(old state) { is_sound(state) }
+
+  // It's refused only for one of the reasons that the spec gives, or because it would do nothing.
+  claim if fails {
+    not are_two_ports(old state, move.from, move.to)
+      or (any other: Int {
+        claims(old state, other, move.from) or claims(old state, other, move.to)
+      })
+      or (move.action is :join) == (far_end(old state, move.from) == some(move.to))
+  }
+
+  claim if succeeds {
+    state.requests.row(result) is some(saved)
+      and saved.move == move
+      and saved.status is :pending
+      and is_current(state, result)
+  }
+
   if why_not(state, move) is some(refusal) { fail refusal }
 
   number = state.requests.size() + 1
@@ -38,6 +59,27 @@ pub type CannotDecide = no_such_request | already_decided | out_of_turn(first: I
 // Applies a request to the cabling, or rejects it if its ports have changed. Like any rejection,
 // that needn't wait its turn.
 pub fn approve(edit state: State, number: Int, decided: Stamp) {
+  claim if is_sound(old state) { is_sound(state) }
+
+  spec was_pending = has_status(old state, number, :pending)
+  claim if was_pending and not is_current(old state, number) {
+    succeeds
+      and has_status(state, number, :outdated)
+      and identical(state.sockets, old state.sockets)
+  }
+
+  claim if was_pending and is_current(old state, number) and is_first(old state, number) {
+    succeeds and has_status(state, number, :applied)
+  }
+
+  // Just the cables in the request's two ports are removed, and a join adds just its own.
+  claim if is_sound(old state) and was_pending and has_status(state, number, :applied) {
+    every port: Port {
+      (old state).requests.row(number) is some(applied)
+        and far_end(state, port) == far_end_after(applied.move, port, far_end(old state, port))
+    }
+  }
+
   request = pending_request(state, number)
   if state.ports_changed_since(request) { return close(edit state, number, :outdated, decided) }
 
@@ -69,9 +111,9 @@ fn pending_request(state: State, number: Int) -> PatchRequest {
 
 // Removes the cable that's in this port, if there is one, from both of its ends.
 fn unplug(edit state: State, port: Port, request_number: Int) {
-  far_end = state.socket(port).far_end else return
+  other_end = state.socket(port).far_end else return
   state.sockets.put(port, Socket { changed_by: request_number })
-  state.sockets.put(far_end, Socket { changed_by: request_number })
+  state.sockets.put(other_end, Socket { changed_by: request_number })
 }
 
 fn close(edit state: State, number: Int, status: Status, decided: Stamp) {

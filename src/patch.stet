@@ -12,8 +12,6 @@ pub data Socket { far_end: Port? = none, changed_by: Int? = none }
 pub type Action = join | pull
 pub data Move { action: Action, from: Port, to: Port }
 
-pub fn Move.names(self, port: Port) -> Bool { port == @from or port == @to }
-
 pub type Reason = Text
   where 1 <= unicode.trim(it).size and it.char_count() <= 2_000, "must be 1 to 2,000 characters"
 

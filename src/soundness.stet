@@ -93,3 +93,14 @@ pub spec fn keeps_filing_order(before: State, after: State) -> Bool {
     }
   }
 }
+
+// Where a port's cable leads once a move is made, if it led to `was` before.
+pub spec fn far_end_after(move: Move, port: Port, was: Port?) -> Port? {
+  if move.action is :join and port == move.from { return move.to }
+  if move.action is :join and port == move.to { return move.from }
+  if port == move.from or port == move.to or was == some(move.from) or was == some(move.to) {
+    return none
+  }
+
+  was
+}
