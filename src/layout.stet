@@ -11,9 +11,9 @@ pub fn respond(title: Str, content: Html, status: u16 = 200) -> Response {
   page.html(status, document(title, """
     <nav>
       <a href="/">Closets</a>
-        <a href="/queue">Queue</a>
-        <a href="/history">History</a>
-        <a href="/password">Password</a>
+      <a href="/queue">Queue</a>
+      <a href="/history">History</a>
+      <a href="/password">Password</a>
       <form method="post" action="/logout"><button>Sign out</button></form>
     </nav>
     <main><h1>{title}</h1>{content}</main>
@@ -55,12 +55,23 @@ pub fn error_page(_: Request, failure: error.Error) -> Response {
       """
         <main>
           <h1>That didn't work</h1>
-          {warning(failure.public_message())}
+          {warning(explain(failure))}
           <p><a href="/">Back to the desk</a></p>
         </main>
         """,
     ),
   )
+}
+
+// The library gives some of its refusals about accounts only a code.
+fn explain(failure: error.Error) -> Text {
+  match failure.server_kind() {
+    :name_taken => "Someone has that name."
+    :bad_name | :name_size => "That can't be used as a name."
+    :bad_password if failure.status == 403 => "That password is wrong."
+    :shut_out => "A lead has shut this account out."
+    else => failure.public_message()
+  }
 }
 
 pub fn warning(message: Str) -> Html { "<p class='warning' role='alert'>{message}</p>" }

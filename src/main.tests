@@ -384,6 +384,23 @@ test "a person changes their password, and can be shut out and let back in" with
   })
 }
 
+test "a refusal about an account is put in words" with scenarios {
+  with_server(() => {
+    lee = log_in("lee")
+    _ = add_person(lee, "ann")
+    _ = created(lee.post(access_address(lee, "ann"), "access=shut", :form))
+    for (path, form, words) in [
+      ("/people", "name=ann&password=long+enough+words", "Someone has that name."),
+      ("/people", "name=&password=long+enough+words", "be used as a name."),
+      ("/people", "name=bo&password=short", "too short"),
+      ("/password", "current=a+guess&password=long+enough+words", "That password is wrong."),
+      ("/login", "name=ann&password=ann+password", "shut this account out"),
+    ] {
+      expect lee.post(path, form, :form).contains(words)
+    }
+  })
+}
+
 test "one lead remains, even if two shut each other out at once" with scenarios {
   with_server(() => {
     lee = log_in("lee")
