@@ -1,3 +1,5 @@
+import server/saved_state
+import ./state { lead_role }
 import ./fixtures { ask, building, desk_port, patch_in, stamp, switch_port }
 
 test "a request claims both of its ports, and moves no cable" {
@@ -124,6 +126,7 @@ test "the desk agrees with a plain version" (steps: List<Step>) {
   }
 
   for step in steps {
+    before = copy state
     match step {
       :join(a, b) => file_in_both(edit state, edit model, true, a, b)
       :pull(a, b) => file_in_both(edit state, edit model, false, a, b)
@@ -138,6 +141,11 @@ test "the desk agrees with a plain version" (steps: List<Step>) {
         reject(edit state, model.queue.remove(place).number, stamp)
       }
     }
+
+    // The store's guards accept every change that the desk makes.
+    var tx = saved_state.fake_tx("lee", Moment.epoch(), lead_role)
+    saved_state.run_rules(before, state, edit tx)
+    expect tx.broken_rule is none
 
     expect state.first_pending() == model.queue.first()?.number
     for slot in 0..=5 {

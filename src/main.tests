@@ -155,6 +155,8 @@ test "a refused request says why, and keeps what was typed" with scenarios {
     expect clash.status() == 409 and clash.contains("Switch / port 1 is claimed by request 1")
     expect clash.contains(`value="T-7"`)
     expect site.ask(lee, "join", 2, 7).status() == 400
+    expect site.ask(lee, "join", 2, Int.min_value()).status() == 400
+    expect Site { ..site, switch: "x".repeat(40_000) }.ask(lee, "join", 2, 2).status() == 400
     expect site.ask(lee, "join", 7, 2).status() == 404
     expect site.ask(lee, "pull", 2, 2).status() == 409
     expect lee.get("/requests/2").status() == 404
@@ -423,7 +425,9 @@ fn set_up_team(name: Str) -> Customer {
   passwords = "current={name}+password&password={name}+password"
   technician = as_user(name).with_login(add_person(lead, name).post("/password", passwords, :form))
   leaver = add_person(lead, "{name}-leaver")
-  _ = created(lead.post(access_address(lead, "{name}-leaver"), "access=shut", :form))
+  for access in ["shut", "open", "shut"] {
+    _ = created(lead.post(access_address(lead, "{name}-leaver"), "access={access}", :form))
+  }
 
   // The queue is shared, so whatever another team left in it has to be decided first.
   for link in lead.get("/queue").body.split_text("href='/requests/").list()[1..] {
