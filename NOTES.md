@@ -12,3 +12,17 @@
 4. Each port holds at most one cable, and every cable joins two different ports that exist.
 5. A port's number and its row and column always convert into each other exactly.
 6. The recorded cabling changes only when a lead approves a request, and only as that request says.
+
+## Other rules
+- Everyone who is signed in sees every closet, request and sheet, and may file a request. A lead may approve their own.
+- A pull names both ends of its cable, and claims both. It's refused if no cable joins them, and a join is refused if one already does.
+- A cable may join ports on one panel, or in different closets.
+- Approving a request whose ports have changed rejects it even if it isn't first in the queue. Until it's decided, it keeps its claims.
+- A decision is final. Requests, closets and panels are never edited or removed, and cabling that's already in place is recorded by filing requests.
+- Ports are numbered from 1, left to right and then top to bottom. A panel has at most 100 rows and 100 columns.
+- A port that's both cabled and claimed is shaded as claimed, and hovering over it tells of both.
+- A closet's name is unique, and so is a panel's within its closet, ignoring case. Names and tickets have at most 80 characters, and reasons 2,000. None may be blank.
+- A closet's sheet has one row for each cable with an end in that closet, with the request and ticket that put it there. Free ports and pending requests aren't on it. A cell that a spreadsheet would run or convert begins with a '.
+- A lead chooses a person's first password, and so can sign in as them until they change it. Someone who forgets theirs needs a new account.
+- A lead can shut out anyone but themselves, and let them back in. Their pending requests stay in the queue.
+- Times are shown in UTC.

@@ -1,7 +1,7 @@
 // The Patch Request Desk, where technicians file patch moves and a lead approves them.
 //
-// NOTES.md lists the rules that must always hold. `State.rules`, in state.stet, refuses any change
-// that would break one, whichever route makes it.
+// NOTES.md lists the rules that must always hold. Those about stored data are enforced in
+// `State.rules`, in state.stet, whichever route makes the change. grid.stet proves the other.
 
 import cores
 import settings
