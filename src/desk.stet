@@ -1,7 +1,8 @@
 // What the desk does with a request.
 import ./patch { Move, PatchRequest, Port, Reason, Socket, Stamp, Status, Ticket }
 import ./soundness {
-  are_two_ports, claims, far_end, has_status, is_current, is_first, is_sound, far_end_after,
+  applies_fairly, are_two_ports, claims, far_end, far_end_after, has_status, is_current, is_first,
+  is_sound, keeps_filing_order,
 }
 import ./state { State }
 
@@ -60,6 +61,7 @@ pub type CannotDecide = no_such_request | already_decided | out_of_turn(first: I
 // that needn't wait its turn.
 pub fn approve(edit state: State, number: Int, decided: Stamp) {
   claim if is_sound(old state) { is_sound(state) }
+  claim applies_fairly(old state, state) and keeps_filing_order(old state, state)
 
   spec was_pending = has_status(old state, number, :pending)
   claim if was_pending and not is_current(old state, number) {

@@ -5,7 +5,7 @@ import server/store
 import ./grid { Grid }
 import ./guards
 import ./patch { PatchRequest, Port, Socket }
-import ./soundness { applies_fairly, is_sound, keeps_filing_order }
+import ./soundness { applies_fairly, has_status, is_first, is_sound, keeps_filing_order }
 
 // A technician's role is 0.
 pub const lead_role = 1
@@ -82,6 +82,11 @@ pub fn State.claim_on(self, port: Port) -> Int? {
 
 // Returns the number of the request at the front of the queue.
 pub fn State.first_pending(self) -> Int? {
+  claim if result is some(first) { has_status(self, first, :pending) and is_first(self, first) }
+  claim if result is none {
+    every number: Int { not has_status(self, number, :pending) }
+  }
+
   @requests.all_with_key(it => it.status, "pending").limit(1).keys().first()
 }
 
