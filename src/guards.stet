@@ -1,6 +1,6 @@
 // The rules that each change has to pass before it's saved. They read only the rows that changed.
 import server/saved_state { Tx }
-import ./patch { PatchRequest, Port }
+import ./patch { Move, PatchRequest, Port }
 import ./state { State, lead_role }
 
 pub fn check_change(before: State, after: State, edit tx: Tx) {
@@ -38,6 +38,14 @@ pub fn check_change(before: State, after: State, edit tx: Tx) {
 
   tx.guard_rule("a request whose ports have changed isn't applied", up_to_date)
 
+  really_outdated = requests.all_changes(before.requests, (_, _, now) => {
+    not (now is some(request)
+      and request.status is :outdated
+      and not before.ports_changed_since(request))
+  })
+
+  tx.guard_rule("a request is outdated only if its ports have changed", really_outdated)
+
   by_approval = sockets.all_changes(before.sockets, (_, _, now) => {
     now?.changed_by is some(number)
       and before.requests.get(number)?.status == :pending
@@ -54,6 +62,20 @@ pub fn check_change(before: State, after: State, edit tx: Tx) {
     "a cable joins two different ports that exist, and no other shares them",
     ends_agree,
   )
+
+  as_requested = sockets.all_changes(before.sockets, (port, was, now) => {
+    now?.changed_by is some(number)
+      and before.requests.get(number) is some(request)
+      and asks_for(request.move, port, was?.far_end, now?.far_end)
+  })
+
+  tx.guard_rule("a port changes only as the applied request says", as_requested)
+
+  carried_out = requests.all_changes(before.requests, (_, _, now) => {
+    not (now is some(request) and request.status is :applied and not is_made(after, request.move))
+  })
+
+  tx.guard_rule("a request that's applied is carried out", carried_out)
 }
 
 fn is_decision(was: PatchRequest, now: PatchRequest) -> Bool {
@@ -63,4 +85,24 @@ fn is_decision(was: PatchRequest, now: PatchRequest) -> Bool {
 fn is_sound(state: State, port: Port) -> Bool {
   far_end = state.socket(port).far_end else return true
   far_end != port and state.has_port(port) and state.socket(far_end).far_end == port
+}
+
+// Whether a move calls for changing this port's far end from `was` to `now`.
+fn asks_for(move: Move, port: Port, was: Port?, now: Port?) -> Bool {
+  if port == move.from { return now == joined_to(move, move.to) }
+  if port == move.to { return now == joined_to(move, move.from) }
+  (was == move.from or was == move.to) and now is none
+}
+
+fn is_made(state: State, move: Move) -> Bool {
+  state.socket(move.from).far_end == joined_to(move, move.to)
+    and state.socket(move.to).far_end == joined_to(move, move.from)
+}
+
+// Where a move leaves one of its two ports leading, given the other.
+fn joined_to(move: Move, other: Port) -> Port? {
+  match move.action {
+    :join => other
+    :pull => none
+  }
 }

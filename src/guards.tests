@@ -78,3 +78,50 @@ test "an approval can't leave a cable with a bad end" {
     for (port, far_end) in ends { state.sockets.put(port, Socket { far_end, changed_by: 2 }) }
   }).contains("two different ports")
 }
+
+const as_requested = "only as the applied request says"
+
+test "an approval can't pull another cable" {
+  expect broken_by(state => {
+    desk.approve(edit state, 2, stamp)
+    for port in [desk_port(1), switch_port(1)] { state.sockets.put(port, Socket { changed_by: 2 }) }
+  }).contains(as_requested)
+}
+
+test "an approval can't add another cable, or mark another port as changed" {
+  ends: List<(Port, Port?)> = each(
+    [(desk_port(3), switch_port(3)), (switch_port(3), desk_port(3))],
+    [(desk_port(3), none)],  // This alone would have request 3 rejected.
+  )
+  expect broken_by(state => {
+    desk.approve(edit state, 2, stamp)
+    for (port, far_end) in ends { state.sockets.put(port, Socket { far_end, changed_by: 2 }) }
+  }).contains(as_requested)
+}
+
+test "a join can't also join the ports that it frees" {
+  var before = building()
+  for n in [1, 2] { patch_in(edit before, desk_port(n), switch_port(n)) }
+  number = ask(edit before, :join, desk_port(1), switch_port(2))
+  expect broken_from(before, lead_role, state => {
+    desk.approve(edit state, number, stamp)
+    state.sockets.put(desk_port(2), Socket { far_end: switch_port(1), changed_by: number })
+    state.sockets.put(switch_port(1), Socket { far_end: desk_port(2), changed_by: number })
+  }).contains(as_requested)
+}
+
+test "a request isn't marked as applied unless its cable moves" {
+  expect broken_by(state => set_status(edit state, 2, :applied)).contains("is carried out")
+
+  var before = building()
+  patch_in(edit before, desk_port(1), switch_port(1))
+  pull = ask(edit before, :pull, desk_port(1), switch_port(1))
+  expect broken_from(before, lead_role, state => set_status(edit state, pull, :applied))
+    .contains("is carried out")
+}
+
+test "a request is outdated only if its ports have changed" {
+  expect broken_by(state => set_status(edit state, each(2, 3), :outdated))
+    .contains("is outdated only")
+  expect broken_by(state => set_status(edit state, 3, :rejected)) == ""
+}
