@@ -18,11 +18,30 @@ pub fn check_change(before: State, after: State, edit tx: Tx) {
 
   only_decided = requests.all_changes(before.requests, (_, was, now) => match (was, now) {
     (_, none) => false
-    (none, some(filed)) => filed.is_pending()
+    (none, some(filed)) => filed.is_pending() and filed.decided is none
     (some(filed), some(decided)) => is_lead and is_decision(filed, decided)
   })
 
   tx.guard_rule("a request changes only once, when a lead decides it", only_decided)
+
+  at_the_back = requests.all_changes(before.requests, (number, was, _) => {
+    was is not none or before.requests.size() < number <= requests.size()
+  })
+
+  tx.guard_rule("a new request goes to the back of the queue", at_the_back)
+
+  // Whether its ports have changed is judged against this record.
+  as_they_are = requests.all_changes(before.requests, (_, was, now) => {
+    not (was is none and now is some(filed) and after.ports_changed_since(filed))
+  })
+
+  tx.guard_rule("a new request records its ports as they are", as_they_are)
+
+  possible = requests.all_changes(before.requests, (_, was, now) => {
+    not (was is none and now is some(filed) and not can_be_made(after, filed.move))
+  })
+
+  tx.guard_rule("a new request's move can be made", possible)
 
   in_turn = requests.all_changes(before.requests, (number, _, now) => {
     now?.status != :applied or before.first_pending() == number
@@ -79,7 +98,17 @@ pub fn check_change(before: State, after: State, edit tx: Tx) {
 }
 
 fn is_decision(was: PatchRequest, now: PatchRequest) -> Bool {
-  was.is_pending() and now == PatchRequest { ..was, status: now.status, decided: now.decided }
+  was.is_pending()
+    and not now.is_pending()
+    and now.decided is not none
+    and now == PatchRequest { ..was, status: now.status, decided: now.decided }
+}
+
+fn can_be_made(state: State, move: Move) -> Bool {
+  move.from != move.to
+    and state.has_port(move.from)
+    and state.has_port(move.to)
+    and (move.action is :join or state.socket(move.from).far_end == move.to)
 }
 
 fn is_sound(state: State, port: Port) -> Bool {

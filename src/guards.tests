@@ -3,7 +3,7 @@
 import server/saved_state
 import ./desk
 import ./fixtures { ask, building, desk_port, patch_in, stamp, switch_port }
-import ./patch { Socket, Status }
+import ./patch { Action, Move, PatchRequest, Socket, Status }
 import ./state { Closet, Panel }
 import ./grid { Grid }
 
@@ -25,7 +25,10 @@ fn broken_from(before: State, role: Int, make_edit: fn(edit State)) -> Text {
 }
 
 fn set_status(edit state: State, number: Int, status: Status) {
-  expect state.requests.update(number, request => { request.status = status })
+  expect state.requests.update(number, request => {
+    request.status = status
+    request.decided = stamp
+  })
 }
 
 test "closets and panels are only added, and by a lead" {
@@ -46,6 +49,49 @@ test "a request changes only when a lead decides it" {
   expect broken_by(state => {
     _ = state.requests.update(2, request => { request.ticket = "T-2" })
   }).contains("only once")
+}
+
+// A request's page goes by `decided`, and the queue by `status`, so the two have to agree.
+test "a decision has both an outcome and who made it" {
+  expect broken_by(state => set_status(edit state, 2, :pending)).contains("only once")
+  expect broken_by(state => {
+    _ = state.requests.update(2, request => { request.status = :rejected })
+  }).contains("only once")
+}
+
+fn request_for(state: State, move: Move) -> PatchRequest {
+  (from_was, to_was) = (state.socket(move.from), state.socket(move.to))
+  PatchRequest { move, from_was, to_was, reason: "a desk move", ticket: "T-1", filed: stamp }
+}
+
+// Returns the rule that's broken by filing an edited copy of a fair request.
+fn broken_by_filing(number: Int = 4, make_edit: fn(edit PatchRequest)) -> Text {
+  broken_by(0, state => {
+    var request = request_for(state, Move { action: :pull, from: desk_port(1), to: switch_port(1) })
+    make_edit(edit request)
+    state.requests.insert(number, request)
+  })
+}
+
+test "a request is filed undecided, and at the back of the queue" {
+  expect broken_by_filing(_ => {}) == ""
+  expect broken_by_filing(request => { request.status = :rejected }).contains("only once")
+  expect broken_by_filing(request => { request.decided = stamp }).contains("only once")
+  expect broken_by_filing(each(0, 5), _ => {}).contains("back of the queue")
+}
+
+test "a request records what its ports hold as it's filed" {
+  expect broken_by_filing(request => { request.from_was = Socket {} }).contains("as they are")
+  expect broken_by_filing(request => { request.to_was.changed_by = 2 }).contains("as they are")
+}
+
+test "a request names two ports, and a pull names the ends of a cable" {
+  (action, to) =
+    each((Action.join, desk_port(1)), (Action.join, switch_port(4)), (Action.pull, switch_port(2)))
+  var before = building()
+  patch_in(edit before, desk_port(1), switch_port(1))
+  request = request_for(before, Move { action, from: desk_port(1), to })
+  expect broken_from(before, 0, state => state.requests.insert(2, request)).contains("can be made")
 }
 
 test "a request isn't applied out of turn, or after its ports have changed" {
