@@ -64,8 +64,20 @@ pub spec fn requests_are_sound(state: State) -> Bool {
   }
 }
 
+// A pull was filed against the cable that it names, and a join against ports that weren't joined.
+pub spec fn requests_ask_for_a_change(state: State) -> Bool {
+  every number: Int {
+    if state.requests.row(number) is some(request) {
+      (request.move.action is :pull) == (request.from_was.far_end == some(request.move.to))
+    }
+  }
+}
+
 pub spec fn is_sound(state: State) -> Bool {
-  cables_are_sound(state) and no_port_is_claimed_twice(state) and requests_are_sound(state)
+  cables_are_sound(state)
+    and no_port_is_claimed_twice(state)
+    and requests_are_sound(state)
+    and requests_ask_for_a_change(state)
 }
 
 pub proof fn a_new_desk_is_sound() { claim is_sound(State {}) }
@@ -74,7 +86,7 @@ pub proof fn a_new_desk_is_sound() { claim is_sound(State {}) }
 // haven't changed.
 pub spec fn applies_fairly(before: State, after: State) -> Bool {
   every number: Int {
-    if has_status(after, number, :applied) and not has_status(before, number, :applied) {
+    if is_newly(before, after, number, :applied) {
       has_status(before, number, :pending)
         and is_first(before, number)
         and is_current(before, number)
@@ -103,4 +115,38 @@ pub spec fn far_end_after(move: Move, port: Port, was: Port?) -> Port? {
   }
 
   was
+}
+
+pub spec fn is_newly(before: State, after: State, number: Int, status: Status) -> Bool {
+  has_status(after, number, status) and not has_status(before, number, status)
+}
+
+// A change that applies a request leaves every port in the building as that request says.
+pub spec fn carries_out_requests(before: State, after: State) -> Bool {
+  every number: Int, port: Port {
+    if is_newly(before, after, number, :applied) {
+      before.requests.row(number) is some(request)
+        and far_end(after, port) == far_end_after(request.move, port, far_end(before, port))
+    }
+  }
+}
+
+// A port's record changes only if its cable does, and then names a request that's just been
+// applied.
+pub spec fn moves_only_by_request(before: State, after: State) -> Bool {
+  every port: Port {
+    if socket_at(after, port) != socket_at(before, port) {
+      far_end(after, port) != far_end(before, port)
+        and socket_at(after, port).changed_by is some(number)
+        and is_newly(before, after, number, :applied)
+    }
+  }
+}
+
+pub spec fn outdates_fairly(before: State, after: State) -> Bool {
+  every number: Int {
+    if is_newly(before, after, number, :outdated) {
+      has_status(before, number, :pending) and not is_current(before, number)
+    }
+  }
 }

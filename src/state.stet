@@ -5,7 +5,10 @@ import server/store
 import ./grid { Grid }
 import ./guards
 import ./patch { PatchRequest, Port, Socket }
-import ./soundness { applies_fairly, has_status, is_first, is_sound, keeps_filing_order }
+import ./soundness {
+  applies_fairly, carries_out_requests, has_status, is_first, is_sound, keeps_filing_order,
+  moves_only_by_request, outdates_fairly,
+}
 
 // A technician's role is 0.
 pub const lead_role = 1
@@ -107,6 +110,9 @@ pub State is saved_state.Stored {
       proved require if is_sound(before) { is_sound(after) }
       proved require if is_sound(before) { applies_fairly(before, after) }
       proved require if is_sound(before) { keeps_filing_order(before, after) }
+      proved require if is_sound(before) { carries_out_requests(before, after) }
+      proved require if is_sound(before) { moves_only_by_request(before, after) }
+      proved require if is_sound(before) { outdates_fairly(before, after) }
     }
   }
 }
