@@ -1,6 +1,6 @@
 // What's proved of the stored data. These terms are only for claims, and call none of the code that
 // they judge.
-import ./patch { Move, Port, Socket, Status }
+import ./patch { Move, PatchRequest, Port, Socket, Status }
 import ./state { State }
 
 pub spec fn exists(state: State, port: Port) -> Bool {
@@ -73,11 +73,29 @@ pub spec fn requests_ask_for_a_change(state: State) -> Bool {
   }
 }
 
+// A record names only a request that has been applied, so the next one that's applied will differ.
+pub spec fn records_are_past(state: State) -> Bool {
+  (every port: Port { is_past(state, socket_at(state, port)) }) and every number: Int {
+    if state.requests.row(number) is some(request) {
+      is_past(state, request.from_was) and is_past(state, request.to_was)
+    }
+  }
+}
+
+spec fn is_past(state: State, socket: Socket) -> Bool {
+  if socket.changed_by is some(number) {
+    has_status(state, number, :applied)
+  } else {
+    socket.far_end is none
+  }
+}
+
 pub spec fn is_sound(state: State) -> Bool {
   cables_are_sound(state)
     and no_port_is_claimed_twice(state)
     and requests_are_sound(state)
     and requests_ask_for_a_change(state)
+    and records_are_past(state)
 }
 
 pub proof fn a_new_desk_is_sound() { claim is_sound(State {}) }
@@ -103,6 +121,37 @@ pub spec fn keeps_filing_order(before: State, after: State) -> Bool {
           or after.requests.row(other) is none
           or number < other)
     }
+  }
+}
+
+// A request starts out pending, with a true record of its ports. From then on it's never removed,
+// and only its decision is added.
+pub spec fn keeps_requests_as_filed(before: State, after: State) -> Bool {
+  every number: Int {
+    match (before.requests.row(number), after.requests.row(number)) {
+      (none, none) => true
+      (none, some(now)) => now.status is :pending and is_current(after, number)
+      (some(was), some(now)) => now
+        == PatchRequest { ..was, status: now.status, decided: now.decided }
+      (some(_), none) => false
+    }
+  }
+}
+
+// A pending request looks current after a change only if it did before, and neither of its ports
+// was touched. So a port can't be changed and changed back behind a request's back.
+pub spec fn hides_no_change(before: State, after: State) -> Bool {
+  every number: Int, port: Port {
+    if claims(before, number, port) and is_current(after, number) {
+      is_current(before, number) and socket_at(after, port) == socket_at(before, port)
+    }
+  }
+}
+
+// A panel keeps its grid, so a port's number always means the same row and column.
+pub spec fn keeps_panels(before: State, after: State) -> Bool {
+  every id: Text {
+    if before.panels.row(id) is some(panel) { after.panels.row(id) == some(panel) }
   }
 }
 

@@ -6,8 +6,8 @@ import ./grid { Grid }
 import ./guards
 import ./patch { PatchRequest, Port, Socket }
 import ./soundness {
-  applies_fairly, carries_out_requests, has_status, is_first, is_sound, keeps_filing_order,
-  moves_only_by_request, outdates_fairly,
+  applies_fairly, carries_out_requests, claims, has_status, is_first, is_sound, keeps_filing_order,
+  moves_only_by_request, outdates_fairly, hides_no_change, keeps_panels, keeps_requests_as_filed,
 }
 
 // A technician's role is 0.
@@ -79,6 +79,11 @@ pub fn State.socket(self, port: Port) -> Socket { @sockets.get(port) else Socket
 
 // Returns the number of the pending request that claims this port.
 pub fn State.claim_on(self, port: Port) -> Int? {
+  claim if result is some(number) { claims(self, number, port) }
+  claim if result is none {
+    every number: Int { not claims(self, number, port) }
+  }
+
   (number, _) = try @requests.find(it => it.claimed, port)
   number
 }
@@ -113,6 +118,9 @@ pub State is saved_state.Stored {
       proved require if is_sound(before) { carries_out_requests(before, after) }
       proved require if is_sound(before) { moves_only_by_request(before, after) }
       proved require if is_sound(before) { outdates_fairly(before, after) }
+      proved require if is_sound(before) { keeps_requests_as_filed(before, after) }
+      proved require if is_sound(before) { hides_no_change(before, after) }
+      proved require keeps_panels(before, after)
     }
   }
 }
