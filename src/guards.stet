@@ -1,6 +1,8 @@
 // The rules that each change has to pass before it's saved. They read only the rows that changed.
+// Each is also proved of every route, so none of them turns a fair request into a server error.
 import server/saved_state { Tx }
 import ./patch { Move, PatchRequest, Port }
+import ./soundness { is_sound }
 import ./state { State, lead_role }
 
 pub fn check_change(before: State, after: State, edit tx: Tx) {
@@ -11,10 +13,13 @@ pub fn check_change(before: State, after: State, edit tx: Tx) {
   // Cables rely on this, since their ports have to go on existing.
   only_added = closets.all_changes(before.closets, (_, was, _) => was is none and is_lead)
     and panels.all_changes(before.panels, (_, was, _) => was is none and is_lead)
-  tx.guard_rule("closets and panels are only ever added, and by a lead", only_added)
+  kept_only_added =
+    tx.keeps_rule("closets and panels are only ever added, and by a lead", only_added)
+  proved require kept_only_added
 
   in_closet = panels.all_new_values(before.panels, panel => panel.closet, id => closets.has(id))
-  tx.guard_rule("a panel is in a closet that exists", in_closet)
+  kept_in_closet = tx.keeps_rule("a panel is in a closet that exists", in_closet)
+  proved require kept_in_closet
 
   only_decided = requests.all_changes(before.requests, (_, was, now) => match (was, now) {
     (_, none) => false
@@ -22,32 +27,38 @@ pub fn check_change(before: State, after: State, edit tx: Tx) {
     (some(filed), some(decided)) => is_lead and is_decision(filed, decided)
   })
 
-  tx.guard_rule("a request changes only once, when a lead decides it", only_decided)
+  kept_only_decided =
+    tx.keeps_rule("a request changes only once, when a lead decides it", only_decided)
+  proved require kept_only_decided
 
   at_the_back = requests.all_changes(before.requests, (number, was, _) => {
     was is not none or before.requests.size() < number <= requests.size()
   })
 
-  tx.guard_rule("a new request goes to the back of the queue", at_the_back)
+  kept_at_the_back = tx.keeps_rule("a new request goes to the back of the queue", at_the_back)
+  proved require kept_at_the_back
 
   // Whether its ports have changed is judged against this record.
   as_they_are = requests.all_changes(before.requests, (_, was, now) => {
     not (was is none and now is some(filed) and after.ports_changed_since(filed))
   })
 
-  tx.guard_rule("a new request records its ports as they are", as_they_are)
+  kept_as_they_are = tx.keeps_rule("a new request records its ports as they are", as_they_are)
+  proved require kept_as_they_are
 
   possible = requests.all_changes(before.requests, (_, was, now) => {
     not (was is none and now is some(filed) and not can_be_made(after, filed.move))
   })
 
-  tx.guard_rule("a new request's move can be made", possible)
+  kept_possible = tx.keeps_rule("a new request's move can be made", possible)
+  proved require kept_possible
 
   in_turn = requests.all_changes(before.requests, (number, _, now) => {
     now?.status != :applied or before.first_pending() == number
   })
 
-  tx.guard_rule("only the first request in the queue is applied", in_turn)
+  kept_in_turn = tx.keeps_rule("only the first request in the queue is applied", in_turn)
+  proved require kept_in_turn
 
   up_to_date = requests.all_changes(before.requests, (_, _, now) => {
     not (now is some(request)
@@ -55,7 +66,8 @@ pub fn check_change(before: State, after: State, edit tx: Tx) {
       and before.ports_changed_since(request))
   })
 
-  tx.guard_rule("a request whose ports have changed isn't applied", up_to_date)
+  kept_up_to_date = tx.keeps_rule("a request whose ports have changed isn't applied", up_to_date)
+  proved require kept_up_to_date
 
   really_outdated = requests.all_changes(before.requests, (_, _, now) => {
     not (now is some(request)
@@ -63,7 +75,9 @@ pub fn check_change(before: State, after: State, edit tx: Tx) {
       and not before.ports_changed_since(request))
   })
 
-  tx.guard_rule("a request is outdated only if its ports have changed", really_outdated)
+  kept_really_outdated =
+    tx.keeps_rule("a request is outdated only if its ports have changed", really_outdated)
+  proved require kept_really_outdated
 
   by_approval = sockets.all_changes(before.sockets, (_, _, now) => {
     now?.changed_by is some(number)
@@ -71,10 +85,11 @@ pub fn check_change(before: State, after: State, edit tx: Tx) {
       and requests.get(number)?.status == :applied
   })
 
-  tx.guard_rule("the cabling changes only as a request is applied", by_approval)
+  kept_by_approval = tx.keeps_rule("the cabling changes only as a request is applied", by_approval)
+  proved require kept_by_approval
 
   ends_agree = sockets.all_changes(before.sockets, (port, _, _) => {
-    is_sound(after, port) and is_sound(after, before.socket(port).far_end else port)
+    ends_meet(after, port) and ends_meet(after, before.socket(port).far_end else port)
   })
 
   tx.guard_rule(
@@ -94,7 +109,14 @@ pub fn check_change(before: State, after: State, edit tx: Tx) {
     not (now is some(request) and request.status is :applied and not is_made(after, request.move))
   })
 
-  tx.guard_rule("a request that's applied is carried out", carried_out)
+  kept_carried_out = tx.keeps_rule("a request that's applied is carried out", carried_out)
+  proved require kept_carried_out
+
+  // These two hold only if the cabling was sound to begin with, as `State.rules` proves that it is.
+  if not tx.skips_proof {
+    proved require if is_sound(before) { ends_agree }
+    proved require if is_sound(before) { as_requested }
+  }
 }
 
 fn is_decision(was: PatchRequest, now: PatchRequest) -> Bool {
@@ -111,7 +133,7 @@ fn can_be_made(state: State, move: Move) -> Bool {
     and (move.action is :join or state.socket(move.from).far_end == move.to)
 }
 
-fn is_sound(state: State, port: Port) -> Bool {
+fn ends_meet(state: State, port: Port) -> Bool {
   far_end = state.socket(port).far_end else return true
   far_end != port and state.has_port(port) and state.socket(far_end).far_end == port
 }
