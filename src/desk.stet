@@ -43,8 +43,12 @@ pub fn file(edit state: State, move: Move, reason: Reason, ticket: Ticket, filed
   claim if succeeds {
     state.requests.row(result) is some(saved)
       and saved.move == move
+      and saved.reason == reason
+      and saved.ticket == ticket
+      and saved.filed == filed
       and saved.status is :pending
       and is_current(state, result)
+      and state.requests.differs_only_at((old state).requests, result)
   }
 
   if why_not(state, move) is some(refusal) { fail refusal }
@@ -82,6 +86,14 @@ pub fn approve(edit state: State, number: Int, decided: Stamp) {
     }
   }
 
+  // One that has to wait stays in the queue, and no other request is ever decided along with it.
+  claim if was_pending and is_current(old state, number) and not is_first(old state, number) {
+    fails and has_status(state, number, :pending)
+  }
+
+  claim state.requests.differs_only_at((old state).requests, number)
+  claim if succeeds { state.requests.row(number)?.decided == some(decided) }
+
   request = pending_request(state, number)
   if state.ports_changed_since(request) { return close(edit state, number, :outdated, decided) }
 
@@ -101,6 +113,14 @@ pub fn approve(edit state: State, number: Int, decided: Stamp) {
 }
 
 pub fn reject(edit state: State, number: Int, decided: Stamp) {
+  claim succeeds == has_status(old state, number, :pending)
+  claim if succeeds {
+    has_status(state, number, :rejected) and state.requests.row(number)?.decided == some(decided)
+  }
+
+  claim state.requests.differs_only_at((old state).requests, number)
+  claim identical(state.sockets, old state.sockets)
+
   _ = pending_request(state, number)
   close(edit state, number, :rejected, decided)
 }

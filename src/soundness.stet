@@ -192,6 +192,28 @@ pub spec fn moves_only_by_request(before: State, after: State) -> Bool {
   }
 }
 
+// The harm to avoid is that someone loses their connection, though nobody agreed to that. So a
+// cable that's pulled was on the record of the request that pulled it, which is what the lead is
+// shown. If that's a pull, it's the very cable that was named.
+pub spec fn pulls_no_cable_unawares(before: State, after: State) -> Bool {
+  every port: Port {
+    if far_end(before, port) is some(far) and far_end(after, port) != some(far) {
+      socket_at(after, port).changed_by is some(number)
+        and is_newly(before, after, number, :applied)
+        and before.requests.row(number) is some(request)
+        and (lists_cable(request, port, far) or lists_cable(request, far, port))
+    }
+  }
+}
+
+spec fn lists_cable(request: PatchRequest, near: Port, far: Port) -> Bool {
+  match request.move.action {
+    :pull => near == request.move.from and far == request.move.to
+    :join => (near == request.move.from and request.from_was.far_end == some(far))
+      or (near == request.move.to and request.to_was.far_end == some(far))
+  }
+}
+
 pub spec fn outdates_fairly(before: State, after: State) -> Bool {
   every number: Int {
     if is_newly(before, after, number, :outdated) {

@@ -7,7 +7,8 @@ import ./guards
 import ./patch { PatchRequest, Port, Socket }
 import ./soundness {
   applies_fairly, carries_out_requests, claims, has_status, is_first, is_sound, keeps_filing_order,
-  moves_only_by_request, outdates_fairly, hides_no_change, keeps_panels, keeps_requests_as_filed,
+  moves_only_by_request, outdates_fairly, pulls_no_cable_unawares, hides_no_change, keeps_panels,
+  keeps_requests_as_filed,
 }
 
 // A technician's role is 0.
@@ -117,6 +118,7 @@ pub State is saved_state.Stored {
       proved require if is_sound(before) { keeps_filing_order(before, after) }
       proved require if is_sound(before) { carries_out_requests(before, after) }
       proved require if is_sound(before) { moves_only_by_request(before, after) }
+      proved require if is_sound(before) { pulls_no_cable_unawares(before, after) }
       proved require if is_sound(before) { outdates_fairly(before, after) }
       proved require if is_sound(before) { keeps_requests_as_filed(before, after) }
       proved require if is_sound(before) { hides_no_change(before, after) }
