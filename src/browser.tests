@@ -62,7 +62,7 @@ fn only(found: [Element], what: Str) -> Element {
   element
 }
 
-// `page` is the last reply's document.
+// `page` is the last reply's document, which is empty after a download.
 pub data Tab { client: BrowserClient, reply: Reply, page: Element }
 
 pub fn open_tab(person: TestClient, path: Str) -> Tab {
@@ -72,7 +72,8 @@ pub fn open_tab(person: TestClient, path: Str) -> Tab {
 }
 
 fn Tab.show(edit self, take reply: Reply) {
-  @page = parse(reply.body)
+  is_download = reply.header_text.contains("content-disposition")
+  @page = parse(if is_download { "" } else { reply.body })
   @reply = reply
 }
 

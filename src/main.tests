@@ -318,7 +318,10 @@ test "an open page is told of each request that's filed or decided, and of nothi
 fn sheet_of(client: TestClient, site: Site) -> List<Text> {
   reply = client.get("{site.closet}/cabling.csv")
   expect reply.header("content-disposition").starts_with("attachment")
-  csv.rows(reply.body.trim_prefix("\u{feff}"), ',')[1..].map(cells => cells.join("|"))
+  rows = csv.rows(reply.body.trim_prefix("\u{feff}"), ',').map(cells => cells.join("|"))
+  expect rows[0]
+    == "Closet|Panel|Port|Row|Column|Far closet|Far panel|Far port|Far row|Far column|Request|Ticket"
+  copy rows[1..]
 }
 
 test "a closet's sheet lists each of its cables once, and none that's pending or pulled"

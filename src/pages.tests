@@ -1,5 +1,6 @@
 // These scenes use the desk as a person does, by the links and forms on its pages.
-import server/scenarios { anonymous }
+import csv
+import server/scenarios { anonymous, wait }
 import ./browser { Tab, open_tab }
 import ./main { with_server }
 
@@ -146,7 +147,7 @@ test "a lead adds people, shuts one out and lets them back in" {
     lee.press("Add person", [("Name", "max"), ("First password", "max password"), ("Lead", "yes")])
 
     lee.press("Shut out", row: "ann")
-    expect lee.page.all("tr")[1..].map(row => row.texts("td").join("|"))
+    expect table_on(lee)[1..]
       == ["lee|Lead|Shut out", "ann|Technician|Let back in", "max|Lead|Shut out"]
     expect sign_in("ann", "ann password").says("A lead has shut this account out.")
 
@@ -171,5 +172,203 @@ test "a person changes their password, and signs out" {
 
     expect sign_in("lee", "lee password").says("That name or password is wrong.")
     expect sign_in("lee", "8 chars!").heading() == "Closets"
+  })
+}
+
+// Returns each row of the page's table, with its cells joined by |.
+fn table_on(tab: Tab) -> List<Text> { tab.page.all("tr").map(row => row.texts("th td").join("|")) }
+
+fn add_technician(edit lead: Tab, name: Str) -> Tab {
+  lead.visit("/people")
+  lead.press("Add person", [("Name", name), ("First password", "a first password")])
+  sign_in(name, "a first password")
+}
+
+test "a request's page lists the cables that approving it pulls, and it pulls just those" {
+  with_server(() => {
+    var lee = lead_in_building()
+    var ann = add_technician(edit lee, "ann")
+    patch_in(edit lee, "North / Desks / 1", "North / Switch", "5")
+    patch_in(edit lee, "North / Desks / 2", "South / Switch", "6")
+    patch_in(edit lee, "North / Desks / 3", "South / Switch", "7")
+    request_join(edit ann, "North / Desks / 1", "South / Switch", "6")
+    wait(5m)
+
+    lee.follow("Queue")
+    lee.follow("request 4")
+    expect lee.page.texts("b") == ["Join North / Desks / port 1 to South / Switch / port 6"]
+    details = [
+      "Ticket",
+      "T-7",
+      "Reason",
+      "a <new> hire",
+      "Filed by",
+      "ann, 2027-03-01 09:00 UTC",
+      "When filed",
+      "North / Desks / port 1 was cabled to North / Switch / port 5.",
+      "South / Switch / port 6 was cabled to North / Desks / port 2.",
+    ].join("|")
+    expect lee.page.texts("dt dd").join("|") == "Status|Pending|{details}"
+    expect lee.says("Approving it pulls any cable that's listed above.")
+
+    lee.press("Approve")
+    expect lee.page.texts("dt dd").join("|") == "Status|Approved and applied|{details}"
+    expect lee.says("Decided by lee, 2027-03-01 09:05 UTC.") and lee.says("The queue is empty.")
+    expect lee.page.texts("button") == ["Sign out"]
+    expect ports_in_use(edit lee, "North / Switch").is_empty()
+    expect ports_in_use(edit lee, "North / Desks")
+      == ["Port 1: cabled to South / Switch / port 6", "Port 3: cabled to South / Switch / port 7"]
+  })
+}
+
+test "the queue, the history and each request's page say where a request stands" {
+  with_server(() => {
+    var tab = lead_in_building()
+    patch_in(edit tab, "North / Desks / 1", "North / Switch", "5")
+    request_join(edit tab, "North / Desks / 1", "North / Switch", "6")
+    request_join(edit tab, "North / Desks / 2", "North / Switch", "7")
+    request_join(edit tab, "North / Desks / 3", "North / Switch", "5")
+    expect tab.page.texts("dd")[4..] == [
+      "North / Desks / port 3 had no cable.",
+      "North / Switch / port 5 was cabled to North / Desks / port 1.",
+    ]
+    expect tab.page.all("button").filter(it => it.has("disabled")).map(it => it.words())
+      == ["Approve"]
+    expect tab.says("once the requests before it are decided, starting with request 2.")
+
+    tab.follow("request 2")
+    tab.press("Approve")
+    expect tab.says("Next in the queue is request 3.")
+    tab.follow("Queue")
+    expect table_on(tab) == [
+      "Request|Move|Ticket|Filed by|Status",
+      "request 3|Join North / Desks / port 2 to North / Switch / port 7|T-7|lee, 2027-03-01 09:00 UTC|Pending",
+      "request 4|Join North / Desks / port 3 to North / Switch / port 5|T-7|lee, 2027-03-01 09:00 UTC|Pending, but its ports have changed",
+    ]
+
+    // Its ports have changed, so it needn't wait for request 3. Its page still has them as they
+    // were.
+    tab.follow("request 4")
+    expect tab.says("North / Switch / port 5 was cabled to North / Desks / port 1.")
+    tab.press("Approve")
+    tab.follow("History")
+    expect tab.page.all("tr")[1..].map(row => "{row.texts("td")[0]}: {row.texts("td")[4]}") == [
+      "request 4: Rejected, because its ports changed after it was filed",
+      "request 3: Pending",
+      "request 2: Approved and applied",
+      "request 1: Approved and applied",
+    ]
+  })
+}
+
+test "a port's page names its far end, and has no forms while it's claimed" {
+  with_server(() => {
+    var tab = lead_in_building()
+    patch_in(edit tab, "North / Desks / 4", "South / Switch", "7")
+    go_to(edit tab, "North / Desks / 4")
+    expect tab.says("Row 2, column 1 of its panel. Cabled to South / Switch / port 7.")
+    expect tab.page.texts("button") == ["Sign out", "Request join", "Request pull"]
+
+    tab.press("Request pull", [("Ticket", "T-8"), ("Reason", "a leaver")])
+    go_to(edit tab, "South / Switch / 7")
+    expect tab.says("It's claimed by request 2") and tab.page.texts("button") == ["Sign out"]
+    tab.follow("its panel")
+    expect tab.heading() == "Switch" and tab.says("In South")
+  })
+}
+
+test "the legend names each shade that the grid uses, and no two are styled alike" {
+  with_server(() => {
+    var tab = lead_in_building()
+    patch_in(edit tab, "North / Desks / 2", "South / Switch", "1")
+    request_join(edit tab, "North / Desks / 3", "South / Switch", "2")
+    go_to(edit tab, "North / Desks")
+    shades = tab.page.one("table").all("a")[..3].map(it => it.attribute("class"))
+    expect tab.page.texts("span") == ["Free", "Cabled", "Claimed by a pending request"]
+    expect tab.page.all("span").map(it => it.attribute("class")) == shades
+
+    style = tab.page.one("style").text
+    looks =
+      shades.filter_map(shade => style.cut_text(".{shade} \{").1.map(it => copy it.cut('}').0))
+    expect Set.of(looks).size == 3
+  })
+}
+
+test "a closet's link downloads its sheet, and each cell is under its own heading" {
+  with_server(() => {
+    var tab = lead_in_building()
+    patch_in(edit tab, "North / Desks / 3", "North / Switch", "1")
+    go_to(edit tab, "North / Desks / 3")
+    tab.press("Request join", [
+      ("Panel", "South / Switch"),
+      ("Port", "8"),
+      ("Ticket", "007"),
+      ("Reason", "a move"),
+    ])
+    tab.press("Approve")
+    go_to(edit tab, "North")
+    tab.follow("Download its cabling (CSV)")
+    expect tab.reply.header("content-disposition").contains("North cabling.csv")
+
+    [headings, cells] = csv.rows(tab.reply.body.trim_prefix("\u{feff}"), ',') else {
+      panic("the closet has one cable")
+    }
+
+    expect List.filled_by(cells.size, i => "{headings[i]}={cells[i]}") == [
+      "Closet=North", "Panel=Desks", "Port=3", "Row=1", "Column=3",
+      "Far closet=South", "Far panel=Switch", "Far port=8", "Far row=2", "Far column=4",
+      "Request=2", "Ticket='007",
+    ]
+  })
+}
+
+// The heading of the page that a link should lead to, or none if its words don't say.
+table heading_for(link: Str) -> Str? {
+  "its panel"                   => none
+  "Manage who can use the desk" => "People"
+  else                          => link
+}
+
+test "every link that a person can reach leads to what it names, and no name is taken for markup" {
+  with_server(() => {
+    var lee = lead_in_building()
+    odd = `<i>'"&amp;`
+    ann = add_technician(edit lee, "ann")
+    lee.follow("Closets")
+    lee.press("Add closet", [("Name", odd)])
+    lee.press("Add panel", [("Name", odd), ("Rows", "1"), ("Columns", "2")])
+    patch_in(edit lee, "{odd} / {odd} / 2", "North / Switch", "5")
+    go_to(edit lee, "South / Desks / 4")
+    lee.press("Request join", [
+      ("Panel", "{odd} / {odd}"),
+      ("Port", "2"),
+      ("Ticket", odd),
+      ("Reason", odd),
+    ])
+
+    is_lead = each(true, false)
+    var tab = if is_lead { lee } else { ann }
+    var paths: List<Text> = ["/"], done = 0
+    while done < paths.size {
+      tab.visit(paths[done])
+      done += 1
+      expect tab.page.all("i").is_empty()
+      for link in copy tab.page.all("a") {
+        (path, words) = (link.attribute("href"), link.words())
+        tab.visit(path)
+        expect tab.reply.status() == 200
+        if path.ends_with(".csv") { continue }
+
+        paths.push_unique(path)
+        if words.to_int() is some(number) {
+          expect tab.heading().ends_with(" / port {number}")
+        } else if heading_for(words) is some(heading) {
+          expect tab.heading().equals_no_case_ascii(heading)
+        }
+      }
+    }
+
+    // 4 from the menu, 3 closets, 5 panels, 30 ports and 2 requests, and a lead's list of people.
+    expect paths.size == if is_lead { 45 } else { 44 }
   })
 }
