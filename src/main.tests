@@ -5,6 +5,7 @@ import tasks
 import server/access_test { Customer }
 import server/request_search
 import server/scenarios { Reply, TestClient, anonymous, as_user, kill, start }
+import ./browser { open_tab }
 
 pub fn with_server(scene: fn()) {
   scenarios.run(main, settings: ["LEAD_NAME=lee", "LEAD_PASSWORD=lee password"], scene)
@@ -420,11 +421,32 @@ test "one lead remains, even if two shut each other out at once" with scenarios 
   })
 }
 
+// For each request that it tries, the access test makes afresh any panel that the set-up made. A
+// new panel has no cable to pull, so each team's switch is there before the set-up starts.
+fn with_switches(scene: fn()) {
+  with_server(() => {
+    lee = log_in("lee")
+    closet = created(lee.post("/closets", "name=Core", :form))
+    for name in access_test.names {
+      _ = created(lee.post("{closet}/panels", "name={name}&rows=2&columns=3", :form))
+    }
+
+    scene()
+  })
+}
+
+fn core_switch(client: TestClient, name: Str) -> Text {
+  var tab = open_tab(client, "/")
+  tab.follow("Core")
+  tab.follow(name)
+  tab.client.path
+}
+
 // Everyone at the desk shares all of its data, so a "customer" here is a lead and a technician. The
 // next two tests find each route by themselves.
 fn set_up_team(name: Str) -> Customer {
   lead = add_person(log_in("lee"), "{name}-lead", is_lead: true)
-  site = add_site(lead, name)
+  site = Site { ..add_site(lead, name), switch: core_switch(lead, name) }
   passwords = "current={name}+password&password={name}+password"
   technician = as_user(name).with_login(add_person(lead, name).post("/password", passwords, :form))
   leaver = add_person(lead, "{name}-leaver")
@@ -451,9 +473,9 @@ fn set_up_team(name: Str) -> Customer {
 
 test "each route refuses those who may not use it" with scenarios {
   set_time_limit(5m)
-  access_test.run(with_server, set_up_team, [:shared("/*")])
+  access_test.run(with_switches, set_up_team, [:shared("/*")])
 }
 
 test "no sequence of requests breaks a rule" (seed: request_search.Seed) with scenarios {
-  request_search.run(with_server, seed, set_up_team)
+  request_search.run(with_switches, seed, set_up_team)
 }
