@@ -298,11 +298,13 @@ test "an open page is told of each request that's filed or decided, and of nothi
       expect page.contains(`<div id="live">`) and page.contains(`<script src="/live.js">`)
     }
 
-    expect lee.get("/live.js").contains(`new EventSource("/changes")`)
+    script = lee.get("/live.js")
+    expect script.contains(`new EventSource("/changes")`)
     expect anonymous().get("/changes").status() == 401
 
     changes = log_in("lee").stream("/changes")
-    expect changes.read_for(2s).size == 1
+    [greeting] = changes.read_for(2s) else panic("a stream opens with one event")
+    expect script.contains("addEventListener(\"{greeting.header("event")}\", refresh)")
     for (number, verb) in [(1, "approve"), (2, "reject")] {
       _ = created(site.ask(lee, "join", number, number))
       expect changes.read_for(2s).size == 1
