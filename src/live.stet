@@ -23,7 +23,11 @@ pub fn region(content: Html) -> Html {
 }
 
 fn watch(caller: SignedIn<Text>, edit out: http.Stream, request: Request) {
-  updates.notify_on_change(request, caller.id, edit out, () => some(revision(database.state())))
+  updates.notify_on_change(request, caller.id, edit out, () => {
+    // The library would end a shut-out caller's stream too, but only at its next periodic check.
+    member = try database.members().get(caller.id)
+    if member.disabled { none } else { revision(database.state()) }
+  })
 }
 
 // This rises by one as a request is filed, and by one more as it's decided.

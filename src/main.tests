@@ -4,7 +4,10 @@ import html
 import tasks
 import server/access_test { Customer }
 import server/request_search
-import server/scenarios { Reply, TestClient, anonymous, as_user, kill, start }
+import server/scenarios {
+  Reply, TestClient, anonymous, as_user, checkpoint, count_writes_containing, kill, start,
+}
+import server/two_worlds
 import ./browser { open_tab }
 
 pub fn with_server(scene: fn()) {
@@ -420,6 +423,56 @@ test "one lead remains, even if two shut each other out at once" with scenarios 
       () => tasks.map_index(2, i => leads[i].post(others[i], "access=shut", :form)),
     )
     expect leads.count(lead => lead.get("/people").status() == 200) == 1
+  })
+}
+
+test "someone who is shut out hears no more on a page that they had open" with scenarios {
+  with_server(() => {
+    lee = log_in("lee")
+    (ann, site) = (add_person(lee, "ann"), add_site(lee))
+    changes = ann.stream("/changes")
+    expect changes.read_for(2s).size == 1
+
+    _ = created(lee.post(access_address(lee, "ann"), "access=shut", :form))
+    _ = created(site.ask(lee, "join", 1, 1))
+    expect changes.wait_for_close(1m) is not none
+    expect changes.read_for(2s).is_empty()
+  })
+}
+
+test "a stranger, or someone who is shut out, can't tell what the desk holds" with scenarios {
+  two_worlds.run(with_server, worlds => {
+    lee = log_in("lee")
+    (ann, site) = (add_person(lee, "ann"), add_site(lee))
+    _ = created(lee.post(access_address(lee, "ann"), "access=shut", :form))
+    _ = worlds.secretly(owner: lee, outsiders: [ann, anonymous()], () => {
+      _ = add_site(lee, "South")
+      _ = created(site.ask(lee, "join", 1, 1))
+      expect decide(lee, "approve", 1) == 303
+      site.ask(lee, "pull", 1, 1)
+    })
+
+    worlds.also_get(["/requests/1", "/requests/2", "{site.desks}/ports/1"])
+  })
+}
+
+test "a password is never saved, logged or sent back" with scenarios {
+  with_server(() => {
+    since = checkpoint()
+    lee = log_in("lee")
+    replies = [
+      lee.post("/people", "name=ann&password=vq7xkelp-1", :form),
+      lee.post("/people", "name=ann&password=vq7xkelp-2", :form),
+      anonymous().post("/login", "name=ann&password=vq7xkelp-3", :form),
+      anonymous().post("/login", "name=ann&password=vq7xkelp-1", :form),
+      lee.post("/password", "current=vq7xkelp-4&password=vq7xkelp-5", :form),
+      lee.get("/people"),
+      lee.post("/password", "current=lee+password&password=vq7xkelp-6", :form),
+    ]
+    expect replies.map(it => it.status()) == [303, 409, 401, 303, 403, 200, 303]
+    expect not replies.any(it => it.contains("vq7xkelp"))
+    expect count_writes_containing("ann") > 0 and count_writes_containing("vq7xkelp") == 0
+    expect since.was_logged("POST /password") and not since.was_logged("vq7xkelp")
   })
 }
 
