@@ -24,5 +24,5 @@
 - A closet's name is unique, and so is a panel's within its closet, ignoring case. Names and tickets have at most 80 characters, and reasons 2,000. None may be blank.
 - A closet's sheet has one row for each cable with an end in that closet, with the request and ticket that put it there. Free ports and pending requests aren't on it. A cell that a spreadsheet would run or convert begins with a '.
 - A lead chooses a person's first password, and so can sign in as them until they change it. Someone who forgets theirs needs a new account.
-- A lead can shut out anyone but themselves, and let them back in. Their pending requests stay in the queue.
+- A lead can shut out anyone but themselves, and let them back in. Their open pages stop refreshing at once, and their pending requests stay in the queue.
 - Times are shown in UTC.

@@ -25,23 +25,33 @@ Open http://127.0.0.1:8080 and sign in as that lead.
 
 For every route, starting from an empty desk:
 - No two pending requests claim the same port.
-- A request is applied only if none that was filed earlier is still pending, and its ports' records are as they were when it was filed.
+- A request is applied only if none that was filed earlier is still pending, and neither of its ports has changed since it was filed, even if it changed back.
+- A request is rejected for its changed ports only if they have changed.
+- The cabling changes only as a request is applied, and then just as it says: the cables in its two ports go, and a join adds its own.
+- A cable is pulled only if the request that pulls it recorded that cable when it was filed. A pull removes only the cable that it names.
 - Each port holds at most one cable, and every cable joins two different ports that exist.
+- Only a lead decides a request, or adds a closet or a panel.
+- A request is never removed, and changes only once, when it's decided. A closet or a panel never changes.
 
-For the functions that file a request, approve one and number the ports:
-- Filing is refused only if the request doesn't name two different ports that exist, one of them is claimed, or there's nothing to do.
+For the functions that file a request, decide one and number the ports:
+- Filing is refused only if the request doesn't name two different ports that exist, one of them is claimed, or there's nothing to do. Otherwise it's saved with the move, reason and ticket that were given.
 - Approving a pending request whose ports have changed rejects it, and moves no cable.
-- Otherwise, approving the first in the queue applies it. That removes just the cables in its two ports, and a join adds just its own.
+- Otherwise, approving the first in the queue applies it, and approving a later one is refused.
+- Any pending request can be rejected, and that moves no cable. No decision changes another request.
 - A port's number and its row and column convert into each other exactly, on a grid of any allowed size.
 
-The proofs take the store's word for how it keeps rows.
+**Where the proofs stop.** They take the libraries' word for how rows are kept, and for who is signed in with what role. Apart from the port numbers, they don't rule out a panic, which fails that call and saves nothing. They begin after a form has been read, and end before a page is drawn. So it's only tested that a button or a form asks for what it says, and that the lead is shown the cables that a request recorded.
 
-**Checked on every change, before it's saved:** only a lead decides a request or adds a closet or a panel, and the cabling changes only as a request is applied.
+**Also checked on every change, before it's saved:** the rules on claims, order, cabling and leads, for the rows that changed. Tests break each check in src/guards.stet on purpose, and it's proved that no route does.
 
-**Only tested:** signing in, reading the forms, what the pages and the sheet show, the events that tell a page to refresh, and surviving a crash.
+**Only tested:**
+- The pages and the sheet: what they show, where each link leads, and what each form sends. The tests press the pages' own buttons.
+- Signing in, adding people and shutting them out. A stranger, or someone who is shut out, can't tell what the desk holds. A password is saved only as a hash.
+- Refreshing an open page. test/live.py runs src/live.js against the built server, with a stand-in for the browser. It's skipped unless `nodejs` is installed.
+- Several people acting at once, and surviving a crash.
 
-**Not tested:** src/live.js, which refreshes an open page on those events, and how the pages look. Neither has been tried in a browser.
+**Not tested:** how the pages look. Nothing has been tried in a real browser.
 
 ## The code
 
-Start with src/desk.stet, which files and decides requests. src/state.stet has the stored data, src/guards.stet the checks on each change, and src/soundness.stet the terms that the proofs use. Most of the other files each serve a page or two.
+Start with src/desk.stet, which files and decides requests. src/state.stet has the stored data, src/guards.stet the checks on each change, and src/soundness.stet the terms that the proofs use. Most of the other files each serve a page or two. src/pages.tests uses those pages through the small browser in src/browser.tests.

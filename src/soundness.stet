@@ -214,6 +214,7 @@ spec fn lists_cable(request: PatchRequest, near: Port, far: Port) -> Bool {
   }
 }
 
+// A request is rejected for its changed ports only if they have changed.
 pub spec fn outdates_fairly(before: State, after: State) -> Bool {
   every number: Int {
     if is_newly(before, after, number, :outdated) {

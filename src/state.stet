@@ -6,9 +6,9 @@ import ./grid { Grid }
 import ./guards
 import ./patch { PatchRequest, Port, Socket }
 import ./soundness {
-  applies_fairly, carries_out_requests, claims, has_status, is_first, is_sound, keeps_filing_order,
-  moves_only_by_request, outdates_fairly, pulls_no_cable_unawares, hides_no_change, keeps_panels,
-  keeps_requests_as_filed,
+  applies_fairly, carries_out_requests, claims, has_status, hides_no_change, is_first, is_sound,
+  keeps_filing_order, keeps_panels, keeps_requests_as_filed, moves_only_by_request, outdates_fairly,
+  pulls_no_cable_unawares,
 }
 
 // A technician's role is 0.
