@@ -355,6 +355,20 @@ test "a closet's sheet lists each of its cables once, and none that's pending or
   })
 }
 
+test "a name or a ticket that a spreadsheet would take for a date or a time is marked as text"
+    with scenarios {
+  with_server(() => {
+    lee = log_in("lee")
+    closet = created(lee.post("/closets", "name=2+P", :form))
+    panel = created(lee.post("{closet}/panels", "name=MAR12&rows=1&columns=2", :form))
+    to = "to_panel={panel.trim_prefix("/panels/")}&to_port=2"
+    _ = created(lee.post("{panel}/ports/1", "action=join&{to}&ticket=DEC-2041&reason=new", :form))
+    expect decide(lee, "approve", 1) == 303
+    expect sheet_of(lee, Site { closet, desks: panel, switch: panel })
+      == ["'2 P|'MAR12|1|1|1|'2 P|'MAR12|2|1|2|1|'DEC-2041"]
+  })
+}
+
 test "a technician files requests, and only a lead decides them" with scenarios {
   with_server(() => {
     lee = log_in("lee")
