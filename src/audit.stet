@@ -11,10 +11,21 @@ pub fn add_routes(edit router: http.Router<Text>) {
   router.read("GET /closets/:id/cabling.csv", download)
 }
 
-const headings: List<Text> = [
-  "Closet", "Panel", "Port", "Row", "Column",
-  "Far closet", "Far panel", "Far port", "Far row", "Far column",
-  "Request", "Ticket",
+// What people typed is :codes, so that a spreadsheet can't turn a panel named 3-4, or the ticket
+// 007 or DEC-2041, into a number or a date.
+const columns: List<(Text, csv.ColumnFormat)> = [
+  ("Closet", :codes),
+  ("Panel", :codes),
+  ("Port", :general),
+  ("Row", :general),
+  ("Column", :general),
+  ("Far closet", :codes),
+  ("Far panel", :codes),
+  ("Far port", :general),
+  ("Far row", :general),
+  ("Far column", :general),
+  ("Request", :general),
+  ("Ticket", :codes),
 ]
 
 fn download(_: SignedIn<Text>, request: Request, id: Str) -> Response {
@@ -26,9 +37,8 @@ fn download(_: SignedIn<Text>, request: Request, id: Str) -> Response {
 
 // Each cable that has an end in the closet gets one row, in order of panel name and port number.
 fn cabling(state: State, closet_id: Str) -> csv.Writer {
-  // As :words, a panel named 3-4 or a ticket 007 isn't turned into a date or a number.
-  var sheet = csv.Writer.for_people(',', List.filled(headings.size, csv.ColumnFormat.words))
-  sheet.write_row(headings)
+  var sheet = csv.Writer.for_people(',', columns.map(((_, format)) => format))
+  sheet.write_row(columns.map(((heading, _)) => copy heading))
 
   var far_ends_listed = Set<Port>()
   for (panel_id, panel) in state.panels_in(closet_id) {

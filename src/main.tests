@@ -348,10 +348,10 @@ test "a closet's sheet lists each of its cables once, and none that's pending or
 
     // The ' keeps a spreadsheet from running the name as a formula.
     expect sheet_of(lee, north) == [
-      `North|Desks|1|1|1|'=South, "B/2"|Switch|4|2|1|2|T-7`,
-      "North|Desks|5|2|2|North|Switch|3|1|3|1|T-7",
+      `North|Desks|1|1|1|'=South, "B/2"|Switch|4|2|1|2|'T-7`,
+      "North|Desks|5|2|2|North|Switch|3|1|3|1|'T-7",
     ]
-    expect sheet_of(lee, south) == [`'=South, "B/2"|Switch|4|2|1|North|Desks|1|1|1|2|T-7`]
+    expect sheet_of(lee, south) == [`'=South, "B/2"|Switch|4|2|1|North|Desks|1|1|1|2|'T-7`]
   })
 }
 
