@@ -1,7 +1,7 @@
 // These scenes use the desk as a person does, by the links and forms on its pages.
 import csv
 import server/scenarios { anonymous, wait }
-import ./browser { Tab, open_tab }
+import ./browser { Element, Tab, open_tab }
 import ./main { with_server }
 
 with scenarios
@@ -113,6 +113,29 @@ test "a refused form can be corrected and sent again, with the rest as it was ty
     tab.press("Request join", [("Port", "6")])
     expect tab.says("Join North / Desks / port 1 to South / Desks / port 6")
     expect tab.page.texts("dd")[1..3] == ["T-7", "a <new> hire"]
+  })
+}
+
+// Returns the page's forms that have a ticket or a reason filled in.
+fn filled_in_forms(tab: Tab) -> List<Element> {
+  tab.page.all("form").filter(form => value_in(form, "ticket") + value_in(form, "reason") != "")
+}
+
+fn value_in(form: Element, name: Str) -> Text {
+  form.all("input").first_where(it => it.attribute("name") == name)?.attribute("value") else ""
+}
+
+test "a pull that comes too late isn't handed back as a join" {
+  with_server(() => {
+    var lee = lead_in_building()
+    var ann = add_technician(edit lee, "ann")
+    patch_in(edit lee, "North / Desks / 1", "North / Switch", "5")
+    go_to(edit ann, "North / Desks / 1")
+    patch_in(edit lee, "North / Desks / 2", "North / Switch", "5")
+
+    ann.press("Request pull", [("Ticket", "T-8"), ("Reason", "a leaver")])
+    expect ann.says("Not filed. No cable joins those ports now.")
+    expect filled_in_forms(ann).is_empty()
   })
 }
 
