@@ -139,6 +139,35 @@ test "a pull that comes too late isn't handed back as a join" {
   })
 }
 
+test "whatever happens while a port's page is open, only the refused move comes back filled in" {
+  with_server(() => {
+    var lee = lead_in_building()
+    patch_in(edit lee, "North / Desks / 1", "North / Switch", "5")
+    go_to(edit lee, "North / Desks / 1")
+    var waiting = copy lee
+
+    // Another request claims or changes this port, its far end, the port to join, or none of them.
+    (desk, switch) = each((1, 6), (1, 7), (2, 5), (2, 6), (2, 7))
+    request_join(edit lee, "North / Desks / {desk}", "North / Switch", "{switch}")
+    if each(false, true) { lee.press("Approve") }
+
+    (action, to_port) = each(("join", "6"), ("pull", "5"))
+    var typed: List<(Str, Str)> = [("Ticket", "T-8"), ("Reason", "a move")]
+    if action == "join" {
+      typed.extend([("Panel", "North / Switch"), ("Port", to_port)])
+    }
+
+    waiting.press("Request {action}", typed)
+
+    can_ask_again = waiting.page.texts("button").has("Request {action}")
+      and (action == "join" or waiting.says("Cabled to North / Switch / port 5."))
+    expected: List<Text> = if can_ask_again { ["{action}|{to_port}|T-8|a move"] } else { [] }
+    names = ["action", "to_port", "ticket", "reason"]
+    expect filled_in_forms(waiting).map(form => names.map(it => value_in(form, it)).join("|"))
+      == expected
+  })
+}
+
 test "the forms allow the longest texts and the largest panel" {
   with_server(() => {
     var tab = sign_in("lee", "lee password")
