@@ -16,6 +16,7 @@
 ## Other rules
 - Everyone who is signed in sees every closet, request and sheet, and may file a request. A lead may approve their own.
 - A pull names both ends of its cable, and claims both. It's refused if no cable joins them, and a join is refused if one already does.
+- If a request is refused for the state of its ports, what was typed comes back only in a form that would ask for the same move.
 - A cable may join ports on one panel, or in different closets.
 - Approving a request whose ports have changed rejects it even if it isn't first in the queue. Until it's decided, it keeps its claims.
 - A decision is final. Requests, closets and panels are never edited or removed, and cabling that's already in place is recorded by filing requests.

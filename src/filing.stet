@@ -23,6 +23,8 @@ data Filing is http.Form {
   ticket: Ticket,
 }
 
+fn Filing.to(self) -> Port { Port { panel: @to_panel, number: @to_port } }
+
 fn show(_: SignedIn<Text>, request: Request, id: Str, number: Int) -> Response {
   database.read(request, state => port_page(state, existing_port(state, id, number), 200, "", none))
 }
@@ -30,12 +32,7 @@ fn show(_: SignedIn<Text>, request: Request, id: Str, number: Int) -> Response {
 fn file(caller: SignedIn<Text>, request: Request, id: Str, number: Int, form: Filing) -> Response {
   database.write(request, caller, (state, tx) => {
     from = existing_port(state, id, number)
-    move = Move {
-      action: form.action,
-      from,
-      to: Port { panel: form.to_panel, number: form.to_port },
-    }
-
+    move = Move { action: form.action, from, to: form.to() }
     filed = desk.file(
       edit state,
       move,
@@ -68,6 +65,7 @@ fn explain(state: State, refusal: CannotFile) -> (u16, Text) {
 }
 
 // `refused` is a form that was just refused, which is shown again so that it needn't be retyped.
+// It fills in only a form that would ask for the same move.
 fn port_page(state: State, port: Port, status: u16, notice: Html, refused: Filing?) -> Response {
   position = state.panel_of(port).grid.position_of(port.number)
   far_end = state.socket(port).far_end
@@ -81,8 +79,11 @@ fn port_page(state: State, port: Port, status: u16, notice: Html, refused: Filin
   if state.claim_on(port) is some(number) {
     forms.push("<p>It's claimed by {request_link(number)}, until that's decided.</p>")
   } else {
-    forms.push(join_form(state, port, refused))
-    if far_end is some(far) { forms.push(pull_form(port, far, refused)) }
+    forms.push(join_form(state, port, if refused?.action == :join { refused } else { none }))
+    if far_end is some(far) {
+      is_same_pull = refused is some(form) and form.action is :pull and form.to() == far
+      forms.push(pull_form(port, far, if is_same_pull { refused } else { none }))
+    }
   }
 
   content: Html = """
