@@ -249,22 +249,41 @@ test "whatever fails, an approval is saved whole or not at all" with scenarios {
   })
 }
 
+// Files this many requests, and returns the address of the queue's second page.
+fn file_many(lead: TestClient, count: Int) -> Text {
+  closet = created(lead.post("/closets", "name=North", :form))
+  desks = created(lead.post("{closet}/panels", "name=Desks&rows=2&columns=60", :form))
+  switch = created(lead.post("{closet}/panels", "name=Switch&rows=2&columns=60", :form))
+  site = Site { closet, desks, switch }
+  for n in 1..=count { _ = created(site.ask(lead, "join", n, n)) }
+  "/queue?from={next_cursor(lead.get("/queue").body)}"
+}
+
+fn next_cursor(page: Str) -> Str {
+  (page.cut_text("?from=").1 else panic("there's no link")).cut('\'').0
+}
+
 test "a long queue and history go on to a second page" with scenarios {
   with_server(() => {
     lee = log_in("lee")
-    closet = created(lee.post("/closets", "name=North", :form))
-    desks = created(lee.post("{closet}/panels", "name=Desks&rows=2&columns=60", :form))
-    switch = created(lee.post("{closet}/panels", "name=Switch&rows=2&columns=60", :form))
-    site = Site { closet, desks, switch }
-    for n in 1..=101 { _ = created(site.ask(lee, "join", n, n)) }
+    _ = file_many(lee, 101)
 
     for (path, last) in [("/queue", ">request 101<"), ("/history", ">request 1<")] {
       first_page = lee.get(path).body
       expect first_page.count(">request ") == 100 and not first_page.contains(last)
-      cursor = (first_page.cut_text("?from=").1 else panic("there's no link")).cut('\'').0
-      second_page = lee.get("{path}?from={cursor}").body
+      second_page = lee.get("{path}?from={next_cursor(first_page)}").body
       expect second_page.count(">request ") == 1 and second_page.contains(last)
     }
+  })
+}
+
+test "the queue's second page doesn't say that the queue is empty when its own rows have gone"
+    with scenarios {
+  with_server(() => {
+    lee = log_in("lee")
+    second_page = file_many(lee, 101)
+    expect decide(lee, "reject", 101) == 303
+    expect not lee.get(second_page).contains("No requests are waiting")
   })
 }
 
