@@ -287,6 +287,21 @@ test "the queue's second page doesn't say that the queue is empty when its own r
   })
 }
 
+test "as the queue drains from either end, each of its pages says that it's empty only when it is"
+    with scenarios {
+  with_server(() => {
+    lee = log_in("lee")
+    second_page = file_many(lee, 102)
+    is_from_front = each(true, false)
+    for decided in 1..=102 {
+      expect decide(lee, "reject", if is_from_front { decided } else { 103 - decided }) == 303
+      for path in ["/queue", second_page[..]] {
+        expect lee.get(path).contains("No requests are waiting") == (decided == 102)
+      }
+    }
+  })
+}
+
 test "each port is shaded, and its title names the far end" with scenarios {
   with_server(() => {
     lee = log_in("lee")
