@@ -34,7 +34,14 @@ fn show_queue(_: SignedIn<Text>, request: Request, cursor: Cursor) -> Response {
       ""
     }
 
-    layout.respond("Queue", live.region(listing(page.items, more, "No requests are waiting.")))
+    // A later page can run out while earlier ones still have requests.
+    if_empty: Html = if state.first_pending() is none {
+      "No requests are waiting."
+    } else {
+      "There are no later requests, but some are waiting earlier in the <a href='/queue'>queue</a>."
+    }
+
+    layout.respond("Queue", live.region(listing(page.items, more, if_empty)))
   })
 }
 
@@ -52,7 +59,7 @@ fn show_history(_: SignedIn<Text>, request: Request, cursor: Cursor) -> Response
   })
 }
 
-fn listing(rows: [Html], more: Html, if_empty: Str) -> Html {
+fn listing(rows: [Html], more: Html, if_empty: Html) -> Html {
   if rows.is_empty() { return "<p>{if_empty}</p>" }
   """
     <table class="listing">
