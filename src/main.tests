@@ -103,6 +103,26 @@ test "a closet needs a name of its own, and survives a crash" with scenarios {
   })
 }
 
+test "a name or a ticket can't be invisible, and a name can't pass for another" with scenarios {
+  with_server(() => {
+    lee = log_in("lee")
+    site = add_site(lee, "Rack+A")
+    (zero_width_space, no_break_space) = ("%E2%80%8B", "%C2%A0")
+    to = "to_panel={site.switch.trim_prefix("/panels/")}&to_port=1"
+    replies = [
+      lee.post("/closets", "name={zero_width_space}", :form),
+      lee.post(
+        "{site.desks}/ports/1",
+        "action=join&{to}&ticket={zero_width_space}&reason=a",
+        :form,
+      ),
+      lee.post("/closets", "name=Rack++A", :form),
+      lee.post("/closets", "name=Rack{no_break_space}A", :form),
+    ]
+    expect replies.map(it => it.status()) == [400, 400, 409, 409]
+  })
+}
+
 test "a panel is drawn in rows and columns" with scenarios {
   with_server(() => {
     lee = log_in("lee")
