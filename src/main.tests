@@ -123,6 +123,70 @@ test "a name or a ticket can't be invisible, and a name can't pass for another" 
   })
 }
 
+// Text that a page shows as a gap, and text that it doesn't show at all.
+const gaps: List<Text> = ["  ", "\t", "\r\n", "\u{a0}", "\u{2009}", "\u{3000}", "\u{2800}"]
+
+const unseen: List<Text> = [
+  "\u{0}",
+  "\u{1b}",
+  "\u{ad}",
+  "\u{200b}",
+  "\u{200d}",
+  "\u{200e}",
+  "\u{202a}",
+  "\u{2060}",
+  "\u{3164}",
+  "\u{fe0f}",
+  "\u{feff}",
+  "\u{e0041}",
+]
+
+test "every name, ticket and reason has to show something" with scenarios {
+  with_server(() => {
+    lee = log_in("lee")
+    site = add_site(lee)
+    join = "action=join&to_panel={site.switch.trim_prefix("/panels/")}&to_port"
+    for index, (path, form) in [
+      ("/closets", "name="),
+      ("{site.closet}/panels", "rows=1&columns=1&name="),
+      ("{site.desks}/ports/1", "{join}=1&reason=a&ticket="),
+      ("{site.desks}/ports/2", "{join}=2&ticket=a&reason="),
+    ] {
+      for blank in gaps + unseen + [(gaps + unseen).join("")] {
+        expect lee.post(path, form + blank.percent_encode(), :form).status() == 400
+      }
+
+      // Persian words and emoji need their invisible joiners, so those are kept.
+      typed = "نیم\u{200c}طبقه 👩\u{200d}🔧 {index}"
+      address = created(lee.post(path, form + typed.percent_encode(), :form))
+      expect lee.get(address).contains(typed)
+    }
+  })
+}
+
+test "no two closets, panels in a closet or people have names that look the same" with scenarios {
+  with_server(() => {
+    lee = log_in("lee")
+    (path, form) = each(
+      ("/closets", "name="),
+      ("{add_site(lee).closet}/panels", "rows=1&columns=1&name="),
+      ("/people", "password=long+enough+words&name="),
+    )
+
+    // The first of these is untidy itself, and the rest differ from it in ways that show.
+    for name in ["Old  Café", "OldCafé", "Old Cafe", "Old Café 2"] {
+      _ = created(lee.post(path, form + name.percent_encode(), :form))
+    }
+
+    twins = gaps.map(it => "Old{it}Café")
+      + unseen.map(it => "O{it}ld {it} Cafe{it}\u{301}")
+      + (gaps + unseen).map(it => "{it}OLD CAFÉ{it}")
+    for twin in twins {
+      expect lee.post(path, form + twin.percent_encode(), :form).status() == 409
+    }
+  })
+}
+
 test "a panel is drawn in rows and columns" with scenarios {
   with_server(() => {
     lee = log_in("lee")
