@@ -22,7 +22,8 @@
 - A decision is final. Requests, closets and panels are never edited or removed, and cabling that's already in place is recorded by filing requests.
 - Ports are numbered from 1, left to right and then top to bottom. A panel has at most 100 rows and 100 columns.
 - A port that's both cabled and claimed is shaded as claimed, and hovering over it tells of both.
-- A closet's name is unique, and so is a panel's within its closet, ignoring case. Names and tickets have at most 80 characters, and reasons 2,000. None may be blank.
+- A new closet, person, or panel within its closet, is refused if its name is taken, ignoring case, extra spaces and invisible characters. Letters that look alike, such as a Latin and a Cyrillic a, still differ.
+- A closet's or a panel's name and a ticket have at most 80 characters, and a reason 2,000. Each has to have one that can be seen.
 - A closet's sheet has one row for each cable with an end in that closet, with the request and ticket that put it there. Free ports and pending requests aren't on it. So that a spreadsheet won't run or convert it, a name or a ticket begins with a ' if it has a digit, or looks like a formula.
 - A lead chooses a person's first password, and so can sign in as them until they change it. Someone who forgets theirs needs a new account.
 - A lead can shut out anyone but themselves, and let them back in. Their open pages stop refreshing at once, and their pending requests stay in the queue.

@@ -5,7 +5,8 @@ import server/http { Request, Response, SignedIn, Staff }
 import server/verbs { Verbs }
 import ./grid { max_side }
 import ./layout
-import ./state { Closet, Name, database, lead_role }
+import ./looks
+import ./state { Closet, NewName, database, lead_role }
 
 pub fn add_routes(edit router: http.Router<Text>) {
   router.read("GET /", list)
@@ -63,13 +64,15 @@ fn new_panel_form(closet_id: Str) -> Html {
     """
 }
 
-data NewCloset is http.Form { name: Name }
+data NewCloset is http.Form { name: NewName }
 
 fn add(lead: Staff<Text>, request: Request, form: NewCloset) -> Response {
   database.write(request, lead, (state, tx) => {
-    (id, closet) = (tx.new_id(), Closet { name: form.name })
-    if state.closets.has_conflict(id, closet) { fail error.conflict("A closet has that name.") }
-    state.closets.insert(id, closet)
+    names = state.closets.all().values().map(it => copy it.name)
+    if looks.is_taken(form.name, names) { fail error.conflict("A closet has that name.") }
+
+    id = tx.new_id()
+    state.closets.insert(id, Closet { name: form.name })
     http.redirect("/closets/{id}")
   })
 }

@@ -6,6 +6,7 @@ import server/verbs { Verbs }
 import ./accounts
 import ./desk { CannotFile }
 import ./layout
+import ./looks
 import ./patch { Action, Move, Port, Reason, Ticket }
 import ./state { State, database }
 import ./wording { port_link, port_name, request_link }
@@ -15,12 +16,15 @@ pub fn add_routes(edit router: http.Router<Text>) {
   router.write("POST /panels/:id/ports/:number", file)
 }
 
+type NewReason = Reason where looks.shows_something(it), "can't be blank"
+type NewTicket = Ticket where looks.shows_something(it), "can't be blank"
+
 data Filing is http.Form {
   action: Action,
   to_panel: Text,
   to_port: Int,
-  reason: Reason,
-  ticket: Ticket,
+  reason: NewReason,
+  ticket: NewTicket,
 }
 
 fn Filing.to(self) -> Port { Port { panel: @to_panel, number: @to_port } }

@@ -6,8 +6,9 @@ import server/verbs { Verbs }
 import ./grid { Grid, Position, Side }
 import ./layout
 import ./live
+import ./looks
 import ./patch { Port }
-import ./state { Name, Panel, State, database }
+import ./state { NewName, Panel, State, database }
 import ./wording { move_summary, port_name }
 
 pub fn add_routes(edit router: http.Router<Text>) {
@@ -71,19 +72,18 @@ fn draw_port(state: State, port: Port) -> Html {
   "<td><a class='{shade.name}' href='{address}' title='{title}'>{port.number}</a></td>"
 }
 
-data NewPanel is http.Form { name: Name, rows: Side, columns: Side }
+data NewPanel is http.Form { name: NewName, rows: Side, columns: Side }
 
 fn add(lead: Staff<Text>, request: Request, id: Str, form: NewPanel) -> Response {
   database.write(request, lead, (state, tx) => {
     if not state.closets.has(id) { fail error.not_found() }
 
-    grid = Grid { rows: form.rows, columns: form.columns }
-    (panel_id, panel) = (tx.new_id(), Panel { closet: id, name: form.name, grid })
-    if state.panels.has_conflict(panel_id, panel) {
+    if looks.is_taken(form.name, state.panels_in(id).map(((_, panel)) => copy panel.name)) {
       fail error.conflict("A panel in this closet has that name.")
     }
 
-    state.panels.insert(panel_id, panel)
+    (panel_id, grid) = (tx.new_id(), Grid { rows: form.rows, columns: form.columns })
+    state.panels.insert(panel_id, Panel { closet: id, name: form.name, grid })
     http.redirect("/panels/{panel_id}")
   })
 }

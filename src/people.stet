@@ -6,6 +6,7 @@ import server/http { Request, Response, Staff }
 import server/members { Member }
 import server/verbs { Verbs }
 import ./layout
+import ./looks
 import ./state { database, lead_role }
 
 pub fn add_routes(edit router: http.Router<Text>) {
@@ -53,6 +54,9 @@ data NewPerson is http.Form { name: Text, password: Text, is_lead: Bool }
 fn add(lead: Staff<Text>, request: Request, form: NewPerson) -> Response {
   password = members.hash_password(form.password, database)
   database.write(request, lead, (_, tx) => {
+    names = tx.members.list().items.map(it => copy it.name)
+    if looks.is_taken(form.name, names) { fail error.conflict("Someone has that name.") }
+
     member = members.add_account(edit tx, form.name, password, database)
     if form.is_lead {
       members.set_role(edit tx, member.id, lead_role, members.as_staff(lead), database)

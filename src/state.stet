@@ -4,6 +4,7 @@ import server/saved_state { Tx }
 import server/store
 import ./grid { Grid }
 import ./guards
+import ./looks
 import ./patch { PatchRequest, Port, Socket }
 import ./soundness {
   applies_fairly, carries_out_requests, claims, has_status, hides_no_change, is_first, is_sound,
@@ -16,6 +17,8 @@ pub const lead_role = 1
 
 pub type Name = Text
   where 1 <= unicode.trim(it).size and it.char_count() <= 80, "must be 1 to 80 characters"
+
+pub type NewName = Name where looks.shows_something(it), "can't be blank"
 
 pub data Closet { name: Name }
 pub data ClosetIndexes { name: store.Index<Text> }
