@@ -92,10 +92,21 @@ async function main() {
   await once(server, "exit");
   await eventually("both pages warn", () => grid.warns() && queue.warns());
   await start();
-  await join(2, 6);
+  const fourth = await join(2, 6);
   await gridShows("cabled claimed cabled cabled free claimed");
   await eventually("the warnings go", () => !grid.warns() && !queue.warns());
   assert.equal(grid.streams.size, 1);
+
+  console.log("A refresh that's never answered brings a warning, and is tried again.");
+  let isStalled = false;
+  grid.onPageFetched = () => new Promise(() => isStalled = true);
+  await post(`${fourth}/reject`);
+  await eventually("a refresh stalls", () => isStalled);
+  grid.skipAhead();
+  grid.onPageFetched = async () => {};
+  await eventually("the grid warns", grid.warns);
+  await gridShows("cabled cabled cabled cabled free free");
+  await eventually("the warning goes", () => !grid.warns());
 }
 
 process.on("exit", () => server?.kill("SIGKILL"));

@@ -56,11 +56,14 @@ function eventSourceClass(get, streams) {
 async function openTab(get, path) {
   const html = await (await get(path)).text();
   const document = Object.assign(parse(html), { hidden: false });
+  const longTimers = new Set();
   const tab = {
     streams: new Set(),
     onPageFetched: async () => {},  // A scene can delay or lose the reply here.
     shown: () => document.getElementById("live").innerHTML,
     warns: () => !document.getElementById("offline").hidden,
+    // A timer that's set for a long time goes off only here, so that it can't cover for the stream.
+    skipAhead: () => [...longTimers].forEach(timer => timer()),
     setHidden(hidden) {
       document.hidden = hidden;
       document.dispatchEvent(new Event("visibilitychange"));
@@ -74,10 +77,20 @@ async function openTab(get, path) {
     EventSource: eventSourceClass(get, tab.streams),
     DOMParser: class { parseFromString = parse; },
     setTimeout: (callback, ms) => setTimeout(callback, ms / 10),
-    async fetch(address) {
+    setInterval: callback => longTimers.add(callback),
+    AbortSignal: {
+      timeout() {
+        const limit = new AbortController();
+        longTimers.add(() => limit.abort());
+        return limit.signal;
+      },
+    },
+    async fetch(address, { signal }) {
+      const givenUp = new Promise((_, reject) => signal?.addEventListener("abort", reject));
+      givenUp.catch(() => {});  // It may come after the reply.
       const response = await get(address);
       const body = await response.text();
-      await tab.onPageFetched(body);
+      await Promise.race([tab.onPageFetched(body), givenUp]);
       return new Response(body, { status: response.status });
     },
   });
