@@ -107,6 +107,34 @@ async function main() {
   await eventually("the grid warns", grid.warns);
   await gridShows("cabled cabled cabled cabled free free");
   await eventually("the warning goes", () => !grid.warns());
+
+  const replies = {
+    arrives: async () => {},
+    fails: async () => { throw new TypeError("the network failed"); },
+    stalls: () => new Promise(() => {}),
+  };
+  for (const isStreamSilent of [true, false]) {
+    for (const [reply, respond] of Object.entries(replies)) {
+      console.log(`A page catches up or warns if its stream ${isStreamSilent ? "is silent" : "works"}, and a reply ${reply}.`);
+      const tab = await openTab(send, "/queue");
+      let fetches = 0;
+      tab.onPageFetched = () => ++fetches === 1 ? replies.arrives() : respond();
+      await eventually("its first refresh is answered", () => fetches === 1);
+
+      tab.isStreamSilent = isStreamSilent;
+      const request = await join(5, 6);
+      const isUpToDate = () => tab.shown().includes(`'${request}'`) && !tab.warns();
+      if (isStreamSilent) tab.skipAhead();
+      await eventually("it asks for the page again", () => fetches > 1);
+      if (reply === "stalls") tab.skipAhead();
+      await eventually("it catches up or warns", reply === "arrives" ? isUpToDate : tab.warns);
+
+      Object.assign(tab, { isStreamSilent: false, onPageFetched: replies.arrives });
+      await eventually("it recovers with the network", isUpToDate);
+      tab.setHidden(true);
+      await post(`${request}/reject`);
+    }
+  }
 }
 
 process.on("exit", () => server?.kill("SIGKILL"));

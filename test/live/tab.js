@@ -19,7 +19,7 @@ function parse(html) {
 }
 
 // It never reconnects by itself, as a real one doesn't after an error status.
-function eventSourceClass(get, streams) {
+function eventSourceClass(get, streams, isSilent) {
   return class extends EventTarget {
     #closing = new AbortController();
 
@@ -44,6 +44,7 @@ function eventSourceClass(get, streams) {
       for await (const text of response.body.pipeThrough(new TextDecoderStream())) {
         const events = (unread + text).split("\n\n");
         unread = events.pop();
+        if (isSilent()) continue;
         for (const event of events.filter(it => /^data\b/m.test(it))) {
           this.dispatchEvent(new Event(event.match(/^event: ?(.*)$/m)?.[1] ?? "message"));
         }
@@ -60,6 +61,7 @@ async function openTab(get, path) {
   const tab = {
     streams: new Set(),
     onPageFetched: async () => {},  // A scene can delay or lose the reply here.
+    isStreamSilent: false,  // As when the network drops a connection, and tells neither end.
     shown: () => document.getElementById("live").innerHTML,
     warns: () => !document.getElementById("offline").hidden,
     // A timer that's set for a long time goes off only here, so that it can't cover for the stream.
@@ -74,7 +76,7 @@ async function openTab(get, path) {
   vm.runInNewContext(script, {
     document,
     location: { href: path },
-    EventSource: eventSourceClass(get, tab.streams),
+    EventSource: eventSourceClass(get, tab.streams, () => tab.isStreamSilent),
     DOMParser: class { parseFromString = parse; },
     setTimeout: (callback, ms) => setTimeout(callback, ms / 10),
     setInterval: callback => longTimers.add(callback),
