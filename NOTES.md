@@ -27,4 +27,5 @@
 - A closet's sheet has one row for each cable with an end in that closet, with the request and ticket that put it there. Free ports and pending requests aren't on it. So that a spreadsheet won't run or convert it, a name or a ticket begins with a ' if it has a digit, or looks like a formula.
 - A lead chooses a person's first password, and so can sign in as them until they change it. Someone who forgets theirs needs a new account.
 - A lead can shut out anyone but themselves, and let them back in. Their open pages stop refreshing at once, and their pending requests stay in the queue.
+- An open grid or queue also checks for changes every 30 seconds. If it gets no answer in 30 more, it warns that it may be out of date.
 - Times are shown in UTC.

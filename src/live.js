@@ -5,6 +5,7 @@
 const live = document.getElementById("live");
 const offline = document.getElementById("offline");
 const retryMs = 3000;
+const patienceMs = 30_000;
 let events = null;
 let isFetching = false;
 let isBehind = false;
@@ -17,7 +18,8 @@ async function refresh() {
   try {
     while (isBehind) {
       isBehind = false;
-      const response = await fetch(location.href, { cache: "no-store" });
+      const signal = AbortSignal.timeout(patienceMs);
+      const response = await fetch(location.href, { cache: "no-store", signal });
       if (!response.ok) throw new Error(`the page got ${response.status}`);
       const page = new DOMParser().parseFromString(await response.text(), "text/html");
       const fresh = page.getElementById("live");
@@ -51,6 +53,9 @@ function reconnectSoon() {
   disconnect();
   setTimeout(connect, retryMs);
 }
+
+// A connection can die without a word, and an EventSource doesn't pass on the server's pings.
+setInterval(() => { if (events !== null) refresh(); }, patienceMs);
 
 document.addEventListener("visibilitychange", connect);
 connect();
