@@ -40,14 +40,19 @@ For the functions that file a request, decide one and number the ports:
 - Any pending request can be rejected, and that moves no cable. No decision changes another request.
 - A port's number and its row and column convert into each other exactly, on a grid of any allowed size.
 
-**Where the proofs stop.** They take the libraries' word for how rows are kept, and for who is signed in with what role. Apart from the port numbers, they don't rule out a panic, which fails that call and saves nothing. They begin after a form has been read, and end before a page is drawn. So it's only tested that a button or a form asks for what it says, and that the lead is shown the cables that a request recorded.
+**Where the proofs stop.** They take the libraries' word for how rows are kept, and for who is signed in with what role. Apart from the port numbers, they don't rule out a panic, which fails that call and saves nothing. They say nothing of what goes in from a form, or out to a page. So these are only tested:
+- The request that's saved is the one that was typed, and a button makes the decision that it names.
+- A request has the names of the people who filed and decided it.
+- A technician doesn't count as a lead.
+- The lead is shown the cables that a request recorded.
 
 **Also checked on every change, before it's saved:** the rules on claims, order, cabling and leads, for the rows that changed. Tests break each check in src/guards.stet on purpose, and it's proved that no route does.
 
 **Only tested:**
 - The pages and the sheet: what they show, where each link leads, and what each form sends. The tests press the pages' own buttons.
+- Refusing a blank name, ticket or reason, and a name that looks like another.
 - Signing in, adding people and shutting them out. A stranger, or someone who is shut out, can't tell what the desk holds. A password is saved only as a hash.
-- Refreshing an open page. test/live.py runs src/live.js against the built server, with a stand-in for the browser. It's skipped unless `nodejs` is installed.
+- Refreshing an open page, and warning when that fails. test/live.py runs src/live.js against the built server, with a stand-in for the browser. It's skipped unless `nodejs` is installed.
 - Several people acting at once, and surviving a crash.
 
 **Not tested:** how the pages look. Nothing has been tried in a real browser.
