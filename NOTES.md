@@ -2,7 +2,9 @@
 
 ## Open questions
 - **What happens when a lead approves a request out of turn?** The spec says only that approvals take effect in filing order. Here the approval is refused, and the lead is told which request comes first. It isn't held to be applied later. There's one queue for the whole building, and a request can be rejected at any time.
-- **Does a join claim the far ends of the cables that it replaces?** Here it doesn't: a request claims only the two ports that it names. So an approval can free a port that a later request names, and approving that one then rejects it.
+- **Does a join claim the far ends of the cables that it replaces?** Here it doesn't: a request claims only the two ports that it names. So an approval can free a port that a later request names, and approving that one then rejects it. That happens whenever two desks swap ports by two joins: the first leaves the other desk unplugged until its join is filed again.
+- **May a technician withdraw their own request?** Here they can't, so a mistake holds its ports until a lead rejects it. They see that the port they chose already has a cable only after filing, unless they look at its grid.
+- **Does a ' before most names and tickets suit the audit?** It's the only way for a CSV sheet to keep DEC-2041 from becoming a date, but Excel shows it. An Excel workbook would need none.
 - **Who may use the desk?** The spec names technicians and a lead, but no way to join. Here nobody signs up alone: a lead adds each person.
 
 ## Rules that must always hold
