@@ -48,18 +48,24 @@ fn add_site(lead: TestClient, name: Str = "North") -> Site {
 }
 
 // Files a request about a desk port and a switch port.
-fn Site.ask(self, client: TestClient, action: Str, desk_port: Int, switch_port: Int) -> Reply {
+fn Site.ask(
+  self,
+  client: TestClient,
+  action: Str,
+  desk_port: Int,
+  switch_port: Int,
+  why: Str = "ticket=T-7&reason=%3Cnew%3E+hire",
+) -> Reply {
   to = "to_panel={@switch.trim_prefix("/panels/")}&to_port={switch_port}"
-  client.post(
-    "{@desks}/ports/{desk_port}",
-    "action={action}&{to}&ticket=T-7&reason=%3Cnew%3E+hire",
-    :form,
-  )
+  client.post("{@desks}/ports/{desk_port}", "action={action}&{to}&{why}", :form)
 }
 
-fn decide(lead: TestClient, verb: Str, number: Int) -> Int {
-  lead.post("/requests/{number}/{verb}", "", :form).status()
+// Sends what one of the buttons on a request's page does.
+fn press(client: TestClient, verb: Str, number: Int) -> Reply {
+  client.post("/requests/{number}/{verb}", "", :form)
 }
+
+fn decide(lead: TestClient, verb: Str, number: Int) -> Int { press(lead, verb, number).status() }
 
 // Returns the class and the title of each port on a panel's page, row by row.
 fn ports_on(page: Reply) -> List<List<(Text, Text)>> {
@@ -496,6 +502,87 @@ test "a technician files requests, and only a lead decides them" with scenarios 
     expect decide(ann, "approve", 1) == 403 and decide(ann, "reject", 1) == 403
     expect decide(add_person(lee, "max", is_lead: true), "approve", 1) == 303
     expect ann.get("/requests/1").contains("Decided by max")
+  })
+}
+
+// Two leads, two technicians, and the closet IDF-2 with its panels PP-1 and SW1.
+data Crew { lee: TestClient, lou: TestClient, tam: TestClient, uma: TestClient, site: Site }
+
+fn add_crew() -> Crew {
+  lee = log_in("lee")
+  closet = created(lee.post("/closets", "name=IDF-2", :form))
+  desks = created(lee.post("{closet}/panels", "name=PP-1&rows=2&columns=24", :form))
+  switch = created(lee.post("{closet}/panels", "name=SW1&rows=2&columns=24", :form))
+  lou = add_person(lee, "lou", is_lead: true)
+  (tam, uma) = (add_person(lee, "tam"), add_person(lee, "uma"))
+  Crew { lee, lou, tam, uma, site: Site { closet, desks, switch } }
+}
+
+const new_desk = "ticket=INC0012345&reason=new+desk"
+
+// Returns each cable on the closet's sheet, as in "PP-1 1 to SW1 5".
+fn cables(client: TestClient, site: Site) -> List<Text> {
+  sheet_of(client, site).map(row => {
+    cells = row.split('|').map(it => copy it.trim_prefix("'"))
+    "{cells[1]} {cells[2]} to {cells[6]} {cells[7]}"
+  })
+}
+
+fn is_conflict(reply: Reply, words: Str) -> Bool { reply.status() == 409 and reply.contains(words) }
+
+test "a join that's sent twice leads to its request both times" with scenarios {
+  with_server(() => {
+    Crew { tam, uma, site, .. } = add_crew()
+    for _ in 1..=2 {
+      expect created(site.ask(tam, "join", 1, 5, new_desk)) == "/requests/1"
+    }
+
+    expect tam.get("/history").body.count(">request ") == 1
+
+    claimed = "Not filed. IDF-2 / PP-1 / port 1 is claimed by request 1."
+    expect is_conflict(site.ask(uma, "join", 1, 5, new_desk), claimed)
+    expect is_conflict(site.ask(tam, "join", 1, 5, "ticket=INC0012346&reason=new+desk"), claimed)
+  })
+}
+
+test "an approval or a pull that's sent twice leads to its request both times" with scenarios {
+  with_server(() => {
+    Crew { lee, lou, tam, site, .. } = add_crew()
+    _ = created(site.ask(tam, "join", 1, 5, new_desk))
+    for _ in 1..=2 { expect created(press(lee, "approve", 1)) == "/requests/1" }
+    expect cables(lee, site) == ["PP-1 1 to SW1 5"]
+    expect decide(lee, "reject", 1) == 409 and decide(lou, "approve", 1) == 409
+
+    expect is_conflict(site.ask(tam, "join", 1, 5, new_desk), "Those ports are already joined.")
+    for _ in 1..=2 {
+      expect created(site.ask(tam, "pull", 1, 5, new_desk)) == "/requests/2"
+    }
+  })
+}
+
+// Has two cables swap their switch ports, by requests 3 and 4, and approves the first of those.
+// That changes the ports of request 4.
+fn Crew.begin_swap(self) {
+  for n in [1, 2] {
+    _ = created(@site.ask(@tam, "join", n, n))
+    _ = created(press(@lee, "approve", n))
+  }
+
+  for n in [1, 2] { _ = created(@site.ask(@tam, "join", n, 3 - n)) }
+  _ = created(press(@lee, "approve", 3))
+}
+
+test "an approval that rejected a request for its changed ports can be sent twice" with scenarios {
+  with_server(() => {
+    crew = add_crew()
+    crew.begin_swap()
+    for _ in 1..=2 {
+      expect created(press(crew.lee, "approve", 4)) == "/requests/4"
+    }
+
+    expect crew.lee.get("/requests/4").contains("Rejected, because its ports changed")
+    expect decide(crew.lee, "reject", 4) == 409
+    expect cables(crew.lee, crew.site) == ["PP-1 1 to SW1 2"]
   })
 }
 
