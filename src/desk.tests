@@ -1,4 +1,5 @@
 import server/saved_state
+import ./repeats { Button, press }
 import ./state { lead_role }
 import ./fixtures { ask, building, desk_port, patch_in, stamp, switch_port }
 
@@ -56,11 +57,19 @@ test "approving a request whose port has changed rejects it" {
   expect state.socket(desk_port(2)).far_end is none and state.claim_on(desk_port(2)) is none
 }
 
-// A plain version of the desk, written from SPEC.md. Its ports are 0 to 5, and it marks a request
-// as spoiled at the moment that one of its ports is touched.
+// A plain version of the desk, written from SPEC.md and NOTES.md. Its ports are 0 to 5, and it
+// marks a request as spoiled at the moment that one of its ports is touched.
 type Slot = Int where 0 <= it <= 5
-type Waiting { number: Int, is_join: Bool, a: Slot, b: Slot, is_spoiled: Bool = false }
-type Model { cables: List<(Slot, Slot)> = [], queue: List<Waiting> = [], filed: Int = 0 }
+type Person = ann | bo
+type Waiting { number: Int, by: Person, is_join: Bool, a: Slot, b: Slot, is_spoiled: Bool = false }
+type Closed { number: Int, by: Person, button: Button, status: Status }
+
+type Model {
+  cables: List<(Slot, Slot)> = [],
+  queue: List<Waiting> = [],
+  closed: List<Closed> = [],
+  filed: Int = 0,
+}
 
 fn Model.far_end(self, slot: Slot) -> Slot? {
   for (a, b) in @cables {
@@ -75,77 +84,118 @@ fn Model.claim_on(self, slot: Slot) -> Int? {
   @queue.first_where(it => it.a == slot or it.b == slot)?.number
 }
 
-fn Model.file(edit self, is_join: Bool, a: Slot, b: Slot) -> Int? {
+fn Model.file(edit self, by: Person, is_join: Bool, a: Slot, b: Slot) -> Int? {
+  for other in @queue {
+    if (other.by, other.is_join, other.a, other.b) == (by, is_join, a, b) { return other.number }
+  }
+
   if a == b or @claim_on(a) is not none or @claim_on(b) is not none { return none }
   if is_join == (@far_end(a) == some(b)) { return none }
   @filed += 1
-  @queue.push(Waiting { number: @filed, is_join, a, b })
+  @queue.push(Waiting { number: @filed, by, is_join, a, b })
   @filed
 }
 
-fn Model.approve(edit self, place: Int) -> Status {
-  if @queue[place].is_spoiled {
-    _ = @queue.remove(place)
-    return :outdated
+// Returns false if it's refused.
+fn Model.press(edit self, by: Person, button: Button, number: Int) -> Bool {
+  place = @queue.find_where(it => it.number == number)
+    else return @closed.any(it => (it.number, it.by, it.button) == (number, by, button))
+
+  status: Status = match button {
+    :approve if @queue[place].is_spoiled => :outdated
+    :approve if place > 0 => return false
+    :approve => :applied
+    :reject => :rejected
   }
 
-  if place > 0 { return :pending }
+  request = @queue.remove(place)
+  if status is :applied { @apply(request) }
+  @closed.insert(0, Closed { number, by, button, status })
+  true
+}
 
-  Waiting { is_join, a, b, .. } = @queue.remove(0)
+fn Model.apply(edit self, request: Waiting) {
+  Waiting { is_join, a, b, .. } = request
   touched = [a, b, @far_end(a) else a, @far_end(b) else b]
   @cables.retain(cable => not touched.has(cable.0))
   if is_join { @cables.push((a, b)) }
   for edit other in @queue {
     if touched.has(other.a) or touched.has(other.b) { other.is_spoiled = true }
   }
-
-  :applied
 }
 
 fn port_of(slot: Slot) -> Port {
   if slot < 3 { desk_port(slot + 1) } else { switch_port(slot - 2) }
 }
 
-// Decisions name a place in the queue, and `pull_from` a cable that's there, so that most steps
-// do something.
+// A place is in the queue, or among the last requests to be closed, and `pull_from` names a cable
+// that's there, so that most steps do something.
 type Place = Int where 0 <= it <= 2
-type Step = join(Slot, Slot) | pull(Slot, Slot) | pull_from(Slot) | approve(Place) | reject(Place)
 
-fn file_in_both(edit state: State, edit model: Model, is_join: Bool, a: Slot, b: Slot) {
+type Step =
+  | join(Slot, Slot)
+  | pull(Slot, Slot)
+  | pull_from(Slot)
+  | resend(Place)
+  | press_pending(Button, Place)
+  | press_closed(Button, Place)
+
+fn stamp_of(person: Person) -> Stamp { Stamp { ..stamp, by: person.name } }
+
+fn file_in_both(edit state: State, edit model: Model, by: Person, is_join: Bool, a: Slot, b: Slot) {
   action: patch.Action = if is_join { :join } else { :pull }
-  number = some(ask(edit state, action, port_of(a), port_of(b))) catch _ { none }
-  expect number == model.file(is_join, a, b)
+  number = some(ask(edit state, action, port_of(a), port_of(b), stamp_of(by))) catch _ { none }
+  expect number == model.file(by, is_join, a, b)
 }
 
-test "the desk agrees with a plain version" (steps: List<Step>) {
+fn press_in_both(edit state: State, edit model: Model, by: Person, button: Button, number: Int) {
+  expect press(edit state, button, number, stamp_of(by)) == model.press(by, button, number)
+}
+
+test "the desk agrees with a plain version" (steps: List<(Person, Step)>) {
   var state = building(), model = Model {}
   for slot in [0, 1] {
-    file_in_both(edit state, edit model, true, slot, slot + 3)
-    approve(edit state, slot + 1, stamp)
-    _ = model.approve(0)
+    file_in_both(edit state, edit model, :ann, true, slot, slot + 3)
+    press_in_both(edit state, edit model, :ann, :approve, slot + 1)
   }
 
-  for step in steps {
+  for (by, step) in steps {
     before = copy state
     match step {
-      :join(a, b) => file_in_both(edit state, edit model, true, a, b)
-      :pull(a, b) => file_in_both(edit state, edit model, false, a, b)
+      :join(a, b) => file_in_both(edit state, edit model, by, true, a, b)
+      :pull(a, b) => file_in_both(edit state, edit model, by, false, a, b)
       :pull_from(a) =>
-        file_in_both(edit state, edit model, false, a, model.far_end(a) else continue)
-      :approve(place) => {
-        number = model.queue.get(place)?.number else continue
-        approve(edit state, number, stamp) catch :out_of_turn(_) {}
-        expect state.requests.get(number)?.status == model.approve(place)
+        file_in_both(edit state, edit model, by, false, a, model.far_end(a) else continue)
+      :resend(place) => {
+        Waiting { is_join, a, b, .. } = model.queue.get(place) else continue
+        file_in_both(edit state, edit model, by, is_join, a, b)
       }
-      :reject(place) => if place < model.queue.size {
-        reject(edit state, model.queue.remove(place).number, stamp)
-      }
+      :press_pending(button, place) => press_in_both(
+        edit state,
+        edit model,
+        by,
+        button,
+        model.queue.get(place)?.number else continue,
+      )
+      :press_closed(button, place) => press_in_both(
+        edit state,
+        edit model,
+        by,
+        button,
+        model.closed.get(place)?.number else continue,
+      )
     }
 
     // The store's guards accept every change that the desk makes.
     var tx = saved_state.fake_tx("lee", Moment.epoch(), lead_role)
     saved_state.run_rules(before, state, edit tx)
     expect tx.broken_rule is none
+
+    expect state.requests.size() == model.filed
+    for closed in model.closed {
+      request = state.requests.get(closed.number) else panic("a request is never removed")
+      expect request.status == closed.status and request.decided == stamp_of(closed.by)
+    }
 
     expect state.first_pending() == model.queue.first()?.number
     for slot in 0..=5 {

@@ -20,8 +20,8 @@ pub fn building() -> State {
 pub fn desk_port(number: Int) -> Port { Port { panel: "desks", number } }
 pub fn switch_port(number: Int) -> Port { Port { panel: "switch", number } }
 
-pub fn ask(edit state: State, action: Action, from: Port, to: Port) -> Int {
-  desk.file(edit state, Move { action, from, to }, "a desk move", "T-1", stamp)
+pub fn ask(edit state: State, action: Action, from: Port, to: Port, filed: Stamp = stamp) -> Int {
+  desk.file(edit state, Move { action, from, to }, "a desk move", "T-1", filed)
 }
 
 // Files a join and approves it.

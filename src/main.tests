@@ -5,7 +5,7 @@ import tasks
 import server/access_test { Customer }
 import server/request_search
 import server/scenarios {
-  Reply, TestClient, anonymous, as_user, checkpoint, count_writes_containing, kill, start,
+  Reply, TestClient, anonymous, as_user, checkpoint, count_writes_containing, kill, start, wait,
 }
 import server/two_worlds
 import ./browser { open_tab }
@@ -583,6 +583,54 @@ test "an approval that rejected a request for its changed ports can be sent twic
     expect crew.lee.get("/requests/4").contains("Rejected, because its ports changed")
     expect decide(crew.lee, "reject", 4) == 409
     expect cables(crew.lee, crew.site) == ["PP-1 1 to SW1 2"]
+  })
+}
+
+test "a form is taken for a repeat only if the same person sends it with nothing changed"
+    with scenarios {
+  with_server(() => {
+    Crew { lee, tam, uma, site, .. } = add_crew()
+    (action, other_action) = each(("join", "pull"), ("pull", "join"))
+    if action == "pull" {
+      _ = created(site.ask(tam, "join", 1, 5))
+      _ = created(press(lee, "approve", 1))
+    }
+
+    address = created(site.ask(tam, action, 1, 5, new_desk))
+    (page, history) = (tam.get(address).body, tam.get("/history").body)
+    wait(5m)
+    for near_miss in [
+      site.ask(uma, action, 1, 5, new_desk),
+      site.ask(lee, action, 1, 5, new_desk),
+      site.ask(tam, other_action, 1, 5, new_desk),
+      site.ask(tam, action, 2, 5, new_desk),
+      site.ask(tam, action, 1, 6, new_desk),
+      Site { ..site, switch: site.desks }.ask(tam, action, 1, 5, new_desk),
+      Site { ..site, desks: site.switch, switch: site.desks }.ask(tam, action, 5, 1, new_desk),
+      site.ask(tam, action, 1, 5, "ticket=inc0012345&reason=new+desk"),
+      site.ask(tam, action, 1, 5, "ticket=INC0012345&reason=new+desks"),
+    ] {
+      expect is_conflict(near_miss, "is claimed by request")
+    }
+
+    expect created(site.ask(tam, action, 1, 5, new_desk)) == address
+    expect tam.get(address).body == page and tam.get("/history").body == history
+  })
+}
+
+test "when both halves of a double click arrive together, both lead to the one request"
+    with scenarios {
+  with_server(() => {
+    lee = log_in("lee")
+    site = add_site(lee)
+    verb = each("approve", "reject")
+    replies = simulate(only: [], () => {
+      tasks.map_index(2, _ => site.ask(lee, "join", 1, 1))
+        + tasks.map_index(2, _ => press(lee, verb, 1))
+    })
+
+    expect replies.all(it => created(it) == "/requests/1")
+    expect lee.get("/requests/2").status() == 404
   })
 }
 
