@@ -14,10 +14,13 @@
 4. Each port holds at most one cable, and every cable joins two different ports that exist.
 5. A port's number and its row and column always convert into each other exactly.
 6. The recorded cabling changes only when a lead approves a request, and only as that request says.
+7. Filing or deciding twice in a row does no more than doing it once.
 
 ## Other rules
 - Everyone who is signed in sees every closet, request and sheet, and may file a request. A lead may approve their own.
 - A pull names both ends of its cable, and claims both. It's refused if no cable joins them, and a join is refused if one already does.
+- Someone who sends a join or a pull again, from the same port with the same far port, ticket and reason, is taken to their request if it's still pending. If anything differs, even in case, or someone else sends it, it's refused. Once the request is closed, the form is judged as a new one.
+- The person who closed a request is taken to its page if they press the same button again, even an Approve that rejected it. Any other button, or another lead, is refused.
 - If a request is refused for the state of its ports, what was typed comes back only in a form that would ask for the same move.
 - A cable may join ports on one panel, or in different closets.
 - Approving a request whose ports have changed rejects it even if it isn't first in the queue. Until it's decided, it keeps its claims.

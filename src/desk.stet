@@ -2,7 +2,7 @@
 import ./patch { Move, PatchRequest, Port, Reason, Socket, Stamp, Status, Ticket }
 import ./soundness {
   applies_fairly, are_two_ports, claims, far_end, far_end_after, has_status, is_current, is_first,
-  is_sound, keeps_filing_order,
+  is_sound, is_waiting, keeps_filing_order, was_closed_as,
 }
 import ./state { State }
 
@@ -27,7 +27,19 @@ fn why_not(state: State, move: Move) -> CannotFile? {
   }
 }
 
-// Puts a request at the back of the queue, and returns its number.
+// Returns the number of this person's pending request, if they've sent the very same one already.
+fn already_filed(state: State, move: Move, reason: Str, ticket: Str, by: Str) -> Int? {
+  number = try state.claim_on(move.from)
+  saved = state.requests.get(number) else panic("a claim is a request's")
+  is_same = saved.move == move
+    and saved.reason == reason
+    and saved.ticket == ticket
+    and saved.filed.by == by
+  if is_same { number } else { none }
+}
+
+// Puts a request at the back of the queue, and returns its number. One that's sent again while it's
+// pending keeps its number and its place.
 pub fn file(edit state: State, move: Move, reason: Reason, ticket: Ticket, filed: Stamp) -> Int {
   claim if is_sound(old state) { is_sound(state) }
 
@@ -40,8 +52,17 @@ pub fn file(edit state: State, move: Move, reason: Reason, ticket: Ticket, filed
       or (move.action is :join) == (far_end(old state, move.from) == some(move.to))
   }
 
-  claim if succeeds {
-    state.requests.row(result) is some(saved)
+  claim if is_sound(old state) {
+    every number: Int {
+      if is_waiting(old state, number, move, reason, ticket, filed.by) {
+        succeeds and result == number and identical(state, old state)
+      }
+    }
+  }
+
+  claim if succeeds and not is_waiting(old state, result, move, reason, ticket, filed.by) {
+    (old state).requests.row(result) is none
+      and state.requests.row(result) is some(saved)
       and saved.move == move
       and saved.reason == reason
       and saved.ticket == ticket
@@ -51,6 +72,7 @@ pub fn file(edit state: State, move: Move, reason: Reason, ticket: Ticket, filed
       and state.requests.differs_only_at((old state).requests, result)
   }
 
+  if already_filed(state, move, reason, ticket, filed.by) is some(earlier) { return earlier }
   if why_not(state, move) is some(refusal) { fail refusal }
 
   number = state.requests.size() + 1
@@ -92,8 +114,17 @@ pub fn approve(edit state: State, number: Int, decided: Stamp) {
   }
 
   claim state.requests.differs_only_at((old state).requests, number)
-  claim if succeeds { state.requests.row(number)?.decided == some(decided) }
+  claim if was_pending and succeeds { state.requests.row(number)?.decided == some(decided) }
 
+  // Once it's closed, only the person who approved it can do so again, and that changes nothing.
+  claim if not was_pending {
+    identical(state, old state)
+      and succeeds
+        == (was_closed_as(old state, number, :applied, decided.by)
+          or was_closed_as(old state, number, :outdated, decided.by))
+  }
+
+  if closed_by(state, number, decided.by) is some(:applied | :outdated) { return }
   request = pending_request(state, number)
   if state.ports_changed_since(request) { return close(edit state, number, :outdated, decided) }
 
@@ -113,16 +144,25 @@ pub fn approve(edit state: State, number: Int, decided: Stamp) {
 }
 
 pub fn reject(edit state: State, number: Int, decided: Stamp) {
-  claim succeeds == has_status(old state, number, :pending)
-  claim if succeeds {
+  spec was_pending = has_status(old state, number, :pending)
+  claim succeeds == (was_pending or was_closed_as(old state, number, :rejected, decided.by))
+  claim if not was_pending { identical(state, old state) }
+  claim if was_pending {
     has_status(state, number, :rejected) and state.requests.row(number)?.decided == some(decided)
   }
 
   claim state.requests.differs_only_at((old state).requests, number)
   claim identical(state.sockets, old state.sockets)
 
+  if closed_by(state, number, decided.by) is some(:rejected) { return }
   _ = pending_request(state, number)
   close(edit state, number, :rejected, decided)
+}
+
+// Returns how a request ended, if it was this person who closed it.
+fn closed_by(state: State, number: Int, name: Str) -> Status? {
+  request = try state.requests.get(number)
+  if request.decided?.by == name { request.status } else { none }
 }
 
 fn pending_request(state: State, number: Int) -> PatchRequest {

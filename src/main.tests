@@ -276,7 +276,8 @@ test "a lead works through the queue in filing order" with scenarios {
     expect decide(lee, "approve", 2) == 409
     expect decide(lee, "reject", 2) == 303
     expect decide(lee, "approve", 1) == 303
-    expect decide(lee, "approve", 1) == 409 and decide(lee, "approve", 4) == 404
+    expect decide(lee, "approve", 1) == 303 and decide(lee, "approve", 4) == 404
+    expect decide(lee, "reject", 1) == 409 and decide(lee, "approve", 2) == 409
 
     expect lee.get("/requests/1").contains("Approved and applied")
     expect lee.get("{site.desks}/ports/1").contains("North / Switch / port 1")

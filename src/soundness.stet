@@ -22,6 +22,29 @@ pub spec fn claims(state: State, number: Int, port: Port) -> Bool {
     and (request.move.from == port or request.move.to == port)
 }
 
+// Whether this request is pending, and is just what this person asks for.
+pub spec fn is_waiting(
+  state: State,
+  number: Int,
+  move: Move,
+  reason: Str,
+  ticket: Str,
+  by: Str,
+) -> Bool {
+  state.requests.row(number) is some(request)
+    and request.status is :pending
+    and request.move == move
+    and request.reason == reason
+    and request.ticket == ticket
+    and request.filed.by == by
+}
+
+pub spec fn was_closed_as(state: State, number: Int, status: Status, by: Str) -> Bool {
+  has_status(state, number, status)
+    and state.requests.row(number)?.decided is some(stamp)
+    and stamp.by == by
+}
+
 pub spec fn are_two_ports(state: State, a: Port, b: Port) -> Bool {
   a != b and exists(state, a) and exists(state, b)
 }
