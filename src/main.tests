@@ -494,6 +494,22 @@ test "a name or a ticket that a spreadsheet would take for a date or a time is m
   })
 }
 
+test "the sheet leaves a ticket unmarked only if a spreadsheet would show it unchanged"
+    with scenarios {
+  with_server(() => {
+    lee = log_in("lee")
+    site = add_site(lee)
+    tickets = ["12345", "12345678901", "none", "123456789012", "007", "true"]
+    for index, ticket in tickets {
+      _ = created(site.ask(lee, "join", index + 1, index + 1, "ticket={ticket}&reason=new"))
+      expect decide(lee, "approve", index + 1) == 303
+    }
+
+    expect sheet_of(lee, site).map(row => copy row.cut_last('|').1 else "")
+      == ["12345", "12345678901", "none", "'123456789012", "'007", "'true"]
+  })
+}
+
 test "a technician files requests, and only a lead decides them" with scenarios {
   with_server(() => {
     lee = log_in("lee")
@@ -705,6 +721,16 @@ test "someone who is shut out hears no more on a page that they had open" with s
     _ = created(site.ask(lee, "join", 1, 1))
     expect changes.wait_for_close(1m) is not none
     expect changes.read_for(2s).is_empty()
+  })
+}
+
+test "an open page's stream ends shortly after signing out" with scenarios {
+  with_server(() => {
+    lee = log_in("lee")
+    changes = lee.stream("/changes")
+    expect changes.read_for(2s).size == 1
+    _ = created(lee.post("/logout", "", :form))
+    expect changes.wait_for_close(1m) is not none
   })
 }
 
