@@ -7,3 +7,5 @@ limits src/main.stet
   // `including` lets an operator link a subfolder to another disk, which they name in MORE_DATA.
   may edit ($DATA or data) including $MORE_DATA
   nobody may use saved_state.Tx.skip_proof
+  // A request knows its filer by name, so a name must never pass from one person to another.
+  nobody may use members.set_name, members.change_name, members.remove_account, members.delete_account

@@ -81,7 +81,12 @@ pub fn file(edit state: State, move: Move, reason: Reason, ticket: Ticket, filed
   number
 }
 
-pub type CannotDecide = no_such_request | already_decided | out_of_turn(first: Int)
+pub type CannotClose =
+  | no_such_request
+  | already_decided
+  | withdrawn
+  | out_of_turn(first: Int)
+  | not_the_filer
 
 // Applies a request to the cabling, or rejects it if its ports have changed. Like any rejection,
 // that needn't wait its turn.
@@ -129,7 +134,7 @@ pub fn approve(edit state: State, number: Int, decided: Stamp) {
   if state.ports_changed_since(request) { return close(edit state, number, :outdated, decided) }
 
   if state.first_pending() is some(first) and first != number {
-    fail CannotDecide.out_of_turn(first)
+    fail CannotClose.out_of_turn(first)
   }
 
   Move { action, from, to } = request.move
@@ -159,6 +164,36 @@ pub fn reject(edit state: State, number: Int, decided: Stamp) {
   close(edit state, number, :rejected, decided)
 }
 
+// Takes a request out of the queue, wherever it is, for the person who filed it.
+pub fn withdraw(edit state: State, number: Int, withdrawn: Stamp) {
+  spec was_pending = has_status(old state, number, :pending)
+  spec is_filer =
+    (old state).requests.row(number) is some(request) and request.filed.by == withdrawn.by
+  claim succeeds
+    == (is_filer and (was_pending or was_closed_as(old state, number, :withdrawn, withdrawn.by)))
+  claim if fails or not was_pending { identical(state, old state) }
+  claim if succeeds and was_pending {
+    has_status(state, number, :withdrawn) and state.requests.row(number)?.decided == some(withdrawn)
+  }
+
+  claim state.requests.differs_only_at((old state).requests, number)
+  claim identical(state.sockets, old state.sockets)
+
+  // Its ports can be claimed again at once.
+  claim if is_sound(old state) and succeeds {
+    every other: Int, port: Port {
+      if claims(old state, number, port) { not claims(state, other, port) }
+    }
+  }
+
+  filer = state.requests.get(number)?.filed.by else fail CannotClose.no_such_request
+  if filer != withdrawn.by { fail CannotClose.not_the_filer }
+
+  if closed_by(state, number, withdrawn.by) is some(:withdrawn) { return }
+  _ = pending_request(state, number)
+  close(edit state, number, :withdrawn, withdrawn)
+}
+
 // Returns how a request ended, if it was this person who closed it.
 fn closed_by(state: State, number: Int, name: Str) -> Status? {
   request = try state.requests.get(number)
@@ -166,9 +201,12 @@ fn closed_by(state: State, number: Int, name: Str) -> Status? {
 }
 
 fn pending_request(state: State, number: Int) -> PatchRequest {
-  request = state.requests.get(number) else fail CannotDecide.no_such_request
-  if not request.is_pending() { fail CannotDecide.already_decided }
-  request
+  request = state.requests.get(number) else fail CannotClose.no_such_request
+  match request.status {
+    :pending => request
+    :applied | :rejected | :outdated => fail CannotClose.already_decided
+    :withdrawn => fail CannotClose.withdrawn
+  }
 }
 
 // Removes the cable that's in this port, if there is one, from both of its ends.

@@ -1,7 +1,7 @@
 import server/saved_state
 import ./repeats { Button, press }
 import ./state { lead_role }
-import ./fixtures { ask, building, desk_port, patch_in, stamp, switch_port }
+import ./fixtures { ask, building, change_by, desk_port, patch_in, stamp, switch_port }
 
 test "a request claims both of its ports, and moves no cable" {
   var state = building()
@@ -57,6 +57,20 @@ test "approving a request whose port has changed rejects it" {
   expect state.socket(desk_port(2)).far_end is none and state.claim_on(desk_port(2)) is none
 }
 
+test "its filer withdraws a request from anywhere in the queue, and that frees its ports" {
+  var state = building()
+  for n in 1..=3 { _ = ask(edit state, :join, desk_port(n), switch_port(n)) }
+  expect withdraw(edit state, 2, Stamp { ..stamp, by: "bo" }) fails :not_the_filer
+  withdraw(edit state, 2, stamp)
+  expect approve(edit state, 2, stamp) fails :withdrawn
+  expect reject(edit state, 2, stamp) fails :withdrawn
+  expect ask(edit state, :join, desk_port(2), switch_port(2)) == 4
+
+  approve(edit state, 1, stamp)
+  expect withdraw(edit state, 1, stamp) fails :already_decided
+  expect withdraw(edit state, 5, stamp) fails :no_such_request
+}
+
 // A plain version of the desk, written from SPEC.md and NOTES.md. Its ports are 0 to 5, and it
 // marks a request as spoiled at the moment that one of its ports is touched.
 type Slot = Int where 0 <= it <= 5
@@ -106,6 +120,8 @@ fn Model.press(edit self, by: Person, button: Button, number: Int) -> Bool {
     :approve if place > 0 => return false
     :approve => :applied
     :reject => :rejected
+    :withdraw if @queue[place].by != by => return false
+    :withdraw => :withdrawn
   }
 
   request = @queue.remove(place)
@@ -187,7 +203,7 @@ test "the desk agrees with a plain version" (steps: List<(Person, Step)>) {
     }
 
     // The store's guards accept every change that the desk makes.
-    var tx = saved_state.fake_tx("lee", Moment.epoch(), lead_role)
+    var tx = change_by(by.name, lead_role)
     saved_state.run_rules(before, state, edit tx)
     expect tx.broken_rule is none
 

@@ -1,8 +1,10 @@
 // A small building for the tests that need no server.
+import server/members
+import server/saved_state { Tx }
 import ./desk
 import ./grid { Grid }
 import ./patch { Action, Move, Port, Stamp }
-import ./state { Closet, Panel, State }
+import ./state { Closet, Panel, State, database }
 
 pub const stamp = Stamp { by: "ann", at: Moment.epoch() }
 
@@ -15,6 +17,15 @@ pub fn building() -> State {
   }
 
   state
+}
+
+// Returns a change that's made by the member who has this name.
+pub fn change_by(name: Str, role: Int) -> Tx {
+  var joining = saved_state.fake_tx("", Moment.epoch())
+  member = members.add_account(edit joining, name, members.no_password(), database)
+  var tx = saved_state.fake_tx(member.id, Moment.epoch(), role)
+  tx.members = joining.members
+  tx
 }
 
 pub fn desk_port(number: Int) -> Port { Port { panel: "desks", number } }

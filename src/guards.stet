@@ -21,15 +21,19 @@ pub fn check_change(before: State, after: State, edit tx: Tx) {
   kept_in_closet = tx.keeps_rule("a panel is in a closet that exists", in_closet)
   proved require kept_in_closet
 
-  only_decided = requests.all_changes(before.requests, (_, was, now) => match (was, now) {
+  caller = tx.members.get(tx.user_id)?.name
+  only_closed = requests.all_changes(before.requests, (_, was, now) => match (was, now) {
     (_, none) => false
     (none, some(filed)) => filed.is_pending() and filed.decided is none
-    (some(filed), some(decided)) => is_lead and is_decision(filed, decided)
+    (some(filed), some(closed)) => is_closing(filed, closed)
+      and if closed.status is :withdrawn { caller == filed.filed.by } else { is_lead }
   })
 
-  kept_only_decided =
-    tx.keeps_rule("a request changes only once, when a lead decides it", only_decided)
-  proved require kept_only_decided
+  kept_only_closed = tx.keeps_rule(
+    "a request changes only once, when a lead decides it or its filer withdraws it",
+    only_closed,
+  )
+  proved require kept_only_closed
 
   at_the_back = requests.all_changes(before.requests, (number, was, _) => {
     was is not none or before.requests.size() < number <= requests.size()
@@ -119,7 +123,7 @@ pub fn check_change(before: State, after: State, edit tx: Tx) {
   }
 }
 
-fn is_decision(was: PatchRequest, now: PatchRequest) -> Bool {
+fn is_closing(was: PatchRequest, now: PatchRequest) -> Bool {
   was.is_pending()
     and not now.is_pending()
     and now.decided is not none

@@ -2,7 +2,7 @@
 // were weakened.
 import server/saved_state
 import ./desk
-import ./fixtures { ask, building, desk_port, patch_in, stamp, switch_port }
+import ./fixtures { ask, building, change_by, desk_port, patch_in, stamp, switch_port }
 import ./patch { Action, Move, PatchRequest, Socket, Status }
 import ./state { Closet, Panel }
 import ./grid { Grid }
@@ -17,8 +17,8 @@ fn broken_by(role: Int = lead_role, make_edit: fn(edit State)) -> Text {
   broken_from(before, role, make_edit)
 }
 
-fn broken_from(before: State, role: Int, make_edit: fn(edit State)) -> Text {
-  var after = copy before, tx = saved_state.fake_tx("ann", Moment.epoch(), role)
+fn broken_from(before: State, role: Int, make_edit: fn(edit State), by: Str = "ann") -> Text {
+  var after = copy before, tx = change_by(by, role)
   make_edit(edit after)
   saved_state.run_rules(before, after, edit tx)
   if tx.broken_rule is some(failure) { "{failure.text()}" } else { "" }
@@ -41,7 +41,7 @@ test "closets and panels are only added, and by a lead" {
   expect broken_by(state => state.panels.insert("a", stray)).contains("a closet that exists")
 }
 
-test "a request changes only when a lead decides it" {
+test "only a lead decides a request, and nothing else about it changes" {
   expect broken_by(state => desk.approve(edit state, 2, stamp)) == ""
   expect broken_by(0, state => desk.approve(edit state, 2, stamp)).contains("only once")
   expect broken_by(state => set_status(edit state, 1, :rejected)).contains("only once")
@@ -49,6 +49,34 @@ test "a request changes only when a lead decides it" {
   expect broken_by(state => {
     _ = state.requests.update(2, request => { request.ticket = "T-2" })
   }).contains("only once")
+}
+
+test "only its filer withdraws a request, whatever their role" {
+  var before = building()
+  number = ask(edit before, :join, desk_port(1), switch_port(1))
+  role = each(0, lead_role)
+  expect broken_from(before, role, state => set_status(edit state, number, :withdrawn)) == ""
+  expect broken_from(before, role, state => set_status(edit state, number, :withdrawn), by: "bo")
+    .contains("only once")
+}
+
+test "a filer can't decide their request, or withdraw it once it's decided" {
+  expect broken_by(0, state => set_status(edit state, 2, :rejected)).contains("only once")
+  expect broken_by(state => set_status(edit state, 1, :withdrawn)).contains("only once")
+}
+
+test "a withdrawal is final, and moves no cable" {
+  var before = building()
+  number = ask(edit before, :join, desk_port(1), switch_port(1))
+  expect broken_from(before, lead_role, state => {
+    desk.approve(edit state, number, stamp)
+    set_status(edit state, number, :withdrawn)
+  }).contains("only as a request is applied")
+
+  desk.withdraw(edit before, number, stamp)
+  status = each(Status.pending, Status.applied, Status.rejected, Status.outdated)
+  expect broken_from(before, lead_role, state => set_status(edit state, number, status))
+    .contains("only once")
 }
 
 // A request's page goes by `decided`, and the queue by `status`, so the two have to agree.

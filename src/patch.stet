@@ -22,9 +22,10 @@ pub type Ticket = Text
 pub data Stamp { by: Text, at: Moment }
 
 // A request is `outdated` if a lead approved it, but it was rejected because its ports had changed.
-pub type Status = pending | applied | rejected | outdated
+pub type Status = pending | applied | rejected | outdated | withdrawn
 
-// `from_was` and `to_was` are what the move's ports held when it was filed.
+// `from_was` and `to_was` are what the move's ports held when it was filed. `decided` says who
+// closed it, which is its filer if it was withdrawn.
 pub data PatchRequest {
   move: Move,
   from_was: Socket,

@@ -4,7 +4,7 @@ import markup
 import server/http { Request, Response, SignedIn, Staff }
 import server/verbs { Verbs }
 import ./accounts
-import ./desk { CannotDecide }
+import ./desk { CannotClose }
 import ./layout
 import ./live
 import ./patch { PatchRequest, Port, Socket, Stamp }
@@ -169,10 +169,12 @@ fn reject(lead: Staff<Text>, request: Request, number: Int) -> Response {
   })
 }
 
-fn explain(refusal: CannotDecide) -> error.Error {
+fn explain(refusal: CannotClose) -> error.Error {
   match refusal {
     :no_such_request => error.not_found()
     :already_decided => error.conflict("That request has already been decided.")
+    :withdrawn => error.conflict("That request was withdrawn.")
+    :not_the_filer => error.new(403, "Only the person who filed a request can withdraw it.")
     :out_of_turn(first) => error.conflict("Request {first} was filed earlier, so decide it first.")
   }
 }

@@ -21,7 +21,7 @@ pub fn filing_twice(
   proof_only(number_again == number and identical(state, after_once))
 }
 
-pub type Button = approve | reject
+pub type Button = approve | reject | withdraw
 
 pub fn pressing_twice(
   edit state: State,
@@ -44,6 +44,7 @@ pub fn press(edit state: State, button: Button, number: Int, stamp: Stamp) -> Bo
     match button {
       :approve => desk.approve(edit state, number, stamp)
       :reject => desk.reject(edit state, number, stamp)
+      :withdraw => desk.withdraw(edit state, number, stamp)
     }
   } catch _ {
     return false

@@ -135,7 +135,7 @@ pub spec fn applies_fairly(before: State, after: State) -> Bool {
   }
 }
 
-// A request is numbered above all that were filed before it, and one that's decided stays as it is.
+// A request is numbered above all that were filed before it, and one that's closed stays as it is.
 pub spec fn keeps_filing_order(before: State, after: State) -> Bool {
   every number: Int, other: Int {
     if before.requests.row(number) is some(request) {
@@ -148,7 +148,7 @@ pub spec fn keeps_filing_order(before: State, after: State) -> Bool {
 }
 
 // A request starts out pending, with a true record of its ports. From then on it's never removed,
-// and only its decision is added.
+// and only how it was closed is added.
 pub spec fn keeps_requests_as_filed(before: State, after: State) -> Bool {
   every number: Int {
     match (before.requests.row(number), after.requests.row(number)) {
@@ -243,5 +243,17 @@ pub spec fn outdates_fairly(before: State, after: State) -> Bool {
     if is_newly(before, after, number, :outdated) {
       has_status(before, number, :pending) and not is_current(before, number)
     }
+  }
+}
+
+// The harm to avoid is that a change of mind costs anyone their connection or their place in the
+// queue, or that the move is made after all.
+pub spec fn withdraws_harmlessly(before: State, after: State) -> Bool {
+  every number: Int, other: Int, port: Port {
+    (if has_status(after, number, :withdrawn) { socket_at(after, port).changed_by != some(number) })
+      and if is_newly(before, after, number, :withdrawn) {
+        socket_at(after, port) == socket_at(before, port)
+          and (other == number or after.requests.row(other) == before.requests.row(other))
+      }
   }
 }

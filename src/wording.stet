@@ -24,10 +24,11 @@ pub fn move_summary(state: State, move: Move) -> Text {
 }
 
 pub table status_label(status: Status) -> Str {
-  :pending  => "Pending"
-  :applied  => "Approved and applied"
-  :rejected => "Rejected"
-  :outdated => "Rejected, because its ports changed after it was filed"
+  :pending   => "Pending"
+  :applied   => "Approved and applied"
+  :rejected  => "Rejected"
+  :outdated  => "Rejected, because its ports changed after it was filed"
+  :withdrawn => "Withdrawn"
 }
 
 pub fn by_and_when(stamp: Stamp) -> Text {
