@@ -50,7 +50,8 @@ fn change_password(caller: SignedIn<Text>, request: Request, form: Passwords) ->
 }
 
 // Who is making this change, and when.
-pub fn stamp(tx: Tx) -> Stamp {
-  member = tx.members.get(tx.user_id) else panic("a signed-in caller has an account")
-  Stamp { by: member.name, at: tx.now }
+pub fn stamp(tx: Tx) -> Stamp { Stamp { by: name_of(tx.members, tx.user_id), at: tx.now } }
+
+pub fn name_of(everyone: members.Members, caller_id: Str) -> Text {
+  everyone.get(caller_id)?.name else panic("a signed-in caller has an account")
 }

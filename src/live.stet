@@ -30,9 +30,9 @@ fn watch(caller: SignedIn<Text>, edit out: http.Stream, request: Request) {
   })
 }
 
-// This rises by one as a request is filed, and by one more as it's decided.
+// This rises by one as a request is filed, and by one more as it's decided or withdrawn.
 fn revision(state: State) -> Int {
   filed = state.requests.size()
-  decided = filed - state.requests.count_by(it => it.status, "pending")
-  filed + decided
+  closed = filed - state.requests.count_by(it => it.status, "pending")
+  filed + closed
 }

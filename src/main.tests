@@ -640,7 +640,7 @@ test "when both halves of a double click arrive together, both lead to the one r
   with_server(() => {
     lee = log_in("lee")
     site = add_site(lee)
-    verb = each("approve", "reject")
+    verb = each("approve", "reject", "withdraw")
     replies = simulate(only: [], () => {
       tasks.map_index(2, _ => site.ask(lee, "join", 1, 1))
         + tasks.map_index(2, _ => press(lee, verb, 1))
@@ -651,13 +651,100 @@ test "when both halves of a double click arrive together, both lead to the one r
   })
 }
 
-test "another site's form can't approve a request" with scenarios {
+test "only its filer withdraws a request, which frees its ports and leaves the rest of the queue"
+    with scenarios {
+  with_server(() => {
+    Crew { lee, tam, uma, site, .. } = add_crew()
+    _ = created(site.ask(tam, "join", 1, 5, new_desk))
+    _ = created(site.ask(uma, "join", 2, 6))
+    expect tam.get("/requests/1").contains("Withdraw")
+    for other in [copy uma, copy lee] {
+      expect not other.get("/requests/1").contains("Withdraw")
+      expect decide(other, "withdraw", 1) == 403
+    }
+
+    changes = uma.stream("/changes")
+    expect changes.read_for(2s).size == 1
+    for events in [1, 0] {
+      expect created(press(tam, "withdraw", 1)) == "/requests/1"
+      expect changes.read_for(2s).size == events
+    }
+
+    expect tam.get("/requests/1").contains("Withdrawn by tam")
+    expect ports_on(uma.get(site.desks))[0][..2].map(it => copy it.0) == ["free", "claimed"]
+    expect ports_on(uma.get(site.switch))[0][4..6].map(it => copy it.0) == ["free", "claimed"]
+    for verb in ["approve", "reject"] { expect is_conflict(press(lee, verb, 1), "was withdrawn") }
+    expect decide(uma, "withdraw", 1) == 403 and decide(lee, "withdraw", 1) == 403
+
+    _ = created(press(lee, "approve", 2))
+    expect lee.get("/requests/2").contains("Approved and applied")
+    expect cables(lee, site) == ["PP-1 2 to SW1 6"]
+  })
+}
+
+test "a withdrawn request can be filed again, and a decided one can't be withdrawn" with scenarios {
+  with_server(() => {
+    Crew { lee, tam, uma, site, .. } = add_crew()
+    _ = created(site.ask(tam, "join", 1, 5, new_desk))
+    _ = created(press(tam, "withdraw", 1))
+    expect created(site.ask(tam, "join", 1, 5, new_desk)) == "/requests/2"
+    expect tam.get("/requests/1").contains("<dd>Withdrawn</dd>")
+
+    _ = created(press(lee, each("approve", "reject"), 2))
+    expect is_conflict(press(tam, "withdraw", 2), "already been decided")
+    expect decide(uma, "withdraw", 2) == 403 and decide(tam, "withdraw", 3) == 404
+  })
+}
+
+test "a request whose ports have changed can be withdrawn" with scenarios {
+  with_server(() => {
+    crew = add_crew()
+    crew.begin_swap()
+    expect created(press(crew.tam, "withdraw", 4)) == "/requests/4"
+    expect crew.tam.get("/requests/4").contains("<dd>Withdrawn</dd>")
+    expect cables(crew.lee, crew.site) == ["PP-1 1 to SW1 2"]
+  })
+}
+
+test "a lead who closed their own request can press that button again, and no other"
+    with scenarios {
+  with_server(() => {
+    lee = log_in("lee")
+    _ = created(add_site(lee).ask(lee, "join", 1, 1))
+    first = each("approve", "reject", "withdraw")
+    page = lee.get(created(press(lee, first, 1))).body
+    wait(5m)
+    for verb in ["approve", "reject", "withdraw"] {
+      expect decide(lee, verb, 1) == if verb == first { 303 } else { 409 }
+    }
+
+    expect lee.get("/requests/1").body == page
+  })
+}
+
+test "when a request is withdrawn and decided at once, just one takes effect" with scenarios {
+  with_server(() => {
+    Crew { lee, tam, site, .. } = add_crew()
+    _ = created(site.ask(tam, "join", 1, 5))
+    (verb, outcome) = each(("approve", "Approved and applied"), ("reject", "Rejected"))
+    (people, verbs) = ([copy tam, copy lee], ["withdraw", verb])
+    statuses = simulate(only: [], () => tasks.map_index(2, i => decide(people[i], verbs[i], 1)))
+    expect statuses.sorted() == [303, 409]
+
+    status = if statuses[0] == 303 { "Withdrawn" } else { outcome }
+    expect lee.get("/requests/1").contains("<dd>{status}</dd>")
+    expect cables(lee, site).size == if status == "Approved and applied" { 1 } else { 0 }
+  })
+}
+
+test "another site's form can't approve or withdraw a request" with scenarios {
   with_server(() => {
     lee = log_in("lee")
     _ = created(add_site(lee).ask(lee, "join", 1, 1))
     var browser = anonymous().with_cookies()
     expect browser.post("/login", "name=lee&password=lee+password").status() == 200
     expect browser.post_cross_site("/requests/1/approve", "").status() == 403
+    expect browser.post_cross_site("/requests/1/withdraw", "").status() == 403
     expect browser.post("/requests/1/approve", "").contains("Approved and applied")
   })
 }
@@ -780,6 +867,8 @@ fn with_switches(scene: fn()) {
       _ = created(lee.post("{closet}/panels", "name={name}&rows=2&columns=3", :form))
     }
 
+    // Each team's set-up has to send the same requests, so the first also finds one in the queue.
+    _ = created(add_site(lee, "Spare").ask(lee, "join", 1, 1))
     scene()
   })
 }
@@ -810,10 +899,17 @@ fn set_up_team(name: Str) -> Customer {
 
   _ = created(lead.post("{created(site.ask(technician, "join", 1, 1))}/approve", "", :form))
   _ = created(lead.post("{created(site.ask(technician, "pull", 1, 1))}/reject", "", :form))
+  _ = created(technician.post("{created(site.ask(technician, "join", 2, 2))}/withdraw", "", :form))
+
+  // Approving a closed request again saves nothing, so the search needs one that's pending.
+  _ = created(site.ask(technician, "join", 3, 3))
   Customer {
     people: [lead, technician],
     refused: [
-      (technician, "POST /* except /panels/:id/ports/:number /login /logout /password"),
+      (
+        technician,
+        "POST /* except /panels/:id/ports/:number /requests/:number/withdraw /login /logout /password",
+      ),
       (technician, "GET /people"),
       (leaver, "/* except /login /live.js"),
     ],

@@ -273,6 +273,35 @@ test "a request's page lists the cables that approving it pulls, and it pulls ju
   })
 }
 
+test "only its filer has a Withdraw button, and a withdrawn request stays in the history" {
+  with_server(() => {
+    var lee = lead_in_building()
+    var ann = add_technician(edit lee, "ann")
+    request_join(edit lee, "North / Desks / 1", "North / Switch", "5")
+    expect lee.page.texts("button") == ["Sign out", "Approve", "Reject", "Withdraw"]
+    ann.visit("/requests/1")
+    expect ann.page.texts("button") == ["Sign out"]
+
+    request_join(edit ann, "North / Desks / 2", "North / Switch", "6")
+    expect ann.page.texts("button") == ["Sign out", "Withdraw"]
+    lee.visit("/requests/2")
+    expect lee.page.texts("button") == ["Sign out", "Approve", "Reject"]
+
+    wait(5m)
+    ann.press("Withdraw")
+    expect ann.heading() == "Request 2" and ann.page.texts("dd")[0] == "Withdrawn"
+    expect ann.says("Withdrawn by ann, 2027-03-01 09:05 UTC.") and not ann.says("Decided by")
+    expect ann.page.texts("button") == ["Sign out"]
+    lee.press("Reject")
+    expect lee.says("That request was withdrawn.")
+
+    ann.follow("Queue")
+    expect ann.page.all("tr")[1..].map(row => copy row.texts("td")[0]) == ["request 1"]
+    ann.follow("History")
+    expect ann.page.all("tr")[1..].map(row => copy row.texts("td")[4]) == ["Withdrawn", "Pending"]
+  })
+}
+
 test "the queue, the history and each request's page say where a request stands" {
   with_server(() => {
     var tab = lead_in_building()

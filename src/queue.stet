@@ -1,4 +1,4 @@
-// The queue of requests, and the page on which a lead decides each one.
+// The queue of requests, and the page on which a lead decides each one or its filer withdraws it.
 import error
 import markup
 import server/http { Request, Response, SignedIn, Staff }
@@ -7,7 +7,7 @@ import ./accounts
 import ./desk { CannotClose }
 import ./layout
 import ./live
-import ./patch { PatchRequest, Port, Socket, Stamp }
+import ./patch { PatchRequest, Port, Socket, Stamp, Status }
 import ./state { State, database, lead_role }
 import ./wording { by_and_when, move_summary, port_link, request_link, status_label }
 
@@ -17,6 +17,7 @@ pub fn add_routes(edit router: http.Router<Text>) {
   router.read("GET /requests/:number", show)
   router.write("POST /requests/:number/approve", approve)
   router.write("POST /requests/:number/reject", reject)
+  router.write("POST /requests/:number/withdraw", withdraw)
 }
 
 const page_size = 100
@@ -90,15 +91,18 @@ fn row(state: State, number: Int, filed: PatchRequest) -> Html {
 }
 
 fn show(caller: SignedIn<Text>, request: Request, number: Int) -> Response {
+  viewer = accounts.name_of(database.members(), caller.id)
   database.read(request, state => {
     filed = error.found(state.requests.get(number))
     is_lead = caller.role >= lead_role
     ending = match filed.decided {
-      some(decided) => outcome(state, decided)
+      some(decided) => outcome(state, filed.status, decided)
       none => choices(state, number, filed, is_lead)
     }
 
-    layout.respond("Request {number}", "{details(state, filed)}{ending}")
+    may_withdraw = filed.is_pending() and filed.filed.by == viewer
+    withdrawal: Html = if may_withdraw { withdraw_form(number) } else { "" }
+    layout.respond("Request {number}", "{details(state, filed)}{ending}{withdrawal}")
   })
 }
 
@@ -122,14 +126,15 @@ fn as_filed(state: State, port: Port, was: Socket) -> Html {
   "{port_link(state, port)} was cabled to {port_link(state, far_end)}."
 }
 
-fn outcome(state: State, decided: Stamp) -> Html {
+fn outcome(state: State, status: Status, decided: Stamp) -> Html {
   next: Html = if state.first_pending() is some(first) {
     "Next in the queue is {request_link(first)}."
   } else {
     "The queue is empty."
   }
 
-  "<p>Decided by {by_and_when(decided)}.</p><p>{next}</p>"
+  verb = if status is :withdrawn { "Withdrawn" } else { "Decided" }
+  "<p>{verb} by {by_and_when(decided)}.</p><p>{next}</p>"
 }
 
 // Says what approving a pending request would do, and gives a lead the buttons.
@@ -155,6 +160,10 @@ fn choices(state: State, number: Int, filed: PatchRequest, is_lead: Bool) -> Htm
     """
 }
 
+fn withdraw_form(number: Int) -> Html {
+  "<form method='post' action='/requests/{number}/withdraw'><button>Withdraw</button></form>"
+}
+
 fn approve(lead: Staff<Text>, request: Request, number: Int) -> Response {
   database.write(request, lead, (state, tx) => {
     desk.approve(edit state, number, accounts.stamp(tx)) catch refusal { fail explain(refusal) }
@@ -165,6 +174,13 @@ fn approve(lead: Staff<Text>, request: Request, number: Int) -> Response {
 fn reject(lead: Staff<Text>, request: Request, number: Int) -> Response {
   database.write(request, lead, (state, tx) => {
     desk.reject(edit state, number, accounts.stamp(tx)) catch refusal { fail explain(refusal) }
+    http.redirect("/requests/{number}")
+  })
+}
+
+fn withdraw(caller: SignedIn<Text>, request: Request, number: Int) -> Response {
+  database.write(request, caller, (state, tx) => {
+    desk.withdraw(edit state, number, accounts.stamp(tx)) catch refusal { fail explain(refusal) }
     http.redirect("/requests/{number}")
   })
 }

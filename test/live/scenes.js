@@ -108,6 +108,14 @@ async function main() {
   await gridShows("cabled cabled cabled cabled free free");
   await eventually("the warning goes", () => !grid.warns());
 
+  console.log("A request that's withdrawn leaves the grid and the queue.");
+  const fifth = await join(5, 6);
+  await gridShows("cabled cabled cabled cabled claimed claimed");
+  await eventually("the queue lists it", () => queue.shown().includes(`'${fifth}'`));
+  await post(`${fifth}/withdraw`);
+  await gridShows("cabled cabled cabled cabled free free");
+  await eventually("the queue empties", () => queue.shown().includes("No requests are waiting"));
+
   const replies = {
     arrives: async () => {},
     fails: async () => { throw new TypeError("the network failed"); },
