@@ -4,52 +4,13 @@
 It joins every port of one 100 by 100 panel to another's, kills the server, and reads it all back.
 """
 import csv
-import http.client
 import io
-import os
-import subprocess
-import time
 from concurrent.futures import ThreadPoolExecutor
-from urllib.parse import urlencode
+
+from driver import Browser, sign_in, start
 
 PORTS = 100 * 100
 TECHNICIANS = 8
-
-
-def start():
-    settings = {**os.environ, "LEAD_NAME": "lee", "LEAD_PASSWORD": "a long password"}
-    with open("server.log", "ab") as log:
-        server = subprocess.Popen(
-            [os.environ["PROGRAM"]], env=settings, stdout=subprocess.PIPE, stderr=log
-        )
-    assert server.stdout.readline().startswith(b"ready"), open("server.log").read()[-2000:]
-    return server
-
-
-class Browser:
-    def __init__(self, cookie=""):
-        self.connection = http.client.HTTPConnection("127.0.0.1", os.environ["PORT"], timeout=60)
-        self.headers = {"cookie": cookie} if cookie else {}
-
-    def open(self, path):
-        self.connection.request("GET", path, headers=self.headers)
-        reply = self.connection.getresponse()
-        assert reply.status == 200, (path, reply.status)
-        return reply
-
-    def get(self, path):
-        began = time.monotonic()
-        body = self.open(path).read()
-        print(f"GET {path}: {len(body):,} bytes in {time.monotonic() - began:.2f} s")
-        return body.decode("utf-8-sig")
-
-    def post(self, path, **form):
-        headers = {**self.headers, "content-type": "application/x-www-form-urlencoded"}
-        self.connection.request("POST", path, urlencode(form), headers)
-        reply = self.connection.getresponse()
-        reply.read()
-        assert reply.status == 303, (path, reply.status)
-        return reply
 
 
 def wait_for_change(stream):
@@ -59,8 +20,7 @@ def wait_for_change(stream):
 
 server = start()
 try:
-    login = Browser().post("/login", name="lee", password="a long password")
-    cookie = login.headers["set-cookie"].split(";")[0]
+    cookie = sign_in("lee")
     lee = Browser(cookie)
     closet = lee.post("/closets", name="🚪" * 80).headers["location"]
     desks, switch = (
