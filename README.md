@@ -18,8 +18,43 @@ Open http://127.0.0.1:8080 and sign in as that lead.
 |-|-|
 | `LEAD_NAME`, `LEAD_PASSWORD` | Adds a lead at startup. Each name is used only once, so this never resets a password |
 | `DATA` | The folder for the data, `data` by default |
+| `DATA_THERE=1` | Refuses to start if the data is missing. Set it for every start after the first, since without it a lost or mistyped folder starts an empty desk |
 | `HOST`, `PORT` | Where it listens, 127.0.0.1 and 8080 by default |
 | `STET_BEHIND_PROXY=https`, `HOSTS` | To serve other machines, put it behind an HTTPS proxy, and set these. `HOSTS` is the name that they call it by |
+
+## Backups
+
+**The desk makes no backups itself,** and its data folder is the only record of the cabling. Run these steps in the folder that you start the desk from. If you give the desk a `DATA`, set it in your shell too.
+
+### To back up
+
+1. Stop the desk, with Ctrl-C or `kill`, and wait until it has exited. A copy of a running desk may be incomplete.
+2. Save the data as a dated archive in backups/. It gets its name only once it's whole.
+
+       mkdir -p backups && chmod 700 backups &&
+       tar -czf backups/unfinished -C "${DATA:-data}" . &&
+       mv backups/unfinished "backups/desk-$(date -u +%Y%m%dT%H%M%SZ).tar.gz"
+
+3. Start the desk again, with `DATA_THERE=1 tmp/main`.
+4. Copy the archive to another machine. Keep it private, since it has the hashes of everyone's passwords.
+
+The desk can't see these archives, so its log still says at each start that it knows of no backup.
+
+### To restore
+
+1. Stop the desk, if it's running. If this machine has lost the archive, copy it back into backups/.
+2. Unpack the newest archive, or set `backup` to an older one in the first line. This checks the archive first, and moves any data folder that's still there into backups/.
+
+       backup=$(ls backups/desk-*.tar.gz | tail -n 1) &&
+       gzip -t "$backup" &&
+       folder=${DATA:-data} &&
+       if [ -e "$folder" ]; then mv "$folder" "backups/replaced-$(date -u +%Y%m%dT%H%M%SZ)"; fi &&
+       mkdir -p -m 700 "$folder" &&
+       tar -xzf "$backup" -C "$folder"
+
+3. Start the desk, with `DATA_THERE=1 tmp/main`.
+
+Everything is then as it was at the backup, including passwords and who is signed in. So file any later moves again, and shut out anyone who has left since. Request numbers that were given out after the backup will be used again.
 
 ## What's proved
 
