@@ -2,6 +2,7 @@
 """Runs the built server at its largest sizes, on real sockets and files.
 
 It joins every port of one 100 by 100 panel to another's, kills the server, and reads it all back.
+Along the way, it sends forms twice and withdraws requests while the queue is at its longest.
 """
 import csv
 import io
@@ -30,7 +31,8 @@ try:
 
     def file_request(browser, port, reason="a new floor"):
         to = {"to_panel": switch.split("/")[-1], "to_port": PORTS + 1 - port}
-        browser.post(f"{desks}/ports/{port}", action="join", ticket="T" * 80, reason=reason, **to)
+        form = {"action": "join", "ticket": "T" * 80, "reason": reason, **to}
+        return browser.post(f"{desks}/ports/{port}", **form).headers["location"]
 
     changes = Browser(cookie).open("/changes")
     wait_for_change(changes)
@@ -46,10 +48,20 @@ try:
     with ThreadPoolExecutor(TECHNICIANS) as pool:
         list(pool.map(file_share, range(TECHNICIANS)))
 
+    assert file_request(lee, 1, reason="🧵" * 2000) == "/requests/1"
+    withdrawn = [file_request(lee, port) for port in range(2, PORTS + 1, 10)]
+    for address in withdrawn * 2:
+        assert lee.post(f"{address}/withdraw").headers["location"] == address
+    assert lee.get(desks).count("Claimed by request") == PORTS - len(withdrawn)
+    for port in range(2, PORTS + 1, 10):
+        file_request(lee, port)
+
     assert lee.get(desks).count("Claimed by request") == PORTS
     assert lee.get("/queue").count(">request ") == 100
-    for number in range(1, PORTS + 1):
-        lee.post(f"/requests/{number}/approve")
+    for number in range(1, PORTS + len(withdrawn) + 1):
+        if f"/requests/{number}" not in withdrawn:
+            lee.post(f"/requests/{number}/approve")
+    lee.post("/requests/1/approve")
 
     server.kill()
     server.wait()
