@@ -660,7 +660,8 @@ test "only its filer withdraws a request, which frees its ports and leaves the r
     expect tam.get("/requests/1").contains("Withdraw")
     for other in [copy uma, copy lee] {
       expect not other.get("/requests/1").contains("Withdraw")
-      expect decide(other, "withdraw", 1) == 403
+      refusal = press(other, "withdraw", 1)
+      expect refusal.status() == 403 and refusal.contains("Only the person who filed")
     }
 
     changes = uma.stream("/changes")
