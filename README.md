@@ -1,6 +1,6 @@
 # Patch Request Desk
 
-A web service for a building's wiring closets. Technicians see each patch panel as a live grid of free, cabled and claimed ports, and file requests to join two ports or pull a cable. A lead approves or rejects them, and approved moves are applied to the recorded cabling, which can be downloaded for an audit.
+A web service for a building's wiring closets. Technicians see each patch panel as a live grid of free, cabled and claimed ports, and file requests to join two ports or pull a cable, which they can withdraw while they're pending. A lead approves or rejects them, and approved moves are applied to the recorded cabling, which can be downloaded for an audit.
 
 ## Running it
 
@@ -10,7 +10,7 @@ A web service for a building's wiring closets. Technicians see each patch panel 
 Open http://127.0.0.1:8080 and sign in as that lead.
 
 1. Add a closet and its panels. A switch is a panel too. Add the technicians under "Manage who can use the desk".
-2. Choose a port on a panel's grid to file a request. To move a desk, join its port to the new switch port, and the old cable is pulled when that's approved.
+2. Choose a port on a panel's grid to file a request. To move a desk, join its port to the new switch port, and the old cable is pulled when that's approved. If you made a mistake, press Withdraw on the request's page.
 3. As a lead, open the first request in the Queue, and approve or reject it.
 4. Download a closet's cabling from its page, as CSV.
 
@@ -24,7 +24,9 @@ Open http://127.0.0.1:8080 and sign in as that lead.
 
 ## Backups
 
-**The desk makes no backups itself,** and its data folder is the only record of the cabling. Run these steps in the folder that you start the desk from. If you give the desk a `DATA`, set it in your shell too.
+**The desk makes no backups itself,** and its data folder is the only record of the cabling. Back it up regularly, and before an upgrade, since an older build may refuse newer data.
+
+Run these steps in the folder that you start the desk from. If you give the desk a `DATA`, set it in your shell too.
 
 ### To back up
 
@@ -66,22 +68,27 @@ For every route, starting from an empty desk:
 - A cable is pulled only if the request that pulls it recorded that cable when it was filed. A pull removes only the cable that it names.
 - Each port holds at most one cable, and every cable joins two different ports that exist.
 - Only a lead decides a request, or adds a closet or a panel.
-- A request is never removed, and changes only once, when it's decided. A closet or a panel never changes.
+- A request is withdrawn only by the person whose name it was filed under.
+- A withdrawal moves no cable and changes no other request, and a withdrawn request is never applied.
+- A request is never removed, and changes only once, when it's decided or withdrawn. A closet or a panel never changes.
 
-For the functions that file a request, decide one and number the ports:
-- Filing is refused only if the request doesn't name two different ports that exist, one of them is claimed, or there's nothing to do. Otherwise it's saved with the move, reason and ticket that were given.
+For the functions that file a request, decide or withdraw one, and number the ports:
+- Filing is refused only if the request doesn't name two different ports that exist, one of them is claimed, or there's nothing to do. Otherwise it's saved with the move, reason and ticket that were given, unless that person has the very same request pending. Then they get its number, and nothing changes.
 - Approving a pending request whose ports have changed rejects it, and moves no cable.
 - Otherwise, approving the first in the queue applies it, and approving a later one is refused.
 - Any pending request can be rejected, and that moves no cable. No decision changes another request.
+- Its filer can withdraw any pending request, and then nothing claims its ports.
+- Once a request is closed, only the person who closed it can press that button again, which changes nothing. Anything else is refused.
+- Filing, deciding or withdrawing twice in a row works the second time if it did the first, and does no more than doing it once.
 - A port's number and its row and column convert into each other exactly, on a grid of any allowed size.
 
 **Where the proofs stop.** They take the libraries' word for how rows are kept, and for who is signed in with what role. Apart from the port numbers, they don't rule out a panic, which fails that call and saves nothing. They say nothing of what goes in from a form, or out to a page. So these are only tested:
-- The request that's saved is the one that was typed, and a button makes the decision that it names.
-- A request has the names of the people who filed and decided it.
+- The request that's saved is the one that was typed, and a button does what it says.
+- A request has the names of the people who filed and closed it. No two people share a name, and package.stet keeps the code from renaming or removing an account.
 - A technician doesn't count as a lead.
 - The lead is shown the cables that a request recorded.
 
-**Also checked on every change, before it's saved:** the rules on claims, order, cabling and leads, for the rows that changed. Tests break each check in src/guards.stet on purpose, and it's proved that no route does.
+**Also checked on every change, before it's saved:** the rules on claims, order, cabling, leads and withdrawals, for the rows that changed. Tests break each check in src/guards.stet on purpose, and it's proved that no route does.
 
 **Only tested:**
 - The pages and the sheet: what they show, where each link leads, and what each form sends. The tests press the pages' own buttons.
@@ -89,9 +96,11 @@ For the functions that file a request, decide one and number the ports:
 - Signing in, adding people and shutting them out. A stranger, or someone who is shut out, can't tell what the desk holds. A password is saved only as a hash.
 - Refreshing an open page, and warning when that fails. test/live.py runs src/live.js against the built server, with a stand-in for the browser. It's skipped unless `nodejs` is installed.
 - Several people acting at once, and surviving a crash.
+- The commands above for backing up and restoring, which test/backup.py reads from this file and runs.
+- Opening data that was saved before requests could be withdrawn.
 
 **Not tested:** how the pages look. Nothing has been tried in a real browser.
 
 ## The code
 
-Start with src/desk.stet, which files and decides requests. src/state.stet has the stored data, src/guards.stet the checks on each change, and src/soundness.stet the terms that the proofs use. Most of the other files each serve a page or two. src/pages.tests uses those pages through the small browser in src/browser.tests.
+Start with src/desk.stet, which files, decides and withdraws requests. src/state.stet has the stored data, src/guards.stet the checks on each change, and src/soundness.stet the terms that the proofs use. src/repeats.stet proves that doing something twice is harmless. Most of the other files each serve a page or two. src/pages.tests uses those pages through the small browser in src/browser.tests.

@@ -1,5 +1,5 @@
 // Leads say who may use the desk. An account is never removed or renamed, so a name on a request
-// always means the same person.
+// always means the same person. Who may withdraw a request depends on that.
 import error
 import markup
 import server/http { Request, Response, Staff }

@@ -1,5 +1,5 @@
 // Proofs that doing something twice in a row gets the same answer as doing it once, and changes
-// nothing more. Nothing calls these functions.
+// nothing more. The server calls none of these functions.
 import ./desk
 import ./patch { Move, Reason, Stamp, Ticket }
 import ./state { State }
