@@ -1,7 +1,7 @@
 // What the desk does with a request.
-import ./patch { Move, PatchRequest, Port, Reason, Socket, Stamp, Status, Ticket }
+import ./patch { FiledMove, Move, Moves, PatchRequest, Port, Reason, Socket, Stamp, Status, Ticket }
 import ./soundness {
-  applies_fairly, are_two_ports, claims, far_end, far_end_after, has_status, is_current, is_first,
+  applies_fairly, claims, has_moves, has_status, is_carried_out, is_current, is_faulty, is_first,
   is_sound, is_waiting, keeps_filing_order, was_closed_as,
 }
 import ./state { State }
@@ -9,14 +9,22 @@ import ./state { State }
 pub type CannotFile =
   | no_such_port(Port)
   | same_port
+  | named_twice(Port)
   | claimed(port: Port, by: Int)
   | already_joined
   | no_such_cable
 
-fn why_not(state: State, move: Move) -> CannotFile? {
+// Judges the move at this place in a list. Of two moves that name one port, the later is at fault.
+pub fn why_not(state: State, moves: [Move], at: Size) -> CannotFile? {
+  require at < moves.size
+  claim (result is not none) == is_faulty(state, moves, at)
+
+  move = moves[at]
   if not state.has_port(move.from) { return :no_such_port(move.from) }
   if not state.has_port(move.to) { return :no_such_port(move.to) }
   if move.from == move.to { return :same_port }
+  if moves[..at].any(earlier => earlier.names(move.from)) { return :named_twice(move.from) }
+  if moves[..at].any(earlier => earlier.names(move.to)) { return :named_twice(move.to) }
   if state.claim_on(move.from) is some(number) { return :claimed(move.from, number) }
   if state.claim_on(move.to) is some(number) { return :claimed(move.to, number) }
 
@@ -28,10 +36,10 @@ fn why_not(state: State, move: Move) -> CannotFile? {
 }
 
 // Returns the number of this person's pending request, if they've sent the very same one already.
-fn already_filed(state: State, move: Move, reason: Str, ticket: Str, by: Str) -> Int? {
-  number = try state.claim_on(move.from)
+fn already_filed(state: State, moves: Moves, reason: Str, ticket: Str, by: Str) -> Int? {
+  number = try state.claim_on(moves[0].from)
   saved = state.requests.get(number) else panic("a claim is a request's")
-  is_same = saved.move == move
+  is_same = saved.moves.map(it => it.move) == moves
     and saved.reason == reason
     and saved.ticket == ticket
     and saved.filed.by == by
@@ -40,30 +48,26 @@ fn already_filed(state: State, move: Move, reason: Str, ticket: Str, by: Str) ->
 
 // Puts a request at the back of the queue, and returns its number. One that's sent again while it's
 // pending keeps its number and its place.
-pub fn file(edit state: State, move: Move, reason: Reason, ticket: Ticket, filed: Stamp) -> Int {
+pub fn file(edit state: State, moves: Moves, reason: Reason, ticket: Ticket, filed: Stamp) -> Int {
   claim if is_sound(old state) { is_sound(state) }
 
-  // It's refused only for one of the reasons that the spec gives, or because it would do nothing.
+  // It's refused only if one of its moves is faulty, and then none of them is filed.
   claim if fails {
-    not are_two_ports(old state, move.from, move.to)
-      or (any other: Int {
-        claims(old state, other, move.from) or claims(old state, other, move.to)
-      })
-      or (move.action is :join) == (far_end(old state, move.from) == some(move.to))
+    identical(state, old state) and any at in 0..moves.size { is_faulty(old state, moves, at) }
   }
 
   claim if is_sound(old state) {
     every number: Int {
-      if is_waiting(old state, number, move, reason, ticket, filed.by) {
+      if is_waiting(old state, number, moves, reason, ticket, filed.by) {
         succeeds and result == number and identical(state, old state)
       }
     }
   }
 
-  claim if succeeds and not is_waiting(old state, result, move, reason, ticket, filed.by) {
+  claim if succeeds and not is_waiting(old state, result, moves, reason, ticket, filed.by) {
     (old state).requests.row(result) is none
       and state.requests.row(result) is some(saved)
-      and saved.move == move
+      and has_moves(saved, moves)
       and saved.reason == reason
       and saved.ticket == ticket
       and saved.filed == filed
@@ -72,12 +76,17 @@ pub fn file(edit state: State, move: Move, reason: Reason, ticket: Ticket, filed
       and state.requests.differs_only_at((old state).requests, result)
   }
 
-  if already_filed(state, move, reason, ticket, filed.by) is some(earlier) { return earlier }
-  if why_not(state, move) is some(refusal) { fail refusal }
+  if already_filed(state, moves, reason, ticket, filed.by) is some(earlier) { return earlier }
+  for at in 0..moves.size {
+    if why_not(state, moves, at) is some(refusal) { fail refusal }
+  }
 
   number = state.requests.size() + 1
-  (from_was, to_was) = (state.socket(move.from), state.socket(move.to))
-  state.requests.insert(number, PatchRequest { move, from_was, to_was, reason, ticket, filed })
+  recorded = moves.map(move => {
+    FiledMove { move, from_was: state.socket(move.from), to_was: state.socket(move.to) }
+  })
+
+  state.requests.insert(number, PatchRequest { moves: Frozen.of(recorded), reason, ticket, filed })
   number
 }
 
@@ -105,12 +114,9 @@ pub fn approve(edit state: State, number: Int, decided: Stamp) {
     succeeds and has_status(state, number, :applied)
   }
 
-  // Just the cables in the request's two ports are removed, and a join adds just its own.
+  // Just the cables in the request's ports are removed, and its joins add just their own.
   claim if is_sound(old state) and was_pending and has_status(state, number, :applied) {
-    every port: Port {
-      (old state).requests.row(number) is some(applied)
-        and far_end(state, port) == far_end_after(applied.move, port, far_end(old state, port))
-    }
+    (old state).requests.row(number) is some(applied) and is_carried_out(old state, state, applied)
   }
 
   // One that has to wait stays in the queue, and no other request is ever decided along with it.
@@ -137,14 +143,8 @@ pub fn approve(edit state: State, number: Int, decided: Stamp) {
     fail CannotClose.out_of_turn(first)
   }
 
-  Move { action, from, to } = request.move
-  unplug(edit state, from, number)
-  unplug(edit state, to, number)
-  if action is :join {
-    state.sockets.put(from, Socket { far_end: to, changed_by: number })
-    state.sockets.put(to, Socket { far_end: from, changed_by: number })
-  }
-
+  unplug_all(edit state, request.moves, number)
+  make_joins(edit state, request.moves, number)
   close(edit state, number, :applied, decided)
 }
 
@@ -209,11 +209,28 @@ fn pending_request(state: State, number: Int) -> PatchRequest {
   }
 }
 
+fn unplug_all(edit state: State, moves: [FiledMove], request_number: Int) {
+  for filed in moves {
+    unplug(edit state, filed.move.from, request_number)
+    unplug(edit state, filed.move.to, request_number)
+  }
+}
+
 // Removes the cable that's in this port, if there is one, from both of its ends.
 fn unplug(edit state: State, port: Port, request_number: Int) {
   other_end = state.socket(port).far_end else return
   state.sockets.put(port, Socket { changed_by: request_number })
   state.sockets.put(other_end, Socket { changed_by: request_number })
+}
+
+fn make_joins(edit state: State, moves: [FiledMove], request_number: Int) {
+  for filed in moves {
+    Move { action, from, to } = filed.move
+    if action is :join {
+      state.sockets.put(from, Socket { far_end: to, changed_by: request_number })
+      state.sockets.put(to, Socket { far_end: from, changed_by: request_number })
+    }
+  }
 }
 
 fn close(edit state: State, number: Int, status: Status, decided: Stamp) {

@@ -1,7 +1,9 @@
 import server/saved_state
 import ./repeats { Button, press }
 import ./state { lead_role }
-import ./fixtures { ask, building, change_by, desk_port, patch_in, stamp, switch_port }
+import ./fixtures {
+  ask, ask_all, building, change_by, desk_port, join, patch_in, stamp, switch_port,
+}
 
 test "a request claims both of its ports, and moves no cable" {
   var state = building()
@@ -32,6 +34,28 @@ test "a join replaces the cables in both of its ports" {
   expect state.socket(desk_port(1)).far_end == switch_port(2)
   expect state.socket(switch_port(2)).far_end == desk_port(1)
   expect state.socket(switch_port(1)).far_end is none and state.socket(desk_port(2)).far_end is none
+}
+
+test "one request swaps two desks' switch ports" {
+  var state = building()
+  for n in [1, 2] { patch_in(edit state, desk_port(n), switch_port(n)) }
+  swap = ask_all(edit state, [join(1, 2), join(2, 1)])
+  expect [1, 2].all(
+    n => state.claim_on(desk_port(n)) == swap and state.claim_on(switch_port(n)) == swap
+  )
+
+  approve(edit state, swap, stamp)
+  for n in [1, 2] {
+    expect state.socket(desk_port(n)) == Socket { far_end: switch_port(3 - n), changed_by: swap }
+    expect state.socket(switch_port(n)) == Socket { far_end: desk_port(3 - n), changed_by: swap }
+  }
+}
+
+test "one faulty move keeps the whole request from being filed" {
+  var state = building()
+  expect ask_all(edit state, [join(1, 1), join(2, 1)]) fails :named_twice(_)
+  expect ask_all(edit state, [join(1, 1), join(2, 4)]) fails :no_such_port(_)
+  expect state.requests.size() == 0
 }
 
 test "an approval waits its turn, and a rejection doesn't" {

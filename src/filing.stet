@@ -39,7 +39,7 @@ fn file(caller: SignedIn<Text>, request: Request, id: Str, number: Int, form: Fi
     move = Move { action: form.action, from, to: form.to() }
     filed = desk.file(
       edit state,
-      move,
+      [move],
       form.reason,
       form.ticket,
       accounts.stamp(tx),
@@ -62,6 +62,7 @@ fn explain(state: State, refusal: CannotFile) -> (u16, Text) {
   match refusal {
     :no_such_port(port) => (400, "That panel has no port {port.number}.")
     :same_port => (400, "A cable joins two different ports.")
+    :named_twice(port) => (400, "{port_name(state, port)} is named twice.")
     :claimed(port, by) => (409, "{port_name(state, port)} is claimed by request {by}.")
     :already_joined => (409, "Those ports are already joined.")
     :no_such_cable => (409, "No cable joins those ports now.")

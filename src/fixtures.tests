@@ -3,7 +3,7 @@ import server/members
 import server/saved_state { Tx }
 import ./desk
 import ./grid { Grid }
-import ./patch { Action, Move, Port, Stamp }
+import ./patch { Action, Move, Moves, Port, Stamp }
 import ./state { Closet, Panel, State, database }
 
 pub const stamp = Stamp { by: "ann", at: Moment.epoch() }
@@ -32,8 +32,19 @@ pub fn desk_port(number: Int) -> Port { Port { panel: "desks", number } }
 pub fn switch_port(number: Int) -> Port { Port { panel: "switch", number } }
 
 pub fn ask(edit state: State, action: Action, from: Port, to: Port, filed: Stamp = stamp) -> Int {
-  desk.file(edit state, Move { action, from, to }, "a desk move", "T-1", filed)
+  ask_all(edit state, [Move { action, from, to }], filed)
 }
+
+pub fn ask_all(edit state: State, moves: Moves, filed: Stamp = stamp) -> Int {
+  desk.file(edit state, moves, "a desk move", "T-1", filed)
+}
+
+// These move a cable between a desk port and a switch port.
+pub fn join(from: Int, to: Int) -> Move {
+  Move { action: :join, from: desk_port(from), to: switch_port(to) }
+}
+
+pub fn pull(from: Int, to: Int) -> Move { Move { ..join(from, to), action: :pull } }
 
 // Files a join and approves it.
 pub fn patch_in(edit state: State, from: Port, to: Port) {

@@ -1,7 +1,7 @@
 // The rules that each change has to pass before it's saved. They read only the rows that changed.
 // Each is also proved of every route, so none of them turns a fair request into a server error.
 import server/saved_state { Tx }
-import ./patch { Move, PatchRequest, Port }
+import ./patch { FiledMove, Move, PatchRequest, Port }
 import ./soundness { is_sound }
 import ./state { State, lead_role }
 
@@ -51,11 +51,20 @@ pub fn check_change(before: State, after: State, edit tx: Tx) {
   proved require kept_as_they_are
 
   possible = requests.all_changes(before.requests, (_, was, now) => {
-    not (was is none and now is some(filed) and not can_be_made(after, filed.move))
+    not (was is none
+      and now is some(filed)
+      and filed.moves.any(it => not can_be_made(after, it.move)))
   })
 
-  kept_possible = tx.keeps_rule("a new request's move can be made", possible)
+  kept_possible = tx.keeps_rule("a new request's moves can be made", possible)
   proved require kept_possible
+
+  named_once = requests.all_changes(before.requests, (_, was, now) => {
+    not (was is none and now is some(filed) and repeats_a_port(filed.moves))
+  })
+
+  kept_named_once = tx.keeps_rule("a new request names no port twice", named_once)
+  proved require kept_named_once
 
   in_turn = requests.all_changes(before.requests, (number, _, now) => {
     now?.status != :applied or before.first_pending() == number
@@ -104,13 +113,15 @@ pub fn check_change(before: State, after: State, edit tx: Tx) {
   as_requested = sockets.all_changes(before.sockets, (port, was, now) => {
     now?.changed_by is some(number)
       and before.requests.get(number) is some(request)
-      and asks_for(request.move, port, was?.far_end, now?.far_end)
+      and asks_for(request, port, was?.far_end, now?.far_end)
   })
 
   tx.guard_rule("a port changes only as the applied request says", as_requested)
 
   carried_out = requests.all_changes(before.requests, (_, _, now) => {
-    not (now is some(request) and request.status is :applied and not is_made(after, request.move))
+    not (now is some(request)
+      and request.status is :applied
+      and request.moves.any(it => not is_made(after, it.move)))
   })
 
   kept_carried_out = tx.keeps_rule("a request that's applied is carried out", carried_out)
@@ -137,16 +148,24 @@ fn can_be_made(state: State, move: Move) -> Bool {
     and (move.action is :join or state.socket(move.from).far_end == move.to)
 }
 
+fn repeats_a_port(moves: [FiledMove]) -> Bool {
+  any at, later in moves {
+    moves[..at].any(it => it.move.names(later.move.from) or it.move.names(later.move.to))
+  }
+}
+
 fn ends_meet(state: State, port: Port) -> Bool {
   far_end = state.socket(port).far_end else return true
   far_end != port and state.has_port(port) and state.socket(far_end).far_end == port
 }
 
-// Whether a move calls for changing this port's far end from `was` to `now`.
-fn asks_for(move: Move, port: Port, was: Port?, now: Port?) -> Bool {
-  if port == move.from { return now == joined_to(move, move.to) }
-  if port == move.to { return now == joined_to(move, move.from) }
-  (was == move.from or was == move.to) and now is none
+// Whether a request calls for changing this port's far end from `was` to `now`.
+fn asks_for(request: PatchRequest, port: Port, was: Port?, now: Port?) -> Bool {
+  if request.move_of(port) is some(move) {
+    return now == joined_to(move, if port == move.from { move.to } else { move.from })
+  }
+
+  was is some(far_end) and request.move_of(far_end) is not none and now is none
 }
 
 fn is_made(state: State, move: Move) -> Bool {

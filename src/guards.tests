@@ -3,7 +3,7 @@
 import server/saved_state
 import ./desk
 import ./fixtures { ask, building, change_by, desk_port, patch_in, stamp, switch_port }
-import ./patch { Action, Move, PatchRequest, Socket, Status }
+import ./patch { Action, FiledMove, Move, PatchRequest, Socket, Status }
 import ./state { Closet, Panel }
 import ./grid { Grid }
 
@@ -87,15 +87,18 @@ test "a decision has both an outcome and who made it" {
   }).contains("only once")
 }
 
-fn request_for(state: State, move: Move) -> PatchRequest {
-  (from_was, to_was) = (state.socket(move.from), state.socket(move.to))
-  PatchRequest { move, from_was, to_was, reason: "a desk move", ticket: "T-1", filed: stamp }
+fn request_for(state: State, moves: [Move]) -> PatchRequest {
+  recorded = moves.map(move => {
+    FiledMove { move, from_was: state.socket(move.from), to_was: state.socket(move.to) }
+  })
+
+  PatchRequest { moves: Frozen.of(recorded), reason: "a desk move", ticket: "T-1", filed: stamp }
 }
 
 // Returns the rule that's broken by filing an edited copy of a fair request.
 fn broken_by_filing(number: Int = 4, make_edit: fn(edit PatchRequest)) -> Text {
   broken_by(0, state => {
-    var request = request_for(state, Move { action: :pull, from: desk_port(1), to: switch_port(1) })
+    var request = request_for(state, [fixtures.pull(1, 1)])
     make_edit(edit request)
     state.requests.insert(number, request)
   })
@@ -109,8 +112,13 @@ test "a request is filed undecided, and at the back of the queue" {
 }
 
 test "a request records what its ports hold as it's filed" {
-  expect broken_by_filing(request => { request.from_was = Socket {} }).contains("as they are")
-  expect broken_by_filing(request => { request.to_was.changed_by = 2 }).contains("as they are")
+  expect broken_by_filing(request => request.moves.edit_value(moves => {
+    moves[0].from_was = Socket {}
+  })).contains("as they are")
+
+  expect broken_by_filing(request => request.moves.edit_value(moves => {
+    moves[0].to_was.changed_by = 2
+  })).contains("as they are")
 }
 
 test "a request names two ports, and a pull names the ends of a cable" {
@@ -118,7 +126,7 @@ test "a request names two ports, and a pull names the ends of a cable" {
     each((Action.join, desk_port(1)), (Action.join, switch_port(4)), (Action.pull, switch_port(2)))
   var before = building()
   patch_in(edit before, desk_port(1), switch_port(1))
-  request = request_for(before, Move { action, from: desk_port(1), to })
+  request = request_for(before, [Move { action, from: desk_port(1), to }])
   expect broken_from(before, 0, state => state.requests.insert(2, request)).contains("can be made")
 }
 

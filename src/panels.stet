@@ -63,9 +63,9 @@ fn draw_port(state: State, port: Port) -> Html {
   }
 
   if state.claim_on(port) is some(number) {
-    filed = state.requests.get(number) else panic("a claim is a request's")
+    move = state.requests.get(number)?.move_of(port) else panic("a claim is a request's")
     shade = :claimed
-    title.add(". Claimed by request {number}: {move_summary(state, filed.move)}")
+    title.add(". Claimed by request {number}: {move_summary(state, move)}")
   }
 
   address: Href = "/panels/{port.panel}/ports/{port.number}"

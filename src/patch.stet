@@ -1,5 +1,6 @@
 // Ports, and the requests to move the cables between them.
 import unicode
+import server/store
 
 pub data Port { panel: Text, number: Int }
 pub Port is Ordered
@@ -11,6 +12,16 @@ pub data Socket { far_end: Port? = none, changed_by: Int? = none }
 // both ends of its cable, so that it can't be filed against one that has since taken its place.
 pub type Action = join | pull
 pub data Move { action: Action, from: Port, to: Port }
+
+pub fn Move.names(self, port: Port) -> Bool { port == @from or port == @to }
+
+// `from_was` and `to_was` are what the move's ports held when it was filed.
+pub data FiledMove { move: Move, from_was: Socket, to_was: Socket }
+
+pub const max_moves = 500
+
+pub type Moves = List<Move> where 1 <= it.size <= max_moves
+pub type FiledMoves = List<FiledMove> where 1 <= it.size <= max_moves
 
 pub type Reason = Text
   where 1 <= unicode.trim(it).size and it.char_count() <= 2_000, "must be 1 to 2,000 characters"
@@ -24,9 +35,42 @@ pub data Stamp { by: Text, at: Moment }
 // A request is `outdated` if a lead approved it, but it was rejected because its ports had changed.
 pub type Status = pending | applied | rejected | outdated | withdrawn
 
-// `from_was` and `to_was` are what the move's ports held when it was filed. `decided` says who
-// closed it, which is its filer if it was withdrawn.
+// `decided` says who closed it, which is its filer if it was withdrawn. A grid or a sheet reads a
+// request once for each of its ports, so `moves` is frozen to save copying it each time.
 pub data PatchRequest {
+  moves: Frozen<FiledMoves>,
+  reason: Reason,
+  ticket: Ticket,
+  filed: Stamp,
+  status: Status = :pending,
+  decided: Stamp? = none,
+}
+
+pub fn PatchRequest.is_pending(self) -> Bool { @status is :pending }
+
+// Returns the move that names this port. A request names no port twice.
+pub fn PatchRequest.move_of(self, port: Port) -> Move? {
+  @moves.first_where(it => it.move.names(port))?.move
+}
+
+pub PatchRequest is store.Row {
+  version = 2
+
+  fn upgrade(take old: PatchRequestV1) -> PatchRequest {
+    only = FiledMove { move: old.move, from_was: old.from_was, to_was: old.to_was }
+    PatchRequest {
+      moves: Frozen.of([only]),
+      reason: old.reason,
+      ticket: old.ticket,
+      filed: old.filed,
+      status: old.status,
+      decided: old.decided,
+    }
+  }
+}
+
+// A request as it was saved when it could hold only one move.
+data PatchRequestV1 {
   move: Move,
   from_was: Socket,
   to_was: Socket,
@@ -37,4 +81,4 @@ pub data PatchRequest {
   decided: Stamp? = none,
 }
 
-pub fn PatchRequest.is_pending(self) -> Bool { @status is :pending }
+pub PatchRequestV1 is store.Row

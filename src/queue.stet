@@ -9,7 +9,7 @@ import ./layout
 import ./live
 import ./patch { PatchRequest, Port, Socket, Stamp, Status }
 import ./state { State, database, lead_role }
-import ./wording { by_and_when, move_summary, port_link, request_link, status_label }
+import ./wording { by_and_when, port_link, request_link, request_summary, status_label }
 
 pub fn add_routes(edit router: http.Router<Text>) {
   router.read("GET /queue", show_queue)
@@ -82,7 +82,7 @@ fn row(state: State, number: Int, filed: PatchRequest) -> Html {
   """
     <tr>
       <td>{request_link(number)}</td>
-      <td>{move_summary(state, filed.move)}</td>
+      <td>{request_summary(state, filed)}</td>
       <td>{filed.ticket}</td>
       <td>{by_and_when(filed.filed)}</td>
       <td>{status}</td>
@@ -107,16 +107,21 @@ fn show(caller: SignedIn<Text>, request: Request, number: Int) -> Response {
 }
 
 fn details(state: State, filed: PatchRequest) -> Html {
+  var records = List<Html>()
+  for it in filed.moves {
+    records.push("<dd>{as_filed(state, it.move.from, it.from_was)}</dd>")
+    records.push("<dd>{as_filed(state, it.move.to, it.to_was)}</dd>")
+  }
+
   """
-    <p><b>{move_summary(state, filed.move)}</b></p>
+    <p><b>{request_summary(state, filed)}</b></p>
     <dl>
       <dt>Status</dt><dd>{status_label(filed.status)}</dd>
       <dt>Ticket</dt><dd>{filed.ticket}</dd>
       <dt>Reason</dt><dd>{filed.reason}</dd>
       <dt>Filed by</dt><dd>{by_and_when(filed.filed)}</dd>
       <dt>When filed</dt>
-      <dd>{as_filed(state, filed.move.from, filed.from_was)}</dd>
-      <dd>{as_filed(state, filed.move.to, filed.to_was)}</dd>
+      {records}
     </dl>
     """
 }

@@ -1,12 +1,12 @@
 // Proofs that doing something twice in a row gets the same answer as doing it once, and changes
 // nothing more. The server calls none of these functions.
 import ./desk
-import ./patch { Move, Reason, Stamp, Ticket }
+import ./patch { Moves, Reason, Stamp, Ticket }
 import ./state { State }
 
 pub fn filing_twice(
   edit state: State,
-  move: Move,
+  moves: Moves,
   reason: Reason,
   ticket: Ticket,
   first: Stamp,
@@ -15,9 +15,9 @@ pub fn filing_twice(
   claim result
 
   again = Stamp { ..first, at: later }
-  number = some(desk.file(edit state, move, reason, ticket, first)) catch _ { none }
+  number = some(desk.file(edit state, moves, reason, ticket, first)) catch _ { none }
   spec after_once = state
-  number_again = some(desk.file(edit state, move, reason, ticket, again)) catch _ { none }
+  number_again = some(desk.file(edit state, moves, reason, ticket, again)) catch _ { none }
   proof_only(number_again == number and identical(state, after_once))
 }
 

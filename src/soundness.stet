@@ -1,6 +1,6 @@
 // What's proved of the stored data. These terms are only for claims, and call none of the code that
 // they judge.
-import ./patch { Move, PatchRequest, Port, Socket, Status }
+import ./patch { FiledMove, Move, PatchRequest, Port, Socket, Status }
 import ./state { State }
 
 pub spec fn exists(state: State, port: Port) -> Bool {
@@ -16,24 +16,35 @@ pub spec fn has_status(state: State, number: Int, status: Status) -> Bool {
   state.requests.row(number) is some(request) and request.status == status
 }
 
+pub spec fn has_end(move: Move, port: Port) -> Bool { move.from == port or move.to == port }
+
+pub spec fn is_named(moves: [FiledMove], port: Port) -> Bool {
+  any filed in moves { has_end(filed.move, port) }
+}
+
+// Whether a request holds just these moves, in this order.
+pub spec fn has_moves(request: PatchRequest, moves: [Move]) -> Bool {
+  request.moves.size == moves.size and every at, move in moves { request.moves[at].move == move }
+}
+
 pub spec fn claims(state: State, number: Int, port: Port) -> Bool {
   state.requests.row(number) is some(request)
     and request.status is :pending
-    and (request.move.from == port or request.move.to == port)
+    and is_named(request.moves, port)
 }
 
 // Whether this request is pending, and is just what this person asks for.
 pub spec fn is_waiting(
   state: State,
   number: Int,
-  move: Move,
+  moves: [Move],
   reason: Str,
   ticket: Str,
   by: Str,
 ) -> Bool {
   state.requests.row(number) is some(request)
     and request.status is :pending
-    and request.move == move
+    and has_moves(request, moves)
     and request.reason == reason
     and request.ticket == ticket
     and request.filed.by == by
@@ -49,11 +60,32 @@ pub spec fn are_two_ports(state: State, a: Port, b: Port) -> Bool {
   a != b and exists(state, a) and exists(state, b)
 }
 
+// The reasons that the spec gives for refusing the move at this place in a list, and that it would
+// do nothing.
+pub spec fn is_faulty(state: State, moves: [Move], at: Int) -> Bool {
+  move = moves.get(at) else return false
+  not are_two_ports(state, move.from, move.to)
+    or (any earlier in 0..at { share_a_port(moves[earlier], move) })
+    or (any number: Int {
+      claims(state, number, move.from) or claims(state, number, move.to)
+    })
+    or (move.action is :join) == (far_end(state, move.from) == some(move.to))
+}
+
+pub spec fn share_a_port(a: Move, b: Move) -> Bool { has_end(a, b.from) or has_end(a, b.to) }
+
+pub spec fn names_no_port_twice(moves: [FiledMove]) -> Bool {
+  every a in 0..moves.size {
+    every b in 0..moves.size { a == b or not share_a_port(moves[a].move, moves[b].move) }
+  }
+}
+
 // Whether this request's ports are as they were when it was filed.
 pub spec fn is_current(state: State, number: Int) -> Bool {
-  state.requests.row(number) is some(request)
-    and socket_at(state, request.move.from) == request.from_was
-    and socket_at(state, request.move.to) == request.to_was
+  state.requests.row(number) is some(request) and every filed in request.moves {
+    socket_at(state, filed.move.from) == filed.from_was
+      and socket_at(state, filed.move.to) == filed.to_was
+  }
 }
 
 pub spec fn is_first(state: State, number: Int) -> Bool {
@@ -82,7 +114,9 @@ pub spec fn no_port_is_claimed_twice(state: State) -> Bool {
 pub spec fn requests_are_sound(state: State) -> Bool {
   every number: Int {
     if state.requests.row(number) is some(request) {
-      number <= state.requests.size() and are_two_ports(state, request.move.from, request.move.to)
+      number <= state.requests.size()
+        and names_no_port_twice(request.moves)
+        and every filed in request.moves { are_two_ports(state, filed.move.from, filed.move.to) }
     }
   }
 }
@@ -91,7 +125,9 @@ pub spec fn requests_are_sound(state: State) -> Bool {
 pub spec fn requests_ask_for_a_change(state: State) -> Bool {
   every number: Int {
     if state.requests.row(number) is some(request) {
-      (request.move.action is :pull) == (request.from_was.far_end == some(request.move.to))
+      every filed in request.moves {
+        (filed.move.action is :pull) == (filed.from_was.far_end == some(filed.move.to))
+      }
     }
   }
 }
@@ -100,7 +136,9 @@ pub spec fn requests_ask_for_a_change(state: State) -> Bool {
 pub spec fn records_are_past(state: State) -> Bool {
   (every port: Port { is_past(state, socket_at(state, port)) }) and every number: Int {
     if state.requests.row(number) is some(request) {
-      is_past(state, request.from_was) and is_past(state, request.to_was)
+      every filed in request.moves {
+        is_past(state, filed.from_was) and is_past(state, filed.to_was)
+      }
     }
   }
 }
@@ -161,7 +199,7 @@ pub spec fn keeps_requests_as_filed(before: State, after: State) -> Bool {
   }
 }
 
-// A pending request looks current after a change only if it did before, and neither of its ports
+// A pending request looks current after a change only if it did before, and none of its ports
 // was touched. So a port can't be changed and changed back behind a request's back.
 pub spec fn hides_no_change(before: State, after: State) -> Bool {
   every number: Int, port: Port {
@@ -178,15 +216,24 @@ pub spec fn keeps_panels(before: State, after: State) -> Bool {
   }
 }
 
-// Where a port's cable leads once a move is made, if it led to `was` before.
-pub spec fn far_end_after(move: Move, port: Port, was: Port?) -> Port? {
-  if move.action is :join and port == move.from { return move.to }
-  if move.action is :join and port == move.to { return move.from }
-  if port == move.from or port == move.to or was == some(move.from) or was == some(move.to) {
-    return none
+// Every one of the request's moves is made. Any other port keeps the cable that it had, if any,
+// unless that led to one of the request's ports, and then it has none.
+pub spec fn is_carried_out(before: State, after: State, request: PatchRequest) -> Bool {
+  (every filed in request.moves { is_made(after, filed.move) }) and every port: Port {
+    if not is_named(request.moves, port) {
+      was = far_end(before, port)
+      far_end(after, port)
+        == if was is some(far) and is_named(request.moves, far) { none } else { was }
+    }
   }
+}
 
-  was
+pub spec fn is_made(state: State, move: Move) -> Bool {
+  match move.action {
+    :join =>
+      far_end(state, move.from) == some(move.to) and far_end(state, move.to) == some(move.from)
+    :pull => far_end(state, move.from) is none and far_end(state, move.to) is none
+  }
 }
 
 pub spec fn is_newly(before: State, after: State, number: Int, status: Status) -> Bool {
@@ -195,10 +242,9 @@ pub spec fn is_newly(before: State, after: State, number: Int, status: Status) -
 
 // A change that applies a request leaves every port in the building as that request says.
 pub spec fn carries_out_requests(before: State, after: State) -> Bool {
-  every number: Int, port: Port {
+  every number: Int {
     if is_newly(before, after, number, :applied) {
-      before.requests.row(number) is some(request)
-        and far_end(after, port) == far_end_after(request.move, port, far_end(before, port))
+      before.requests.row(number) is some(request) and is_carried_out(before, after, request)
     }
   }
 }
@@ -224,16 +270,18 @@ pub spec fn pulls_no_cable_unawares(before: State, after: State) -> Bool {
       socket_at(after, port).changed_by is some(number)
         and is_newly(before, after, number, :applied)
         and before.requests.row(number) is some(request)
-        and (lists_cable(request, port, far) or lists_cable(request, far, port))
+        and any filed in request.moves {
+          lists_cable(filed, port, far) or lists_cable(filed, far, port)
+        }
     }
   }
 }
 
-spec fn lists_cable(request: PatchRequest, near: Port, far: Port) -> Bool {
-  match request.move.action {
-    :pull => near == request.move.from and far == request.move.to
-    :join => (near == request.move.from and request.from_was.far_end == some(far))
-      or (near == request.move.to and request.to_was.far_end == some(far))
+spec fn lists_cable(filed: FiledMove, near: Port, far: Port) -> Bool {
+  match filed.move.action {
+    :pull => near == filed.move.from and far == filed.move.to
+    :join => (near == filed.move.from and filed.from_was.far_end == some(far))
+      or (near == filed.move.to and filed.to_was.far_end == some(far))
   }
 }
 

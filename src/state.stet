@@ -45,8 +45,10 @@ pub RequestIndexes is store.Indexes<Int, PatchRequest> {
   fn add_keys(edit self, _number: Int, request: PatchRequest) {
     @status.add(request.status.name)
     if request.is_pending() {
-      @claimed.add_unique(request.move.from)
-      @claimed.add_unique(request.move.to)
+      for filed in request.moves {
+        @claimed.add_unique(filed.move.from)
+        @claimed.add_unique(filed.move.to)
+      }
     }
   }
 }
@@ -103,7 +105,7 @@ pub fn State.first_pending(self) -> Int? {
 }
 
 pub fn State.ports_changed_since(self, request: PatchRequest) -> Bool {
-  @socket(request.move.from) != request.from_was or @socket(request.move.to) != request.to_was
+  request.moves.any(it => @socket(it.move.from) != it.from_was or @socket(it.move.to) != it.to_was)
 }
 
 pub const database = saved_state.Database<State>.new()

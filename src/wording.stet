@@ -1,7 +1,7 @@
 // How the pages name ports and requests.
 import markup
 import time
-import ./patch { Move, Port, Stamp, Status }
+import ./patch { Move, PatchRequest, Port, Stamp, Status }
 import ./state { State }
 
 pub fn port_name(state: State, port: Port) -> Text {
@@ -21,6 +21,11 @@ pub fn move_summary(state: State, move: Move) -> Text {
     :join => "Join {from} to {to}"
     :pull => "Pull the cable between {from} and {to}"
   }
+}
+
+pub fn request_summary(state: State, request: PatchRequest) -> Text {
+  count = request.moves.size
+  if count == 1 { move_summary(state, request.moves[0].move) } else { "{count} moves" }
 }
 
 pub table status_label(status: Status) -> Str {

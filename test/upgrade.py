@@ -1,17 +1,22 @@
 #!/usr/bin/env python3
-"""Withdraws a request in a data folder that the desk wrote before it had withdrawals.
-
-In that folder, tam's request 1 is pending, and joins port 1 of PP-1 to port 5 of SW1.
-"""
+"""Opens data folders that earlier builds of the desk wrote."""
+import csv
+import re
+import shutil
 import subprocess
 from pathlib import Path
 
 from driver import Browser, sign_in, start
 
-archive = Path(__file__).parent / "old" / "before-withdrawals.tar.gz"
-subprocess.run(["tar", "-xzf", archive, "--no-same-owner"], check=True)
 
-server = start(DATA_THERE="1")
+def start_on(archive):
+    shutil.rmtree("data", ignore_errors=True)
+    subprocess.run(["tar", "-xzf", Path(__file__).parent / "old" / archive, "--no-same-owner"], check=True)
+    return start(DATA_THERE="1")
+
+
+# Here tam's request 1 is pending, and joins port 1 of PP-1 to port 5 of SW1.
+server = start_on("before-withdrawals.tar.gz")
 try:
     cookie = sign_in("tam")
     tam = Browser(cookie)
@@ -26,5 +31,28 @@ try:
     page = tam.get("/requests/1")
     assert "<dd>Withdrawn</dd>" in page and "Withdrawn by tam" in page
     assert "No requests are waiting" in tam.get("/queue")
+finally:
+    server.kill()
+    server.wait()
+
+# Here request 1 cabled port 1 of PP-1 to port 1 of SW1. tam's request 2 is pending, and joins that
+# port of PP-1 to port 1 of SW2, with the ticket T-2 and the reason "a new switch".
+server = start_on("before-several-moves.tar.gz")
+try:
+    cookie = sign_in("lee")
+    lee = Browser(cookie)
+    closet = re.search(r"href=.(/closets/[^'\"]+).>IDF-2", lee.get("/"))[1]
+    page = lee.get("/requests/1")
+    assert "<dd>Approved and applied</dd>" in page and "Decided by lee" in page
+    page = lee.get("/requests/2")
+    assert "Join IDF-2 / PP-1 / port 1 to IDF-2 / SW2 / port 1" in page
+    lee.post("/requests/2/approve")
+
+    server.kill()
+    server.wait()
+    server = start(DATA_THERE="1")
+    [cable] = csv.DictReader(Browser(cookie).get(f"{closet}/cabling.csv").splitlines())
+    cells = [cable[key] for key in ("Panel", "Port", "Far panel", "Far port", "Request", "Ticket")]
+    assert cells == ["'PP-1", "1", "'SW2", "1", "2", "'T-2"], cells
 finally:
     server.kill()
