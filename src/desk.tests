@@ -1,3 +1,4 @@
+import random
 import server/saved_state
 import ./repeats { Button, press }
 import ./state { lead_role }
@@ -99,7 +100,8 @@ test "its filer withdraws a request from anywhere in the queue, and that frees i
 // marks a request as spoiled at the moment that one of its ports is touched.
 type Slot = Int where 0 <= it <= 5
 type Person = ann | bo
-type Waiting { number: Int, by: Person, is_join: Bool, a: Slot, b: Slot, is_spoiled: Bool = false }
+type Wish { is_join: Bool, a: Slot, b: Slot }
+type Waiting { number: Int, by: Person, wishes: List<Wish>, is_spoiled: Bool = false }
 type Closed { number: Int, by: Person, button: Button, status: Status }
 
 type Model {
@@ -108,6 +110,8 @@ type Model {
   closed: List<Closed> = [],
   filed: Int = 0,
 }
+
+fn slots_of(wishes: [Wish]) -> List<Slot> { wishes.flat_map(it => [it.a, it.b]) }
 
 fn Model.far_end(self, slot: Slot) -> Slot? {
   for (a, b) in @cables {
@@ -119,18 +123,19 @@ fn Model.far_end(self, slot: Slot) -> Slot? {
 }
 
 fn Model.claim_on(self, slot: Slot) -> Int? {
-  @queue.first_where(it => it.a == slot or it.b == slot)?.number
+  @queue.first_where(it => slots_of(it.wishes).has(slot))?.number
 }
 
-fn Model.file(edit self, by: Person, is_join: Bool, a: Slot, b: Slot) -> Int? {
+fn Model.file(edit self, by: Person, wishes: [Wish]) -> Int? {
   for other in @queue {
-    if (other.by, other.is_join, other.a, other.b) == (by, is_join, a, b) { return other.number }
+    if other.by == by and other.wishes == wishes { return other.number }
   }
 
-  if a == b or @claim_on(a) is not none or @claim_on(b) is not none { return none }
-  if is_join == (@far_end(a) == some(b)) { return none }
+  slots = slots_of(wishes)
+  if Set.of(slots).size < slots.size or slots.any(it => @claim_on(it) is not none) { return none }
+  if wishes.any(it => it.is_join == (@far_end(it.a) == some(it.b))) { return none }
   @filed += 1
-  @queue.push(Waiting { number: @filed, by, is_join, a, b })
+  @queue.push(Waiting { number: @filed, by, wishes })
   @filed
 }
 
@@ -155,12 +160,14 @@ fn Model.press(edit self, by: Person, button: Button, number: Int) -> Bool {
 }
 
 fn Model.apply(edit self, request: Waiting) {
-  Waiting { is_join, a, b, .. } = request
-  touched = [a, b, @far_end(a) else a, @far_end(b) else b]
+  touched = slots_of(request.wishes).flat_map(it => [it, @far_end(it) else it])
   @cables.retain(cable => not touched.has(cable.0))
-  if is_join { @cables.push((a, b)) }
+  for wish in request.wishes {
+    if wish.is_join { @cables.push((wish.a, wish.b)) }
+  }
+
   for edit other in @queue {
-    if touched.has(other.a) or touched.has(other.b) { other.is_spoiled = true }
+    if slots_of(other.wishes).any(it => touched.has(it)) { other.is_spoiled = true }
   }
 }
 
@@ -168,24 +175,41 @@ fn port_of(slot: Slot) -> Port {
   if slot < 3 { desk_port(slot + 1) } else { switch_port(slot - 2) }
 }
 
-// A place is in the queue, or among the last requests to be closed, and `pull_from` names a cable
-// that's there, so that most steps do something.
+// A place is in the queue, or among the last requests to be closed. `pull_from` names a cable
+// that's there, and `rewire` pairs off unclaimed ports, so that most steps do something.
 type Place = Int where 0 <= it <= 2
 
 type Step =
   | join(Slot, Slot)
   | pull(Slot, Slot)
   | pull_from(Slot)
+  | list(Wish, Wish, Wish?)
+  | rewire(seed: u8, most: Place)
   | resend(Place)
+  | resend_reversed(Place)
   | press_pending(Button, Place)
   | press_closed(Button, Place)
 
 fn stamp_of(person: Person) -> Stamp { Stamp { ..stamp, by: person.name } }
 
-fn file_in_both(edit state: State, edit model: Model, by: Person, is_join: Bool, a: Slot, b: Slot) {
-  action: patch.Action = if is_join { :join } else { :pull }
-  number = some(ask(edit state, action, port_of(a), port_of(b), stamp_of(by))) catch _ { none }
-  expect number == model.file(by, is_join, a, b)
+fn file_in_both(edit state: State, edit model: Model, by: Person, wishes: [Wish]) {
+  moves = wishes.map(wish => {
+    action: patch.Action = if wish.is_join { :join } else { :pull }
+    Move { action, from: port_of(wish.a), to: port_of(wish.b) }
+  })
+
+  number = some(ask_all(edit state, moves, stamp_of(by))) catch _ { none }
+  expect number == model.file(by, wishes)
+}
+
+// Pulls each pair that's joined, and joins each that isn't.
+fn Model.rewiring(self, seed: u8) -> List<Wish> {
+  all: List<Slot> = [0, 1, 2, 3, 4, 5]
+  var unclaimed = all.filter(it => @claim_on(it) is none), rng = random.new(seed)
+  rng.shuffle(edit unclaimed)
+  unclaimed.chunks(2).map(pair => {
+    Wish { is_join: @far_end(pair[0]) != some(pair[1]), a: pair[0], b: pair[1] }
+  })
 }
 
 fn press_in_both(edit state: State, edit model: Model, by: Person, button: Button, number: Int) {
@@ -195,20 +219,36 @@ fn press_in_both(edit state: State, edit model: Model, by: Person, button: Butto
 test "the desk agrees with a plain version" (steps: List<(Person, Step)>) {
   var state = building(), model = Model {}
   for slot in [0, 1] {
-    file_in_both(edit state, edit model, :ann, true, slot, slot + 3)
+    file_in_both(edit state, edit model, :ann, [Wish { is_join: true, a: slot, b: slot + 3 }])
     press_in_both(edit state, edit model, :ann, :approve, slot + 1)
   }
 
   for (by, step) in steps {
     before = copy state
     match step {
-      :join(a, b) => file_in_both(edit state, edit model, by, true, a, b)
-      :pull(a, b) => file_in_both(edit state, edit model, by, false, a, b)
-      :pull_from(a) =>
-        file_in_both(edit state, edit model, by, false, a, model.far_end(a) else continue)
+      :join(a, b) => file_in_both(edit state, edit model, by, [Wish { is_join: true, a, b }])
+      :pull(a, b) => file_in_both(edit state, edit model, by, [Wish { is_join: false, a, b }])
+      :pull_from(a) => {
+        b = model.far_end(a) else continue
+        file_in_both(edit state, edit model, by, [Wish { is_join: false, a, b }])
+      }
+      :list(first, second, third) => {
+        var wishes: List<Wish> = [first, second]
+        if third is some(last) { wishes.push(last) }
+        file_in_both(edit state, edit model, by, wishes)
+      }
+      :rewire(seed, most) => {
+        wishes = model.rewiring(seed)
+        if wishes.is_empty() { continue }
+        file_in_both(edit state, edit model, by, wishes.first_items(most + 1))
+      }
       :resend(place) => {
-        Waiting { is_join, a, b, .. } = model.queue.get(place) else continue
-        file_in_both(edit state, edit model, by, is_join, a, b)
+        waiting = model.queue.get(place) else continue
+        file_in_both(edit state, edit model, by, waiting.wishes)
+      }
+      :resend_reversed(place) => {
+        waiting = model.queue.get(place) else continue
+        file_in_both(edit state, edit model, by, waiting.wishes.reversed())
       }
       :press_pending(button, place) => press_in_both(
         edit state,

@@ -2,7 +2,9 @@
 // were weakened.
 import server/saved_state
 import ./desk
-import ./fixtures { ask, building, change_by, desk_port, patch_in, stamp, switch_port }
+import ./fixtures {
+  ask, ask_all, building, change_by, desk_port, join, patch_in, pull, stamp, switch_port,
+}
 import ./patch { Action, FiledMove, Move, PatchRequest, Socket, Status }
 import ./state { Closet, Panel }
 import ./grid { Grid }
@@ -98,7 +100,7 @@ fn request_for(state: State, moves: [Move]) -> PatchRequest {
 // Returns the rule that's broken by filing an edited copy of a fair request.
 fn broken_by_filing(number: Int = 4, make_edit: fn(edit PatchRequest)) -> Text {
   broken_by(0, state => {
-    var request = request_for(state, [fixtures.pull(1, 1)])
+    var request = request_for(state, [pull(1, 1)])
     make_edit(edit request)
     state.requests.insert(number, request)
   })
@@ -206,4 +208,64 @@ test "a request is outdated only if its ports have changed" {
   expect broken_by(state => set_status(edit state, each(2, 3), :outdated))
     .contains("is outdated only")
   expect broken_by(state => set_status(edit state, 3, :rejected)) == ""
+}
+
+test "each move of a new request is checked, and not just its first" {
+  var before = building()
+  patch_in(edit before, desk_port(1), switch_port(1))
+  (last, words) = each(
+    (join(3, 3), ""),
+    (join(3, 4), "can be made"),
+    (pull(3, 3), "can be made"),
+    (join(2, 3), "no port twice"),
+    (Move { action: :join, from: switch_port(3), to: desk_port(1) }, "no port twice"),
+  )
+  request = request_for(before, [pull(1, 1), join(2, 2), last])
+  broken = broken_from(before, 0, state => state.requests.insert(2, request))
+  expect broken.contains(words) and broken.is_empty() == words.is_empty()
+}
+
+test "a new request records what the ports of its last move hold" {
+  var before = building()
+  patch_in(edit before, desk_port(1), switch_port(1))
+  var request = request_for(before, [join(2, 2), pull(1, 1)])
+  request.moves.edit_value(moves => { moves[1].to_was = Socket {} })
+  expect broken_from(before, 0, state => state.requests.insert(2, request)).contains("as they are")
+}
+
+test "a request isn't applied if only its last move's port has changed" {
+  var before = building()
+  number = ask_all(edit before, [join(1, 1), join(2, 2)])
+  before.sockets.put(switch_port(2), Socket { changed_by: 9 })
+  expect broken_from(before, lead_role, state => set_status(edit state, number, :applied))
+    .contains("ports have changed")
+}
+
+test "a request can't be half made" {
+  var before = building()
+  number = ask_all(edit before, [join(1, 1), join(2, 2), join(3, 3)])
+  expect broken_from(before, lead_role, state => desk.approve(edit state, number, stamp)) == ""
+
+  left_out = each(1, 2, 3)
+  expect broken_from(before, lead_role, state => {
+    for n in 1..=3 {
+      if n == left_out { continue }
+      state.sockets.put(desk_port(n), Socket { far_end: switch_port(n), changed_by: number })
+      state.sockets.put(switch_port(n), Socket { far_end: desk_port(n), changed_by: number })
+    }
+
+    set_status(edit state, number, :applied)
+  }).contains("is carried out")
+}
+
+test "a request's ports can't be joined in other pairs" {
+  var before = building()
+  number = ask_all(edit before, [join(1, 1), join(2, 2)])
+  expect broken_from(before, lead_role, state => {
+    desk.approve(edit state, number, stamp)
+    for n in [1, 2] {
+      state.sockets.put(desk_port(n), Socket { far_end: switch_port(3 - n), changed_by: number })
+      state.sockets.put(switch_port(n), Socket { far_end: desk_port(3 - n), changed_by: number })
+    }
+  }).contains(as_requested)
 }
