@@ -104,6 +104,8 @@ type Wish { is_join: Bool, a: Slot, b: Slot }
 type Waiting { number: Int, by: Person, wishes: List<Wish>, is_spoiled: Bool = false }
 type Closed { number: Int, by: Person, button: Button, status: Status }
 
+const slots: List<Slot> = [0, 1, 2, 3, 4, 5]
+
 type Model {
   cables: List<(Slot, Slot)> = [],
   queue: List<Waiting> = [],
@@ -131,8 +133,8 @@ fn Model.file(edit self, by: Person, wishes: [Wish]) -> Int? {
     if other.by == by and other.wishes == wishes { return other.number }
   }
 
-  slots = slots_of(wishes)
-  if Set.of(slots).size < slots.size or slots.any(it => @claim_on(it) is not none) { return none }
+  named = slots_of(wishes)
+  if Set.of(named).size < named.size or named.any(it => @claim_on(it) is not none) { return none }
   if wishes.any(it => it.is_join == (@far_end(it.a) == some(it.b))) { return none }
   @filed += 1
   @queue.push(Waiting { number: @filed, by, wishes })
@@ -204,8 +206,7 @@ fn file_in_both(edit state: State, edit model: Model, by: Person, wishes: [Wish]
 
 // Pulls each pair that's joined, and joins each that isn't.
 fn Model.rewiring(self, seed: u8) -> List<Wish> {
-  all: List<Slot> = [0, 1, 2, 3, 4, 5]
-  var unclaimed = all.filter(it => @claim_on(it) is none), rng = random.new(seed)
+  var unclaimed = slots.filter(it => @claim_on(it) is none), rng = random.new(seed)
   rng.shuffle(edit unclaimed)
   unclaimed.chunks(2).map(pair => {
     Wish { is_join: @far_end(pair[0]) != some(pair[1]), a: pair[0], b: pair[1] }
@@ -213,7 +214,14 @@ fn Model.rewiring(self, seed: u8) -> List<Wish> {
 }
 
 fn press_in_both(edit state: State, edit model: Model, by: Person, button: Button, number: Int) {
+  before = copy model
   expect press(edit state, button, number, stamp_of(by)) == model.press(by, button, number)
+
+  if model.cables != before.cables {
+    cut_off = slots.filter(it => before.far_end(it) is not none and model.far_end(it) is none)
+    expect state.requests.get(number)?.left_with_no_cable().sorted()
+      == cut_off.map(it => port_of(it))
+  }
 }
 
 test "the desk agrees with a plain version" (steps: List<(Person, Step)>) {

@@ -127,10 +127,20 @@ pub fn check_change(before: State, after: State, edit tx: Tx) {
   kept_carried_out = tx.keeps_rule("a request that's applied is carried out", carried_out)
   proved require kept_carried_out
 
-  // These two hold only if the cabling was sound to begin with, as `State.rules` proves that it is.
+  as_listed = requests.all_changes(before.requests, (_, _, now) => {
+    not (now is some(request)
+      and request.status is :applied
+      and not cuts_off_just(before, after, request.left_with_no_cable()))
+  })
+
+  tx.guard_rule("a request cuts off just the ports that it lists", as_listed)
+
+  // These three hold only if the cabling was sound to begin with, as `State.rules` proves that it
+  // is.
   if not tx.skips_proof {
     proved require if is_sound(before) { ends_agree }
     proved require if is_sound(before) { as_requested }
+    proved require if is_sound(before) { as_listed }
   }
 }
 
@@ -171,6 +181,17 @@ fn asks_for(request: PatchRequest, port: Port, was: Port?, now: Port?) -> Bool {
 fn is_made(state: State, move: Move) -> Bool {
   state.socket(move.from).far_end == joined_to(move, move.to)
     and state.socket(move.to).far_end == joined_to(move, move.from)
+}
+
+fn cuts_off_just(before: State, after: State, listed: [Port]) -> Bool {
+  listed.all(port => is_cut_off(before, after, port))
+    and after.sockets.all_changes(before.sockets, (port, _, _) => {
+      not is_cut_off(before, after, port) or listed.has(port)
+    })
+}
+
+fn is_cut_off(before: State, after: State, port: Port) -> Bool {
+  before.socket(port).far_end is not none and after.socket(port).far_end is none
 }
 
 // Where a move leaves one of its two ports leading, given the other.

@@ -269,3 +269,28 @@ test "a request's ports can't be joined in other pairs" {
     }
   }).contains(as_requested)
 }
+
+// An earlier rule would refuse such a change first, so this asks the check directly.
+test "an approval can't cut off more ports than it lists, or fewer" {
+  var before = building()
+  for n in [1, 2] { patch_in(edit before, desk_port(n), switch_port(n)) }
+  var after = copy before
+  patch_in(edit after, desk_port(1), switch_port(2))
+  expect cuts_off_just(before, after, [desk_port(2), switch_port(1)])
+  expect not cuts_off_just(before, after, [desk_port(2)])
+  expect not cuts_off_just(before, after, [
+    desk_port(2),
+    switch_port(1),
+    each(desk_port(1), desk_port(3)),
+  ])
+}
+
+// One end's record is missing here, so the list is wrong though the cables move as they should.
+test "a request whose list leaves a port out isn't applied" {
+  var before = building()
+  patch_in(edit before, desk_port(1), switch_port(1))
+  before.sockets.put(switch_port(1), Socket { changed_by: 1 })
+  number = ask(edit before, :pull, desk_port(1), switch_port(1))
+  expect broken_from(before, lead_role, state => desk.approve(edit state, number, stamp))
+    .contains("just the ports that it lists")
+}

@@ -273,6 +273,39 @@ test "a request's page lists the cables that approving it pulls, and it pulls ju
   })
 }
 
+// Returns the ports under a request's heading "Left with no cable", which it has only if there are
+// any.
+pub fn left_with_no_cable(tab: Tab) -> List<Text> {
+  ports = tab.page.texts("li")
+  expect tab.page.texts("h2").has("Left with no cable") == not ports.is_empty()
+  ports
+}
+
+test "a request's page lists the ports that it leaves with no cable, even once it's closed" {
+  with_server(() => {
+    var tab = lead_in_building()
+    for n in ["1", "2"] {
+      patch_in(edit tab, "North / Desks / {n}", "North / Switch", n)
+      expect left_with_no_cable(tab).is_empty() and not tab.says("Left with no cable")
+    }
+
+    request_join(edit tab, "North / Desks / 1", "North / Switch", "2")
+    expect left_with_no_cable(tab) == ["North / Desks / port 2", "North / Switch / port 1"]
+    tab.press(each("Approve", "Reject", "Withdraw"))
+    expect left_with_no_cable(tab) == ["North / Desks / port 2", "North / Switch / port 1"]
+  })
+}
+
+test "a pull leaves both of its ports with no cable" {
+  with_server(() => {
+    var tab = lead_in_building()
+    patch_in(edit tab, "North / Desks / 1", "South / Switch", "5")
+    go_to(edit tab, "South / Switch / 5")
+    tab.press("Request pull", [("Ticket", "T-8"), ("Reason", "a leaver")])
+    expect left_with_no_cable(tab) == ["North / Desks / port 1", "South / Switch / port 5"]
+  })
+}
+
 test "only its filer has a Withdraw button, and a withdrawn request stays in the history" {
   with_server(() => {
     var lee = lead_in_building()

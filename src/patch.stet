@@ -53,6 +53,23 @@ pub fn PatchRequest.move_of(self, port: Port) -> Move? {
   @moves.first_where(it => it.move.names(port))?.move
 }
 
+// Returns each port that had a cable at filing and would have none afterward. Those are the far
+// ends of the cables that it pulls, unless it joins them again. Each end of a pull is the other's
+// far end, so both are listed.
+pub fn PatchRequest.left_with_no_cable(self) -> List<Port> {
+  var ports = List<Port>()
+  for filed in @moves {
+    if filed.from_was.far_end is some(far) and not @joins(far) { ports.push(far) }
+    if filed.to_was.far_end is some(far) and not @joins(far) { ports.push(far) }
+  }
+
+  ports
+}
+
+fn PatchRequest.joins(self, port: Port) -> Bool {
+  @moves.any(it => it.move.action is :join and it.move.names(port))
+}
+
 pub PatchRequest is store.Row {
   version = 2
 

@@ -102,7 +102,10 @@ fn show(caller: SignedIn<Text>, request: Request, number: Int) -> Response {
 
     may_withdraw = filed.is_pending() and filed.filed.by == viewer
     withdrawal: Html = if may_withdraw { withdraw_form(number) } else { "" }
-    layout.respond("Request {number}", "{details(state, filed)}{ending}{withdrawal}")
+    layout.respond(
+      "Request {number}",
+      "{details(state, filed)}{cut_off(state, filed)}{ending}{withdrawal}",
+    )
   })
 }
 
@@ -129,6 +132,15 @@ fn details(state: State, filed: PatchRequest) -> Html {
 fn as_filed(state: State, port: Port, was: Socket) -> Html {
   far_end = was.far_end else return "{port_link(state, port)} had no cable."
   "{port_link(state, port)} was cabled to {port_link(state, far_end)}."
+}
+
+fn cut_off(state: State, filed: PatchRequest) -> Html {
+  var items = List<Html>()
+  for port in filed.left_with_no_cable().sorted() {
+    items.push("<li>{port_link(state, port)}</li>")
+  }
+
+  if items.is_empty() { "" } else { "<h2>Left with no cable</h2><ul>{items}</ul>" }
 }
 
 fn outcome(state: State, status: Status, decided: Stamp) -> Html {

@@ -1,5 +1,5 @@
-// What's proved of the stored data. These terms are only for claims, and call none of the code that
-// they judge.
+// What's proved of the stored data. These terms are only for claims, and don't rely on any of the
+// code that they judge.
 import ./patch { FiledMove, Move, PatchRequest, Port, Socket, Status }
 import ./state { State }
 
@@ -282,6 +282,18 @@ spec fn lists_cable(filed: FiledMove, near: Port, far: Port) -> Bool {
     :pull => near == filed.move.from and far == filed.move.to
     :join => (near == filed.move.from and filed.from_was.far_end == some(far))
       or (near == filed.move.to and filed.to_was.far_end == some(far))
+  }
+}
+
+// The harm to avoid is that the lead is told of the wrong people. So the ports that lose their
+// connection as a request is applied are just those on its list, whatever that's worked out from.
+pub spec fn cuts_off_as_listed(before: State, after: State) -> Bool {
+  every number: Int, port: Port {
+    if is_newly(before, after, number, :applied) {
+      before.requests.row(number) is some(request)
+        and request.left_with_no_cable().has(port)
+          == (far_end(before, port) is not none and far_end(after, port) is none)
+    }
   }
 }
 

@@ -7,9 +7,9 @@ import ./guards
 import ./looks
 import ./patch { PatchRequest, Port, Socket }
 import ./soundness {
-  applies_fairly, carries_out_requests, claims, has_status, hides_no_change, is_first, is_sound,
-  keeps_filing_order, keeps_panels, keeps_requests_as_filed, moves_only_by_request, outdates_fairly,
-  pulls_no_cable_unawares, withdraws_harmlessly,
+  applies_fairly, carries_out_requests, claims, cuts_off_as_listed, has_status, hides_no_change,
+  is_first, is_sound, keeps_filing_order, keeps_panels, keeps_requests_as_filed,
+  moves_only_by_request, outdates_fairly, pulls_no_cable_unawares, withdraws_harmlessly,
 }
 
 // A technician's role is 0.
@@ -124,6 +124,7 @@ pub State is saved_state.Stored {
       proved require if is_sound(before) { carries_out_requests(before, after) }
       proved require if is_sound(before) { moves_only_by_request(before, after) }
       proved require if is_sound(before) { pulls_no_cable_unawares(before, after) }
+      proved require if is_sound(before) { cuts_off_as_listed(before, after) }
       proved require if is_sound(before) { outdates_fairly(before, after) }
       proved require if is_sound(before) { keeps_requests_as_filed(before, after) }
       proved require if is_sound(before) { hides_no_change(before, after) }

@@ -46,6 +46,7 @@ try:
     assert "<dd>Approved and applied</dd>" in page and "Decided by lee" in page
     page = lee.get("/requests/2")
     assert "Join IDF-2 / PP-1 / port 1 to IDF-2 / SW2 / port 1" in page
+    assert re.findall(r">([^<]*)</a></li>", page.split("Left with no cable")[1]) == ["IDF-2 / SW1 / port 1"]
     lee.post("/requests/2/approve")
 
     server.kill()
