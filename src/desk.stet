@@ -14,6 +14,14 @@ pub type CannotFile =
   | already_joined
   | no_such_cable
 
+// Whether the move makes sense, and is refused only for the present cabling or claims.
+pub fn CannotFile.is_conflict(self) -> Bool {
+  match self {
+    :no_such_port(_) | :same_port | :named_twice(_) => false
+    :claimed(_, _) | :already_joined | :no_such_cable => true
+  }
+}
+
 // Judges the move at this place in a list. Of two moves that name one port, the later is at fault.
 pub fn why_not(state: State, moves: [Move], at: Size) -> CannotFile? {
   require at < moves.size

@@ -44,7 +44,8 @@ fn file(caller: SignedIn<Text>, request: Request, id: Str, number: Int, form: Fi
       form.ticket,
       accounts.stamp(tx),
     ) catch refusal {
-      (status, why) = explain(state, refusal)
+      status: u16 = if refusal.is_conflict() { 409 } else { 400 }
+      why = explain(state, refusal)
       return port_page(state, from, status, layout.warning("Not filed. {why}"), form)
     }
 
@@ -58,14 +59,14 @@ fn existing_port(state: State, panel_id: Str, number: Int) -> Port {
   port
 }
 
-fn explain(state: State, refusal: CannotFile) -> (u16, Text) {
+fn explain(state: State, refusal: CannotFile) -> Text {
   match refusal {
-    :no_such_port(port) => (400, "That panel has no port {port.number}.")
-    :same_port => (400, "A cable joins two different ports.")
-    :named_twice(port) => (400, "{port_name(state, port)} is named twice.")
-    :claimed(port, by) => (409, "{port_name(state, port)} is claimed by request {by}.")
-    :already_joined => (409, "Those ports are already joined.")
-    :no_such_cable => (409, "No cable joins those ports now.")
+    :no_such_port(port) => "That panel has no port {port.number}."
+    :same_port => "A cable joins two different ports."
+    :named_twice(port) => "{port_name(state, port)} is named twice."
+    :claimed(port, by) => "{port_name(state, port)} is claimed by request {by}."
+    :already_joined => "Those ports are already joined."
+    :no_such_cable => "No cable joins those ports now."
   }
 }
 

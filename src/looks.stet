@@ -6,10 +6,12 @@ import unicode
 
 pub fn shows_something(text: Str) -> Bool { not as_seen(text).is_empty() }
 
-// Whether a name looks like one of the others, ignoring case.
+// Names that look alike, ignoring case, have the same key.
+pub fn key(name: Str) -> Text { unicode.name_key(as_seen(name)) }
+
 pub fn is_taken(name: Str, others: [Text]) -> Bool {
-  key = unicode.name_key(as_seen(name))
-  others.any(other => unicode.name_key(as_seen(other)) == key)
+  wanted = key(name)
+  others.any(other => key(other) == wanted)
 }
 
 // Unicode calls this a symbol, but it's drawn as a space.
