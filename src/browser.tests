@@ -57,6 +57,9 @@ pub fn Element.attribute(self, name: Str) -> Text { @tag.get(name) else "" }
 
 pub fn Element.has(self, attribute: Str) -> Bool { @tag.get(attribute) is not none }
 
+// What a text box holds. A browser drops a line break at its very start.
+pub fn Element.typed(self) -> Text { @text.trim_prefix("\n") }
+
 fn only(found: [Element], what: Str) -> Element {
   [element] = found else panic("the page has {found.size} of '{what}'")
   element
@@ -107,7 +110,7 @@ pub fn Tab.press(edit self, label: Str, typed: [(Str, Str)] = [], row: Str? = no
   labels = form.all("label")
   expect typed.all(((name, _)) => labels.any(it => it.own_text.trim() == name))
   for labeled in labels {
-    control = labeled.one("input select")
+    control = labeled.one("input select textarea")
     entry = typed.first_where(((name, _)) => name == labeled.own_text.trim())?.1
     if value_of(control, entry) is some(value) {
       expect allows(control, value)
@@ -130,7 +133,8 @@ fn value_of(control: Element, entry: Str?) -> Text? {
     return control.attribute("value")
   }
 
-  if entry is some(text) { text } else { control.attribute("value") }
+  if entry is some(text) { return text }
+  if control.tag.name == "textarea" { control.typed() } else { control.attribute("value") }
 }
 
 fn chosen(select: Element, entry: Str?) -> Element {

@@ -47,8 +47,9 @@ fn show(caller: SignedIn<Text>, request: Request, id: Str) -> Response {
 
     panels: Html = if items.is_empty() { "<p>No panels yet.</p>" } else { "<ul>{items}</ul>" }
     form: Html = if caller.role >= lead_role { new_panel_form(id) } else { "" }
+    moves: Html = "<p><a href='/closets/{id}/moves'>File several moves</a></p>"
     sheet: Html = "<p><a href='/closets/{id}/cabling.csv'>Download its cabling (CSV)</a></p>"
-    layout.respond(closet.name, "{panels}{sheet}{form}")
+    layout.respond(closet.name, "{panels}{moves}{sheet}{form}")
   })
 }
 

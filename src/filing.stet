@@ -16,8 +16,8 @@ pub fn add_routes(edit router: http.Router<Text>) {
   router.write("POST /panels/:id/ports/:number", file)
 }
 
-type NewReason = Reason where looks.shows_something(it), "can't be blank"
-type NewTicket = Ticket where looks.shows_something(it), "can't be blank"
+pub type NewReason = Reason where looks.shows_something(it), "can't be blank"
+pub type NewTicket = Ticket where looks.shows_something(it), "can't be blank"
 
 data Filing is http.Form {
   action: Action,
@@ -114,7 +114,7 @@ fn join_form(state: State, port: Port, refused: Filing?) -> Html {
         </select>
       </label>
       <label>Port <input name="to_port" type="number" min="1" value="{to_port}" required></label>
-      {reason_fields(refused)}
+      {reason_fields(refused?.ticket else "", refused?.reason else "")}
       <button>Request join</button>
     </form>
     """
@@ -143,15 +143,15 @@ fn pull_form(port: Port, far_end: Port, refused: Filing?) -> Html {
       <input type="hidden" name="action" value="pull">
       <input type="hidden" name="to_panel" value="{far_end.panel}">
       <input type="hidden" name="to_port" value="{far_end.number}">
-      {reason_fields(refused)}
+      {reason_fields(refused?.ticket else "", refused?.reason else "")}
       <button>Request pull</button>
     </form>
     """
 }
 
-fn reason_fields(refused: Filing?) -> Html {
+pub fn reason_fields(ticket: Str, reason: Str) -> Html {
   """
-    <label>Ticket <input name="ticket" maxlength="80" value="{refused?.ticket else ""}" required></label>
-    <label>Reason <input name="reason" maxlength="2000" size="40" value="{refused?.reason else ""}" required></label>
+    <label>Ticket <input name="ticket" maxlength="80" value="{ticket}" required></label>
+    <label>Reason <input name="reason" maxlength="2000" size="40" value="{reason}" required></label>
     """
 }

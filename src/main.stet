@@ -16,6 +16,7 @@ import ./audit
 import ./closets
 import ./filing
 import ./layout
+import ./list_filing
 import ./live
 import ./panels
 import ./people
@@ -28,6 +29,7 @@ fn add_routes(edit router: http.Router<Text>) {
   closets.add_routes(edit router)
   panels.add_routes(edit router)
   filing.add_routes(edit router)
+  list_filing.add_routes(edit router)
   queue.add_routes(edit router)
   live.add_routes(edit router)
   audit.add_routes(edit router)

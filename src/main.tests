@@ -14,19 +14,19 @@ pub fn with_server(scene: fn()) {
   scenarios.run(main, settings: ["LEAD_NAME=lee", "LEAD_PASSWORD=lee password"], scene)
 }
 
-fn log_in(name: Str) -> TestClient {
+pub fn log_in(name: Str) -> TestClient {
   as_user(name)
     .with_login(anonymous().post("/login", "name={name}&password={name}+password", :form))
 }
 
 // Returns the address of what a form created.
-fn created(reply: Reply) -> Text {
+pub fn created(reply: Reply) -> Text {
   expect reply.status() == 303
   reply.header("location")
 }
 
 // Has a lead add someone, and signs them in.
-fn add_person(lead: TestClient, name: Str, is_lead: Bool = false) -> TestClient {
+pub fn add_person(lead: TestClient, name: Str, is_lead: Bool = false) -> TestClient {
   _ = created(lead.post("/people", "name={name}&password={name}+password&is_lead={is_lead}", :form))
   log_in(name)
 }
@@ -61,14 +61,14 @@ fn Site.ask(
 }
 
 // Sends what one of the buttons on a request's page does.
-fn press(client: TestClient, verb: Str, number: Int) -> Reply {
+pub fn press(client: TestClient, verb: Str, number: Int) -> Reply {
   client.post("/requests/{number}/{verb}", "", :form)
 }
 
 fn decide(lead: TestClient, verb: Str, number: Int) -> Int { press(lead, verb, number).status() }
 
 // Returns the class and the title of each port on a panel's page, row by row.
-fn ports_on(page: Reply) -> List<List<(Text, Text)>> {
+pub fn ports_on(page: Reply) -> List<List<(Text, Text)>> {
   var rows = List<List<(Text, Text)>>()
   for token in html.tokens(page.body) {
     :start(tag) = token else continue
@@ -865,19 +865,21 @@ fn with_switches(scene: fn()) {
     lee = log_in("lee")
     closet = created(lee.post("/closets", "name=Core", :form))
     for name in access_test.names {
-      _ = created(lee.post("{closet}/panels", "name={name}&rows=2&columns=3", :form))
+      _ = created(lee.post("{closet}/panels", "name={name}&rows=2&columns=4", :form))
     }
 
-    // Each team's set-up has to send the same requests, so the first also finds one in the queue.
-    _ = created(add_site(lee, "Spare").ask(lee, "join", 1, 1))
+    // Each team's set-up has to send the same requests, so the first also finds two in the queue.
+    spare = add_site(lee, "Spare")
+    for n in [1, 2] { _ = created(spare.ask(lee, "join", n, n)) }
     scene()
   })
 }
 
-fn core_switch(client: TestClient, name: Str) -> Text {
+// Returns where a link on the closet Core's page leads.
+fn in_core(client: TestClient, link: Str) -> Text {
   var tab = open_tab(client, "/")
   tab.follow("Core")
-  tab.follow(name)
+  tab.follow(link)
   tab.client.path
 }
 
@@ -885,7 +887,7 @@ fn core_switch(client: TestClient, name: Str) -> Text {
 // next two tests find each route by themselves.
 fn set_up_team(name: Str) -> Customer {
   lead = add_person(log_in("lee"), "{name}-lead", is_lead: true)
-  site = Site { ..add_site(lead, name), switch: core_switch(lead, name) }
+  site = Site { ..add_site(lead, name), switch: in_core(lead, name) }
   passwords = "current={name}+password&password={name}+password"
   technician = as_user(name).with_login(add_person(lead, name).post("/password", passwords, :form))
   leaver = add_person(lead, "{name}-leaver")
@@ -904,12 +906,14 @@ fn set_up_team(name: Str) -> Customer {
 
   // Approving a closed request again saves nothing, so the search needs one that's pending.
   _ = created(site.ask(technician, "join", 3, 3))
+  list = "moves=join,{name},4-5,{name},6-7&ticket=T-8&reason=a"
+  _ = created(technician.post(in_core(lead, "File several moves"), list, :form))
   Customer {
     people: [lead, technician],
     refused: [
       (
         technician,
-        "POST /* except /panels/:id/ports/:number /requests/:number/withdraw /login /logout /password",
+        "POST /* except /panels/:id/ports/:number /closets/:id/moves /requests/:number/withdraw /login /logout /password",
       ),
       (technician, "GET /people"),
       (leaver, "/* except /login /live.js"),

@@ -30,12 +30,12 @@ fn lead_in_building() -> Tab {
 }
 
 // Goes to a closet, a panel or a port, such as "North / Desks / 5".
-fn go_to(edit tab: Tab, place: Str) {
+pub fn go_to(edit tab: Tab, place: Str) {
   tab.follow("Closets")
   for link in place.split_text(" / ") { tab.follow(link) }
 }
 
-fn request_join(edit tab: Tab, from: Str, to_panel: Str, to_port: Str) {
+pub fn request_join(edit tab: Tab, from: Str, to_panel: Str, to_port: Str) {
   go_to(edit tab, from)
   typed = [("Panel", to_panel), ("Port", to_port), ("Ticket", "T-7"), ("Reason", "a <new> hire")]
   tab.press("Request join", typed)
@@ -482,7 +482,8 @@ test "every link that a person can reach leads to what it names, and no name is 
       }
     }
 
-    // 4 from the menu, 3 closets, 5 panels, 30 ports and 2 requests, and a lead's list of people.
-    expect paths.size == if is_lead { 45 } else { 44 }
+    // 4 from the menu, 3 closets and their forms, 5 panels, 30 ports and 2 requests, and a lead's
+    // list of people.
+    expect paths.size == if is_lead { 48 } else { 47 }
   })
 }

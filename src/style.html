@@ -8,6 +8,8 @@
   main form { display: flex; flex-wrap: wrap; gap: .75rem; align-items: end; margin: 1rem 0; }
   label { display: grid; font-size: .875rem; }
   input, select, button { font: inherit; font-size: 1rem; padding: .3rem .6rem; }
+  label.wide { flex-basis: 100%; }
+  textarea, pre { font: 1rem/1.5 ui-monospace, monospace; padding: .3rem .6rem; overflow-x: auto; }
   button { cursor: pointer; }
   dl { display: grid; grid-template-columns: max-content 1fr; gap: .25rem 1.5rem; }
   dt { color: #55606c; }

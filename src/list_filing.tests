@@ -1,0 +1,253 @@
+// Scenes about requests with several moves.
+import csv
+import tasks
+import server/scenarios { Reply, TestClient, kill, start }
+import ./browser { Tab, open_tab }
+import ./main { add_person, created, log_in, ports_on, press, with_server }
+import ./pages { go_to, left_with_no_cable, request_join }
+
+with scenarios
+
+// lee is a lead, and tam and uma are technicians. `idf` is the address of the closet IDF-2, which
+// has the panels PP-1, SW1 and SW2. The closet MDF has one named "Core, A".
+data Office { lee: TestClient, tam: TestClient, uma: TestClient, idf: Text }
+
+fn new_office() -> Office {
+  lee = log_in("lee")
+  idf = created(lee.post("/closets", "name=IDF-2", :form))
+  mdf = created(lee.post("/closets", "name=MDF", :form))
+  for (closet, name) in [(idf[..], "PP-1"), (idf, "SW1"), (idf, "SW2"), (mdf, "Core%2C+A")] {
+    _ = created(lee.post("{closet}/panels", "name={name}&rows=2&columns=24", :form))
+  }
+
+  Office { tam: add_person(lee, "tam"), uma: add_person(lee, "uma"), lee, idf }
+}
+
+// Sends a list as a browser would. " / " separates its lines here.
+fn Office.send(self, by: TestClient, lines: Str, why: Str = "ticket=T-9&reason=a+move") -> Reply {
+  by.post("{@idf}/moves", "moves={lines.replace(" / ", "\r\n").percent_encode()}&{why}", :form)
+}
+
+fn Office.patch_in(self, lines: Str) {
+  address = created(@send(@uma, lines, "ticket=T-1&reason=as+found"))
+  _ = created(@lee.post("{address}/approve", "", :form))
+}
+
+// Returns each cable on a closet's sheet, as in "PP-1 1 to SW1 5 by 2 T-9".
+fn Office.cables(self, closet: Str = "IDF-2") -> List<Text> {
+  var tab = open_tab(@lee, "/")
+  tab.follow(closet)
+  tab.follow("Download its cabling (CSV)")
+  csv.rows(tab.reply.body.trim_prefix("\u{feff}"), ',')[1..].map(row => {
+    cells = row.map(it => copy it.trim_prefix("'"))
+    "{cells[1]} {cells[2]} to {cells[6]} {cells[7]} by {cells[10]} {cells[11]}"
+  })
+}
+
+// Returns the shade and the title of each port on a panel, such as "IDF-2 / PP-1".
+fn Office.grid(self, panel: Str) -> List<(Text, Text)> {
+  var tab = open_tab(@uma, "/")
+  go_to(edit tab, panel)
+  ports_on(tab.reply).flat_map(row => row)
+}
+
+// Returns each claimed port in the building, as in "PP-1 1".
+fn Office.claimed(self) -> List<Text> {
+  var found = List<Text>()
+  for panel in ["IDF-2 / PP-1", "IDF-2 / SW1", "IDF-2 / SW2", "MDF / Core, A"] {
+    for index, (shade, _) in @grid(panel) {
+      if shade == "claimed" { found.push("{panel.cut_text(" / ").1 else ""} {index + 1}") }
+    }
+  }
+
+  found
+}
+
+// Returns the number and the summary of each request in the queue or the history.
+fn Office.listed(self, path: Str) -> List<Text> {
+  rows = open_tab(@lee, path).page.all("tr").filter(it => it.all("th").is_empty())
+  rows.map(row => row.texts("td")[..2].join(": "))
+}
+
+// Follows the links to IDF-2's form, and presses its button.
+fn Office.fill_in(
+  self,
+  by: TestClient,
+  moves: Str,
+  ticket: Str = "T-9",
+  reason: Str = "a move",
+) -> Tab {
+  var tab = open_tab(by, "/")
+  go_to(edit tab, "IDF-2 / File several moves")
+  tab.press("Request moves", [("Moves", moves), ("Ticket", ticket), ("Reason", reason)])
+  tab
+}
+
+test "two desks swap ports by one request, however often it's sent" {
+  with_server(() => {
+    office = new_office()
+    office.patch_in("join, PP-1, 1-2, SW1, 1-2")
+    for _ in 1..=2 {
+      reply = office.send(office.tam, "join, PP-1, 1, SW1, 2 / join, PP-1, 2, SW1, 1")
+      expect created(reply) == "/requests/2"
+    }
+
+    expect office.listed("/queue") == ["request 2: 2 moves"]
+    expect office.claimed() == ["PP-1 1", "PP-1 2", "SW1 1", "SW1 2"]
+    expect not office.lee.get("/requests/2").contains("Left with no cable")
+
+    _ = created(press(office.lee, "approve", 2))
+    expect office.cables() == ["PP-1 1 to SW1 2 by 2 T-9", "PP-1 2 to SW1 1 by 2 T-9"]
+    expect office.listed("/history") == ["request 2: 2 moves", "request 1: 2 moves"]
+  })
+}
+
+test "one approval replaces a switch, and an open grid is told" {
+  with_server(() => {
+    office = new_office()
+    office.patch_in("join, PP-1, 1-48, SW1, 1-48")
+    tab = office.fill_in(office.tam, "JOIN, pp-1, 1-48, sw2, 1-48")
+    expect left_with_no_cable(tab) == List.filled_by(48, i => "IDF-2 / SW1 / port {i + 1}")
+    expect office.grid("IDF-2 / SW2")[6].1
+      == "Port 7: no cable. Claimed by request 2: Join IDF-2 / PP-1 / port 7 to IDF-2 / SW2 / port 7"
+
+    changes = office.uma.stream("/changes")
+    expect changes.read_for(2s).size == 1
+    _ = created(press(office.lee, "approve", 2))
+    expect changes.read_for(2s).size == 1
+    expect office.grid("IDF-2 / SW1").count(it => it.0 == "free") == 48
+    expect office.cables() == List.filled_by(48, i => "PP-1 {i + 1} to SW2 {i + 1} by 2 T-9")
+  })
+}
+
+test "shifting cables along cuts off just the ports at the two ends" {
+  with_server(() => {
+    office = new_office()
+    office.patch_in("join, PP-1, 1-3, SW1, 1-3")
+    tab = office.fill_in(office.tam, "join, PP-1, 1-2, SW1, 2-3")
+    expect left_with_no_cable(tab) == ["IDF-2 / PP-1 / port 3", "IDF-2 / SW1 / port 1"]
+
+    _ = created(press(office.lee, "approve", 2))
+    expect office.cables() == ["PP-1 1 to SW1 2 by 2 T-9", "PP-1 2 to SW1 3 by 2 T-9"]
+  })
+}
+
+test "a refused list comes back as typed, with every faulty line" {
+  with_server(() => {
+    office = new_office()
+    _ = created(office.send(office.uma, "join, PP-1, 5, SW1, 5"))
+    lines = [
+      "join, PP-1, 1, SW1, 1",
+      "",
+      "join, PP-9, 2, SW1, 2",
+      "join, PP-1, 3-4, SW1, 3",
+      "join, PP-1, 5, SW1, 6",
+      "join, PP-1, 7, SW1, 1",
+      "pull, PP-1, 8, SW1, 8",
+      "join, PP-1, 47-49, SW2, 1-3",
+    ]
+    var tab = office.fill_in(office.tam, lines.join("\r\n"))
+    expect tab.reply.status() == 400 and tab.page.one("textarea").typed() == lines.join("\r\n")
+    expect tab.page.texts("li") == [
+      "Line 3: No panel in that closet is named “PP-9”.",
+      "Line 4: Both sides need equally many ports.",
+      "Line 5: IDF-2 / PP-1 / port 5 is claimed by request 1.",
+      "Line 6: IDF-2 / SW1 / port 1 is named twice.",
+      "Line 7: No cable joins IDF-2 / PP-1 / port 8 and IDF-2 / SW1 / port 8.",
+      "Line 8: PP-1 has no port 49.",
+    ]
+
+    tab.press("Request moves", [("Moves", [lines[0], lines[4], lines[6]].join("\r\n"))])
+    expect tab.reply.status() == 409
+      and tab.page.texts("li") == [
+        "Line 2: IDF-2 / PP-1 / port 5 is claimed by request 1.",
+        "Line 3: No cable joins IDF-2 / PP-1 / port 8 and IDF-2 / SW1 / port 8.",
+      ]
+    expect office.listed("/history").size == 1
+
+    tab.press("Request moves", [("Moves", lines[0])])
+    expect tab.heading() == "Request 2" and tab.page.texts("dd")[1..3] == ["T-9", "a move"]
+  })
+}
+
+test "markup, and a blank first line, come back as they were typed" {
+  with_server(() => {
+    office = new_office()
+    odd = `</textarea><i>'"&amp;`
+    typed = "\r\njoin, {odd}, 1, SW1, 1"
+    var tab = office.fill_in(office.tam, typed, odd, odd)
+    tab.press("Request moves")
+    expect tab.page.texts("li") == ["Line 2: No panel in that closet is named “{odd}”."]
+    expect tab.page.one("textarea").typed() == typed and tab.page.all("i").is_empty()
+    expect tab.page.all("input").map(it => it.attribute("value")) == [odd, odd]
+  })
+}
+
+test "a bad ticket or reason gets 400, and doesn't lose the list" {
+  with_server(() => {
+    office = new_office()
+    (why, words) = each(
+      ("ticket=&reason=a", "The ticket has"),
+      ("ticket=%E2%80%8B&reason=a", "The ticket has"),
+      ("ticket={"t".repeat(81)}&reason=a", "The ticket has"),
+      ("ticket=a&reason=+", "The reason has"),
+      ("ticket=a&reason={"r".repeat(2_001)}", "The reason has"),
+    )
+    for line in ["join, SW1, 3, SW2, 3", "pull, SW1, 3, SW2, 3"] {
+      reply = office.send(office.tam, line, why)
+      expect reply.status() == 400 and reply.contains(words) and reply.contains(line)
+    }
+
+    expect office.listed("/history").is_empty()
+    expect office.tam.get("/closets/nowhere/moves").status() == 404
+    expect office.tam.post("/closets/nowhere/moves", "moves=&{why}", :form).status() == 404
+  })
+}
+
+test "a list claims ports in another closet, and is withdrawn whole" {
+  with_server(() => {
+    office = new_office()
+    office.patch_in("join, PP-1, 1, SW1, 1")
+    moves = `pull, PP-1, 1, SW1, 1 / join, SW1, 48, "Core, A", 1, MDF`
+    expect created(office.send(office.tam, moves)) == "/requests/2"
+    var uma = open_tab(office.uma, "/")
+    request_join(edit uma, "IDF-2 / SW2 / 1", "MDF / Core, A", "1")
+    expect uma.reply.status() == 409 and uma.says("is claimed by request 2")
+
+    _ = created(press(office.tam, "withdraw", 2))
+    expect office.claimed().is_empty() and office.cables() == ["PP-1 1 to SW1 1 by 1 T-1"]
+
+    pasted = "pull\tPP-1\t1\tSW1\t1 / join\tSW1\t48\tCore, A\t1\tMDF"
+    expect created(office.send(office.tam, pasted)) == "/requests/3"
+    _ = created(press(office.lee, "approve", 3))
+    expect office.cables() == ["SW1 48 to Core, A 1 by 3 T-9"]
+    expect office.cables("MDF") == ["Core, A 1 to SW1 48 by 3 T-9"]
+  })
+}
+
+test "a request holds up to 500 moves, and they outlast a restart" {
+  with_server(() => {
+    office = new_office()
+    for name in ["A", "B"] {
+      _ = created(office.lee.post("{office.idf}/panels", "name={name}&rows=100&columns=100", :form))
+    }
+
+    lines = List.filled_by(500, i => "join, A, {i + 1}, B, {i + 1}")
+    expect created(office.send(office.tam, lines.join(" / "))) == "/requests/1"
+    _ = created(press(office.lee, "approve", 1))
+    kill()
+    start([])
+    expect office.cables() == List.filled_by(500, i => "A {i + 1} to B {i + 1} by 1 T-9")
+
+    for (list, words) in [
+      ("join, A, 501-1001, B, 501-1001", "at most 500 moves"),
+      ("join, A, 601-9999999999, B, 601-9999999999", "at most 500 moves"),
+      ("join, A, 602-601, B, 602-601", "from low to high"),
+      ("join, A, 601-602, A, 602-603", "port 602 is named twice"),
+      (" /   / ", "at least one move"),
+    ] {
+      reply = office.send(office.tam, list)
+      expect reply.status() == 400 and reply.contains(words)
+    }
+  })
+}
