@@ -4,7 +4,7 @@ import tasks
 import server/scenarios { Reply, TestClient, kill, start }
 import ./browser { Tab, open_tab }
 import ./main { add_person, created, log_in, ports_on, press, with_server }
-import ./pages { go_to, left_with_no_cable, request_join }
+import ./pages { go_to, left_with_no_cable, request_join, table_on }
 
 with scenarios
 
@@ -129,6 +129,35 @@ test "shifting cables along cuts off just the ports at the two ends" {
 
     _ = created(press(office.lee, "approve", 2))
     expect office.cables() == ["PP-1 1 to SW1 2 by 2 T-9", "PP-1 2 to SW1 3 by 2 T-9"]
+  })
+}
+
+test "a request's page marks just the port that has changed, and approving it makes no move" {
+  with_server(() => {
+    office = new_office()
+    office.patch_in("join, PP-1, 1, SW1, 1")
+    var uma = open_tab(office.uma, "/")
+    request_join(edit uma, "IDF-2 / PP-1 / 9", "IDF-2 / SW1", "1")
+    expect left_with_no_cable(uma) == ["IDF-2 / PP-1 / port 1"]
+
+    _ = created(office.send(office.tam, "join, PP-1, 2, SW2, 2 / join, PP-1, 1, SW2, 1"))
+    var lee = open_tab(office.lee, "/requests/3")
+    as_filed = table_on(lee)
+    expect lee.page.texts("b") == ["2 moves"]
+      and as_filed[1..] == [
+        "Join IDF-2 / PP-1 / port 2 to IDF-2 / SW2 / port 2|IDF-2 / PP-1 / port 2 had no cable.|IDF-2 / SW2 / port 2 had no cable.",
+        "Join IDF-2 / PP-1 / port 1 to IDF-2 / SW2 / port 1|IDF-2 / PP-1 / port 1 was cabled to IDF-2 / SW1 / port 1.|IDF-2 / SW2 / port 1 had no cable.",
+      ]
+    expect press(office.lee, "approve", 3).status() == 409
+
+    _ = created(press(office.lee, "approve", 2))
+    lee.visit("/requests/3")
+    expect lee.page.all("td").filter(it => not it.all("mark").is_empty()).map(it => it.words())
+      == ["IDF-2 / PP-1 / port 1 was cabled to IDF-2 / SW1 / port 1. It has changed since."]
+
+    lee.press("Approve")
+    expect lee.says("Rejected, because its ports changed") and table_on(lee) == as_filed
+    expect office.cables() == ["PP-1 9 to SW1 1 by 2 T-7"] and office.claimed().is_empty()
   })
 }
 

@@ -228,7 +228,9 @@ test "a person changes their password, and signs out" {
 }
 
 // Returns each row of the page's table, with its cells joined by |.
-fn table_on(tab: Tab) -> List<Text> { tab.page.all("tr").map(row => row.texts("th td").join("|")) }
+pub fn table_on(tab: Tab) -> List<Text> {
+  tab.page.all("tr").map(row => row.texts("th td").join("|"))
+}
 
 fn add_technician(edit lead: Tab, name: Str) -> Tab {
   lead.visit("/people")
@@ -363,7 +365,10 @@ test "the queue, the history and each request's page say where a request stands"
     // Its ports have changed, so it needn't wait for request 3. Its page still has them as they
     // were.
     tab.follow("request 4")
-    expect tab.says("North / Switch / port 5 was cabled to North / Desks / port 1.")
+    expect tab.page.texts("dd")[4..] == [
+      "North / Desks / port 3 had no cable.",
+      "North / Switch / port 5 was cabled to North / Desks / port 1. It has changed since.",
+    ]
     tab.press("Approve")
     tab.follow("History")
     expect tab.page.all("tr")[1..].map(row => "{row.texts("td")[0]}: {row.texts("td")[4]}") == [

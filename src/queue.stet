@@ -7,9 +7,11 @@ import ./accounts
 import ./desk { CannotClose }
 import ./layout
 import ./live
-import ./patch { PatchRequest, Port, Socket, Stamp, Status }
+import ./patch { FiledMove, PatchRequest, Port, Socket, Stamp, Status }
 import ./state { State, database, lead_role }
-import ./wording { by_and_when, port_link, request_link, request_summary, status_label }
+import ./wording {
+  by_and_when, move_summary, port_link, request_link, request_summary, status_label,
+}
 
 pub fn add_routes(edit router: http.Router<Text>) {
   router.read("GET /queue", show_queue)
@@ -109,11 +111,14 @@ fn show(caller: SignedIn<Text>, request: Request, number: Int) -> Response {
   })
 }
 
+// A single move is the page's headline, and several get a table.
 fn details(state: State, filed: PatchRequest) -> Html {
-  var records = List<Html>()
-  for it in filed.moves {
-    records.push("<dd>{as_filed(state, it.move.from, it.from_was)}</dd>")
-    records.push("<dd>{as_filed(state, it.move.to, it.to_was)}</dd>")
+  var when_filed: Html = "", moves: Html = ""
+  if filed.moves.size == 1 {
+    (from, to) = ends_as_filed(state, filed.moves[0], filed.is_pending())
+    when_filed = "<dt>When filed</dt><dd>{from}</dd><dd>{to}</dd>"
+  } else {
+    moves = move_table(state, filed)
   }
 
   """
@@ -123,15 +128,39 @@ fn details(state: State, filed: PatchRequest) -> Html {
       <dt>Ticket</dt><dd>{filed.ticket}</dd>
       <dt>Reason</dt><dd>{filed.reason}</dd>
       <dt>Filed by</dt><dd>{by_and_when(filed.filed)}</dd>
-      <dt>When filed</dt>
-      {records}
+      {when_filed}
     </dl>
+    {moves}
     """
 }
 
-fn as_filed(state: State, port: Port, was: Socket) -> Html {
-  far_end = was.far_end else return "{port_link(state, port)} had no cable."
-  "{port_link(state, port)} was cabled to {port_link(state, far_end)}."
+fn move_table(state: State, filed: PatchRequest) -> Html {
+  var rows = List<Html>()
+  for one in filed.moves {
+    (from, to) = ends_as_filed(state, one, filed.is_pending())
+    rows.push("<tr><td>{move_summary(state, one.move)}</td><td>{from}</td><td>{to}</td></tr>")
+  }
+
+  """
+    <table class="listing">
+      <tr><th>Move</th><th>Its port when filed</th><th>Its far port when filed</th></tr>
+      {rows}
+    </table>
+    """
+}
+
+fn ends_as_filed(state: State, one: FiledMove, is_pending: Bool) -> (Html, Html) {
+  (
+    as_filed(state, one.move.from, one.from_was, is_pending),
+    as_filed(state, one.move.to, one.to_was, is_pending),
+  )
+}
+
+fn as_filed(state: State, port: Port, was: Socket, is_pending: Bool) -> Html {
+  has_changed = is_pending and state.socket(port) != was
+  mark: Html = if has_changed { " <mark>It has changed since.</mark>" } else { "" }
+  far_end = was.far_end else return "{port_link(state, port)} had no cable.{mark}"
+  "{port_link(state, port)} was cabled to {port_link(state, far_end)}.{mark}"
 }
 
 fn cut_off(state: State, filed: PatchRequest) -> Html {
