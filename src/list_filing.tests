@@ -280,3 +280,99 @@ test "a request holds up to 500 moves, and they outlast a restart" {
     }
   })
 }
+
+test "a list is a repeat only if it has the same moves, in the same order and direction" {
+  with_server(() => {
+    office = new_office()
+    moves = "join, PP-1, 1-2, SW1, 1-2"
+    for same in [moves, "JOIN,pp-1,1,sw1,1,idf-2 /  / join, PP-1, 2, SW1, 2"] {
+      expect created(office.send(office.tam, same)) == "/requests/1"
+    }
+
+    for near_miss in [
+      office.send(office.uma, moves),
+      office.send(office.tam, moves, "ticket=t-9&reason=a+move"),
+      office.send(office.tam, moves, "ticket=T-9&reason=a+moves"),
+      office.send(office.tam, "join, PP-1, 1, SW1, 1"),
+      office.send(office.tam, "join, PP-1, 1-3, SW1, 1-3"),
+      office.send(office.tam, "join, PP-1, 2, SW1, 2 / join, PP-1, 1, SW1, 1"),
+      office.send(office.tam, "join, PP-1, 1, SW1, 1 / join, SW1, 2, PP-1, 2"),
+    ] {
+      expect near_miss.status() == 409 and near_miss.contains("is claimed by request 1")
+    }
+
+    expect office.send(office.tam, "{moves} / nonsense").status() == 400
+    expect office.listed("/history").size == 1
+  })
+}
+
+test "a list of one move is the same request as one from a port's page" {
+  with_server(() => {
+    office = new_office()
+    var tam = open_tab(office.tam, "/")
+    go_to(edit tam, "IDF-2 / PP-1 / 1")
+    listed = office.fill_in(office.tam, "join, PP-1, 1, SW2, 1")
+    tam.press("Request join", [
+      ("Panel", "IDF-2 / SW2"),
+      ("Port", "1"),
+      ("Ticket", "T-9"),
+      ("Reason", "a move"),
+    ])
+    expect listed.heading() == "Request 1" and tam.reply.body == listed.reply.body
+    expect office.listed("/queue")
+      == ["request 1: Join IDF-2 / PP-1 / port 1 to IDF-2 / SW2 / port 1"]
+  })
+}
+
+test "when lists that share their last port arrive together, one is filed and the rest claim nothing" {
+  with_server(() => {
+    office = new_office()
+    statuses = simulate(only: [], () => tasks.map_index(3, i => {
+      office.send(office.tam, "join, PP-1, {i + 1}, SW1, {i + 1} / join, PP-1, {i + 4}, SW2, 1")
+        .status()
+    }))
+
+    expect statuses.sorted() == [303, 409, 409]
+    n = (statuses.find(303) else panic("one was filed")) + 1
+    expect office.claimed() == ["PP-1 {n}", "PP-1 {n + 3}", "SW1 {n}", "SW2 1"]
+  })
+}
+
+// Has tam ask to move four desks from SW1 to SW2, by request 2. Returns the closet's cables as they
+// are, and as they would be afterward.
+fn Office.begin_migration(self) -> (List<Text>, List<Text>) {
+  @patch_in("join, PP-1, 1-4, SW1, 1-4")
+  _ = created(@send(@tam, "join, PP-1, 1-4, SW2, 1-4"))
+  (@cables(), List.filled_by(4, i => "PP-1 {i + 1} to SW2 {i + 1} by 2 T-9"))
+}
+
+test "whatever fails, all of a request's moves are made or none is" {
+  with_server(() => {
+    office = new_office()
+    (before, after) = office.begin_migration()
+    reply = simulate(() => press(office.lee, "approve", 2))
+
+    is_applied = office.lee.get("/requests/2").contains("Approved and applied")
+    if reply.end is :status(303) { expect is_applied }
+    expect office.cables() == if is_applied { after } else { before }
+    expect office.claimed().size == if is_applied { 0 } else { 8 }
+  })
+}
+
+test "a sheet or a grid that's read during an approval doesn't show it half made" {
+  with_server(() => {
+    office = new_office()
+    (_, after) = office.begin_migration()
+    var tab = open_tab(office.uma, "/")
+    go_to(edit tab, "IDF-2 / PP-1")
+    path: Text = each(tab.client.path, "{office.idf}/cabling.csv")
+    was = office.uma.get(path).body
+    replies = simulate(only: [], () => tasks.map_index(4, i => {
+      if i == 1 { press(office.lee, "approve", 2) } else { office.uma.get(path) }
+    }))
+
+    now = office.uma.get(path).body
+    expect office.cables() == after and now != was
+    expect [0, 2, 3].all(i => replies[i].body == was or replies[i].body == now)
+  })
+}

@@ -35,12 +35,12 @@ class Browser:
         print(f"GET {path}: {len(body):,} bytes in {time.monotonic() - began:.2f} s")
         return body.decode("utf-8-sig")
 
-    def post(self, path, **form):
+    def post(self, path, status=303, **form):
         headers = {**self.headers, "content-type": "application/x-www-form-urlencoded"}
         self.connection.request("POST", path, urlencode(form), headers)
         reply = self.connection.getresponse()
-        reply.read()
-        assert reply.status == 303, (path, reply.status)
+        reply.text = reply.read().decode()
+        assert reply.status == status, (path, reply.status)
         return reply
 
 

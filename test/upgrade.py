@@ -47,7 +47,12 @@ try:
     page = lee.get("/requests/2")
     assert "Join IDF-2 / PP-1 / port 1 to IDF-2 / SW2 / port 1" in page
     assert re.findall(r">([^<]*)</a></li>", page.split("Left with no cable")[1]) == ["IDF-2 / SW1 / port 1"]
+
+    again = {"moves": "join, PP-1, 1, SW2, 1", "ticket": "T-2", "reason": "a new switch"}
+    assert Browser(sign_in("tam")).post(f"{closet}/moves", **again).headers["location"] == "/requests/2"
+    assert "claimed by request 2" in Browser(sign_in("uma")).post(f"{closet}/moves", 409, **again).text
     lee.post("/requests/2/approve")
+    assert "<dd>Approved and applied</dd>" in lee.get("/requests/2")
 
     server.kill()
     server.wait()
