@@ -1,0 +1,72 @@
+#!/usr/bin/env python3
+"""Runs the built server on the largest lists of moves, on real sockets and files.
+
+It fills a page of the queue with requests of 500 moves each, approves them, moves 500 cables that
+each cut off two ports, and kills the server. Then it sends the largest faulty forms.
+"""
+import csv
+import io
+import time
+
+from driver import Browser, sign_in, start
+
+PORTS = 100 * 100
+MOVES = 500
+FORM_BYTES = 2 << 20
+CLOSET = "🚪" * 80
+PANELS = [letter + "🔌" * 79 for letter in "ABCDEFGHIJ"]
+
+
+def timed(what, send):
+    began = time.monotonic()
+    reply = send()
+    print(f"{what}: {time.monotonic() - began:.2f} s")
+    return reply
+
+
+server = start()
+try:
+    cookie = sign_in("lee")
+    lee = Browser(cookie)
+    closet = lee.post("/closets", name=CLOSET).headers["location"]
+    grids = [lee.post(f"{closet}/panels", name=name, rows=100, columns=100).headers["location"] for name in PANELS]
+
+    def send(moves, status=303):
+        return lee.post(f"{closet}/moves", status, moves=moves, ticket="🎫" * 80, reason="🧵" * 2000)
+
+    for near, far in zip(PANELS[::2], PANELS[1::2]):
+        for low in range(1, PORTS, MOVES):
+            send(f"join, {near}, {low}-{low + MOVES - 1}, {far}, {low}-{low + MOVES - 1}")
+
+    assert lee.get("/queue").count("<td>500 moves</td>") == 100
+    assert lee.get(grids[0]).count("Claimed by request") == PORTS
+    for number in range(1, 101):
+        lee.post(f"/requests/{number}/approve")
+
+    longest = "\r\n".join(f'join, "{PANELS[0]}", {n}, "{PANELS[2]}", {n}, "{CLOSET}"' for n in range(PORTS, PORTS - MOVES, -1))
+    for _ in range(2):
+        assert timed("the longest list", lambda: send(longest)).headers["location"] == "/requests/101"
+    assert lee.get("/requests/101").split("Left with no cable")[1].count("<li>") == 2 * MOVES
+    timed("approving it", lambda: lee.post("/requests/101/approve"))
+
+    server.kill()
+    server.wait()
+    server = start()
+    lee = Browser(cookie)
+    cables = list(csv.DictReader(io.StringIO(lee.get(f"{closet}/cabling.csv"))))
+    assert len(cables) == 5 * PORTS - MOVES
+    assert sum(cable["Request"] == "101" for cable in cables) == MOVES
+
+    assert timed("500 conflicts", lambda: send(longest, 409)).text.count("are already joined") == MOVES
+
+    # Each of these is a line and its size once it's encoded. The ticket and the reason take 25 KB.
+    for line, size in [("x\n", 4), ("join,A,1,B,1\n", 23), (f"join,{PANELS[1]},1-500,{PANELS[3]},1-500\n", 1927)]:
+        count = (FORM_BYTES - 25_000) // size
+        reply = timed(f"{count:,} faulty lines", lambda: send(line * count, 400))
+        assert reply.text.count("<li>Line ") >= count - 1 and f"<li>Line {count}: " in reply.text
+    timed("one long line", lambda: send("." * (FORM_BYTES - 25_000), 400))
+
+    server.terminate()
+    assert server.wait(15) == 0
+finally:
+    server.kill()
