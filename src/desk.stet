@@ -1,8 +1,11 @@
 // What the desk does with a request.
-import ./patch { FiledMove, Move, Moves, PatchRequest, Port, Reason, Socket, Stamp, Status, Ticket }
+import ./cabling
+import ./patch { FiledMove, Move, Moves, PatchRequest, Port, Reason, Stamp, Status, Ticket }
 import ./soundness {
-  applies_fairly, claims, has_moves, has_status, is_carried_out, is_current, is_faulty, is_first,
-  is_sound, is_waiting, keeps_filing_order, was_closed_as,
+  applies_fairly, claims, cuts_off_as_listed, far_ends_are_cut_off, has_moves, has_status,
+  is_carried_out, is_current, is_faulty, is_first, is_only_claim, is_sound, is_waiting,
+  keeps_filing_order, marks_just_its_ports, pulled_cables_are_listed, pulls_no_cable_unawares,
+  was_closed_as, writes_only_as,
 }
 import ./state { State }
 
@@ -45,6 +48,12 @@ pub fn why_not(state: State, moves: [Move], at: Size) -> CannotFile? {
 
 // Returns the number of this person's pending request, if they've sent the very same one already.
 fn already_filed(state: State, moves: Moves, reason: Str, ticket: Str, by: Str) -> Int? {
+  claim if result is some(found) { is_waiting(state, found, moves, reason, ticket, by) }
+  claim if state.claim_on(moves[0].from) is some(found)
+      and is_waiting(state, found, moves, reason, ticket, by) {
+    result == found
+  }
+
   number = try state.claim_on(moves[0].from)
   saved = state.requests.get(number) else panic("a claim is a request's")
   is_same = saved.moves.map(it => it.move) == moves
@@ -70,6 +79,26 @@ pub fn file(edit state: State, moves: Moves, reason: Reason, ticket: Ticket, fil
         succeeds and result == number and identical(state, old state)
       }
     }
+  }
+
+  // A repeat changes nothing, and anything else is filed only if none of its moves is faulty. These
+  // also settle what a second call would do, for repeats.stet.
+  spec repeated = already_filed(old state, moves, reason, ticket, filed.by)
+  claim if repeated is some(found) { succeeds and result == found and identical(state, old state) }
+  claim if repeated is none and succeeds {
+    every at in 0..moves.size { not is_faulty(old state, moves, at) }
+  }
+
+  claim every number: Int {
+    if is_waiting(old state, number, moves, reason, ticket, filed.by)
+        and is_only_claim(old state, number, moves[0].from) {
+      repeated == number
+    }
+  }
+
+  claim if repeated is none and succeeds {
+    is_waiting(state, result, moves, reason, ticket, filed.by)
+      and is_only_claim(state, result, moves[0].from)
   }
 
   claim if succeeds and not is_waiting(old state, result, moves, reason, ticket, filed.by) {
@@ -124,8 +153,16 @@ pub fn approve(edit state: State, number: Int, decided: Stamp) {
 
   // Just the cables in the request's ports are removed, and its joins add just their own.
   claim if is_sound(old state) and was_pending and has_status(state, number, :applied) {
-    (old state).requests.row(number) is some(applied) and is_carried_out(old state, state, applied)
+    (old state).requests.row(number) is some(applied)
+      and is_carried_out(old state, state, applied.moves)
+      and marks_just_its_ports(old state, state, applied.moves, number)
   }
+
+  claim if is_sound(old state) { cuts_off_as_listed(old state, state) }
+  claim if is_sound(old state) { pulls_no_cable_unawares(old state, state) }
+  claim writes_only_as(old state, state, number)
+  claim identical(state.sockets, old state.sockets)
+    or (was_pending and has_status(state, number, :applied))
 
   // One that has to wait stays in the queue, and no other request is ever decided along with it.
   claim if was_pending and is_current(old state, number) and not is_first(old state, number) {
@@ -151,8 +188,10 @@ pub fn approve(edit state: State, number: Int, decided: Stamp) {
     fail CannotClose.out_of_turn(first)
   }
 
-  unplug_all(edit state, request.moves, number)
-  make_joins(edit state, request.moves, number)
+  proof pulled_cables_are_listed(state, number)
+  spec before = state
+  cabling.make_moves(edit state, request.moves, number)
+  proof far_ends_are_cut_off(before, state, number)
   close(edit state, number, :applied, decided)
 }
 
@@ -214,30 +253,6 @@ fn pending_request(state: State, number: Int) -> PatchRequest {
     :pending => request
     :applied | :rejected | :outdated => fail CannotClose.already_decided
     :withdrawn => fail CannotClose.withdrawn
-  }
-}
-
-fn unplug_all(edit state: State, moves: [FiledMove], request_number: Int) {
-  for filed in moves {
-    unplug(edit state, filed.move.from, request_number)
-    unplug(edit state, filed.move.to, request_number)
-  }
-}
-
-// Removes the cable that's in this port, if there is one, from both of its ends.
-fn unplug(edit state: State, port: Port, request_number: Int) {
-  other_end = state.socket(port).far_end else return
-  state.sockets.put(port, Socket { changed_by: request_number })
-  state.sockets.put(other_end, Socket { changed_by: request_number })
-}
-
-fn make_joins(edit state: State, moves: [FiledMove], request_number: Int) {
-  for filed in moves {
-    Move { action, from, to } = filed.move
-    if action is :join {
-      state.sockets.put(from, Socket { far_end: to, changed_by: request_number })
-      state.sockets.put(to, Socket { far_end: from, changed_by: request_number })
-    }
   }
 }
 

@@ -1,5 +1,6 @@
 import random
 import server/saved_state
+import ./patch { Socket }
 import ./repeats { Button, press }
 import ./state { lead_role }
 import ./fixtures {

@@ -2,7 +2,7 @@
 // Each is also proved of every route, so none of them turns a fair request into a server error.
 import server/saved_state { Tx }
 import ./patch { FiledMove, Move, PatchRequest, Port }
-import ./soundness { is_sound }
+import ./soundness { is_sound, socket_at }
 import ./state { State, lead_role }
 
 pub fn check_change(before: State, after: State, edit tx: Tx) {
@@ -124,8 +124,7 @@ pub fn check_change(before: State, after: State, edit tx: Tx) {
       and request.moves.any(it => not is_made(after, it.move)))
   })
 
-  kept_carried_out = tx.keeps_rule("a request that's applied is carried out", carried_out)
-  proved require kept_carried_out
+  tx.guard_rule("a request that's applied is carried out", carried_out)
 
   as_listed = requests.all_changes(before.requests, (_, _, now) => {
     not (now is some(request)
@@ -135,11 +134,12 @@ pub fn check_change(before: State, after: State, edit tx: Tx) {
 
   tx.guard_rule("a request cuts off just the ports that it lists", as_listed)
 
-  // These three hold only if the cabling was sound to begin with, as `State.rules` proves that it
+  // These hold only if the data was sound to begin with, as `State.rules` proves that it
   // is.
   if not tx.skips_proof {
     proved require if is_sound(before) { ends_agree }
     proved require if is_sound(before) { as_requested }
+    proved require if is_sound(before) { carried_out }
     proved require if is_sound(before) { as_listed }
   }
 }
@@ -184,6 +184,13 @@ fn is_made(state: State, move: Move) -> Bool {
 }
 
 fn cuts_off_just(before: State, after: State, listed: [Port]) -> Bool {
+  claim if every port: Port {
+    listed.has(port)
+      == (socket_at(before, port).far_end is not none and socket_at(after, port).far_end is none)
+  } {
+    result
+  }
+
   listed.all(port => is_cut_off(before, after, port))
     and after.sockets.all_changes(before.sockets, (port, _, _) => {
       not is_cut_off(before, after, port) or listed.has(port)

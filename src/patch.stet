@@ -1,6 +1,7 @@
 // Ports, and the requests to move the cables between them.
 import unicode
 import server/store
+import ./soundness { is_far_end, is_joined }
 
 pub data Port { panel: Text, number: Int }
 pub Port is Ordered
@@ -57,8 +58,16 @@ pub fn PatchRequest.move_of(self, port: Port) -> Move? {
 // ends of the cables that it pulls, unless it joins them again. Each end of a pull is the other's
 // far end, so both are listed.
 pub fn PatchRequest.left_with_no_cable(self) -> List<Port> {
+  claim every port: Port {
+    result.has(port) == (is_far_end(@moves, port) and not is_joined(@moves, port))
+  }
+
   var ports = List<Port>()
-  for filed in @moves {
+  for at, filed in @moves {
+    invariant every port: Port {
+      ports.has(port) == (is_far_end(@moves[..at], port) and not is_joined(@moves, port))
+    }
+
     if filed.from_was.far_end is some(far) and not @joins(far) { ports.push(far) }
     if filed.to_was.far_end is some(far) and not @joins(far) { ports.push(far) }
   }
@@ -67,6 +76,8 @@ pub fn PatchRequest.left_with_no_cable(self) -> List<Port> {
 }
 
 fn PatchRequest.joins(self, port: Port) -> Bool {
+  claim result == is_joined(@moves, port)
+
   @moves.any(it => it.move.action is :join and it.move.names(port))
 }
 

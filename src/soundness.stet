@@ -22,6 +22,17 @@ pub spec fn is_named(moves: [FiledMove], port: Port) -> Bool {
   any filed in moves { has_end(filed.move, port) }
 }
 
+pub spec fn is_joined(moves: [FiledMove], port: Port) -> Bool {
+  any filed in moves { filed.move.action is :join and has_end(filed.move, port) }
+}
+
+// Whether one of these moves' ports was cabled to this port when they were filed.
+pub spec fn is_far_end(moves: [FiledMove], port: Port) -> Bool {
+  any filed in moves {
+    filed.from_was.far_end == some(port) or filed.to_was.far_end == some(port)
+  }
+}
+
 // Whether a request holds just these moves, in this order.
 pub spec fn has_moves(request: PatchRequest, moves: [Move]) -> Bool {
   request.moves.size == moves.size and every at, move in moves { request.moves[at].move == move }
@@ -31,6 +42,10 @@ pub spec fn claims(state: State, number: Int, port: Port) -> Bool {
   state.requests.row(number) is some(request)
     and request.status is :pending
     and is_named(request.moves, port)
+}
+
+pub spec fn is_only_claim(state: State, number: Int, port: Port) -> Bool {
+  every other: Int { claims(state, other, port) == (other == number) }
 }
 
 // Whether this request is pending, and is just what this person asks for.
@@ -218,12 +233,11 @@ pub spec fn keeps_panels(before: State, after: State) -> Bool {
 
 // Every one of the request's moves is made. Any other port keeps the cable that it had, if any,
 // unless that led to one of the request's ports, and then it has none.
-pub spec fn is_carried_out(before: State, after: State, request: PatchRequest) -> Bool {
-  (every filed in request.moves { is_made(after, filed.move) }) and every port: Port {
-    if not is_named(request.moves, port) {
+pub spec fn is_carried_out(before: State, after: State, moves: [FiledMove]) -> Bool {
+  (every filed in moves { is_made(after, filed.move) }) and every port: Port {
+    if not is_named(moves, port) {
       was = far_end(before, port)
-      far_end(after, port)
-        == if was is some(far) and is_named(request.moves, far) { none } else { was }
+      far_end(after, port) == if was is some(far) and is_named(moves, far) { none } else { was }
     }
   }
 }
@@ -236,6 +250,35 @@ pub spec fn is_made(state: State, move: Move) -> Bool {
   }
 }
 
+// Whether this port has a cable with an end that's named by one of these moves.
+pub spec fn is_pulled(state: State, moves: [FiledMove], port: Port) -> Bool {
+  far_end(state, port) is some(far) and (is_named(moves, port) or is_named(moves, far))
+}
+
+// Just the ports whose cables a request pulls or adds are recorded as changed by it.
+pub spec fn marks_just_its_ports(
+  before: State,
+  after: State,
+  moves: [FiledMove],
+  number: Int,
+) -> Bool {
+  every port: Port {
+    if is_joined(moves, port) or is_pulled(before, moves, port) {
+      socket_at(after, port).changed_by == some(number)
+    } else {
+      socket_at(after, port) == socket_at(before, port)
+    }
+  }
+}
+
+// Every port's row that's written names this request.
+pub spec fn writes_only_as(before: State, after: State, number: Int) -> Bool {
+  every port: Port {
+    after.sockets.row(port) == before.sockets.row(port)
+      or after.sockets.row(port)?.changed_by == some(number)
+  }
+}
+
 pub spec fn is_newly(before: State, after: State, number: Int, status: Status) -> Bool {
   has_status(after, number, status) and not has_status(before, number, status)
 }
@@ -244,7 +287,7 @@ pub spec fn is_newly(before: State, after: State, number: Int, status: Status) -
 pub spec fn carries_out_requests(before: State, after: State) -> Bool {
   every number: Int {
     if is_newly(before, after, number, :applied) {
-      before.requests.row(number) is some(request) and is_carried_out(before, after, request)
+      before.requests.row(number) is some(request) and is_carried_out(before, after, request.moves)
     }
   }
 }
@@ -277,6 +320,21 @@ pub spec fn pulls_no_cable_unawares(before: State, after: State) -> Bool {
   }
 }
 
+// While a request's ports are as they were, its record has every cable that it would pull.
+pub proof fn pulled_cables_are_listed(state: State, number: Int) {
+  claim if is_sound(state)
+      and is_current(state, number)
+      and state.requests.row(number) is some(request) {
+    every port: Port {
+      if is_pulled(state, request.moves, port) and far_end(state, port) is some(far) {
+        any filed in request.moves {
+          lists_cable(filed, port, far) or lists_cable(filed, far, port)
+        }
+      }
+    }
+  }
+}
+
 spec fn lists_cable(filed: FiledMove, near: Port, far: Port) -> Bool {
   match filed.move.action {
     :pull => near == filed.move.from and far == filed.move.to
@@ -286,13 +344,26 @@ spec fn lists_cable(filed: FiledMove, near: Port, far: Port) -> Bool {
 }
 
 // The harm to avoid is that the lead is told of the wrong people. So the ports that lose their
-// connection as a request is applied are just those on its list, whatever that's worked out from.
+// connection as a request is applied are just those that `left_with_no_cable` lists.
 pub spec fn cuts_off_as_listed(before: State, after: State) -> Bool {
   every number: Int, port: Port {
     if is_newly(before, after, number, :applied) {
       before.requests.row(number) is some(request)
         and request.left_with_no_cable().has(port)
           == (far_end(before, port) is not none and far_end(after, port) is none)
+    }
+  }
+}
+
+// Carrying out such a request cuts off the far ends on its record, unless it joins them again.
+pub proof fn far_ends_are_cut_off(before: State, after: State, number: Int) {
+  claim if is_sound(before)
+      and is_current(before, number)
+      and before.requests.row(number) is some(request)
+      and is_carried_out(before, after, request.moves) {
+    every port: Port {
+      (is_far_end(request.moves, port) and not is_joined(request.moves, port))
+        == (far_end(before, port) is not none and far_end(after, port) is none)
     }
   }
 }

@@ -8,7 +8,7 @@ import ./looks
 import ./patch { PatchRequest, Port, Socket }
 import ./soundness {
   applies_fairly, carries_out_requests, claims, cuts_off_as_listed, has_status, hides_no_change,
-  is_first, is_sound, keeps_filing_order, keeps_panels, keeps_requests_as_filed,
+  is_first, is_named, is_sound, keeps_filing_order, keeps_panels, keeps_requests_as_filed,
   moves_only_by_request, outdates_fairly, pulls_no_cable_unawares, withdraws_harmlessly,
 }
 
@@ -43,9 +43,22 @@ pub data RequestIndexes { status: store.Index<Text>, claimed: store.Index<Port> 
 
 pub RequestIndexes is store.Indexes<Int, PatchRequest> {
   fn add_keys(edit self, _number: Int, request: PatchRequest) {
+    claim every name: Text {
+      @status.has(name) == ((old @status).has(name) or name == request.status.name)
+    }
+
+    claim every port: Port {
+      @claimed.has(port)
+        == ((old @claimed).has(port) or (request.is_pending() and is_named(request.moves, port)))
+    }
+
     @status.add(request.status.name)
     if request.is_pending() {
-      for filed in request.moves {
+      for at, filed in request.moves {
+        invariant every port: Port {
+          @claimed.has(port) == ((old @claimed).has(port) or is_named(request.moves[..at], port))
+        }
+
         @claimed.add_unique(filed.move.from)
         @claimed.add_unique(filed.move.to)
       }
