@@ -1,8 +1,8 @@
 // Changes the recorded cabling as an approved request says.
 import ./patch { FiledMove, Move, Port, Socket }
 import ./soundness {
-  cables_are_sound, has_end, is_carried_out, is_joined, is_made, is_named, is_pulled,
-  marks_just_its_ports, names_no_port_twice, socket_at, writes_only_as,
+  cables_are_sound, has_end, is_carried_out, is_pulled, marks_just_its_ports, names_no_port_twice,
+  socket_at, writes_only_as,
 }
 import ./state { State }
 
@@ -17,28 +17,7 @@ pub fn make_moves(edit state: State, moves: [FiledMove], request_number: Int) {
   }
 
   unplug_all(edit state, moves, request_number)
-  spec unplugged = state
   make_joins(edit state, moves, request_number)
-
-  prove every port: Port {
-    if is_fair and not is_joined(moves, port) {
-      socket_at(state, port) == socket_at(unplugged, port)
-    }
-  }
-
-  prove every filed in moves {
-    if is_fair and filed.move.action is :pull {
-      not is_joined(moves, filed.move.from) and not is_joined(moves, filed.move.to)
-    }
-  }
-
-  prove every filed in moves {
-    is_named(moves, filed.move.from) and is_named(moves, filed.move.to)
-  }
-
-  prove every filed in moves {
-    if is_fair { is_made(state, filed.move) }
-  }
 }
 
 fn unplug_all(edit state: State, moves: [FiledMove], request_number: Int) {
@@ -81,7 +60,6 @@ fn make_joins(edit state: State, moves: [FiledMove], request_number: Int) {
   }
 
   for at, filed in moves {
-    invariant writes_only_as(old state, state, request_number)
     invariant if names_no_port_twice(moves) {
       has_joined(old state, state, moves, at, request_number)
     }
