@@ -11,14 +11,13 @@ import ./move_list { MoveList }
 import ./patch { Moves, max_moves }
 import ./state { State, database }
 
-// The most moves with the longest names take about 1.5 MB, once a browser has encoded them.
-const max_form_bytes = 2 << 20
+// The most moves with the longest names take about 1.5 MB, once a browser has encoded them. A form
+// of that size could also have a million faulty lines, and listing them takes extra memory.
+const limits = http.Options { max_body: 2 << 20, memory: 512 << 20 }
 
 pub fn add_routes(edit router: http.Router<Text>) {
   router.read("GET /closets/:id/moves", show)
-  router.with(http.Options { max_body: max_form_bytes }, group => {
-    group.write("POST /closets/:id/moves", file)
-  })
+  router.with(limits, group => group.write("POST /closets/:id/moves", file))
 }
 
 // These are plain texts, so that a bad ticket or reason doesn't lose the list that was typed.

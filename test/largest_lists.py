@@ -64,6 +64,14 @@ try:
         count = (FORM_BYTES - 25_000) // size
         reply = timed(f"{count:,} faulty lines", lambda: send(line * count, 400))
         assert reply.text.count("<li>Line ") >= count - 1 and f"<li>Line {count}: " in reply.text
+
+    # A browser would encode these line breaks, so only another client can send this many.
+    count = FORM_BYTES // 2 - 20
+    headers = {**lee.headers, "content-type": "application/x-www-form-urlencoded"}
+    lee.connection.request("POST", f"{closet}/moves", "ticket=a&reason=a&moves=" + "x\n" * count, headers)
+    reply = timed(f"{count:,} faulty lines", lee.connection.getresponse)
+    assert reply.status == 400 and reply.read().count(b"<li>Line ") == count
+
     timed("one long line", lambda: send("." * (FORM_BYTES - 25_000), 400))
 
     server.terminate()
