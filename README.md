@@ -1,6 +1,6 @@
 # Patch Request Desk
 
-A web service for a building's wiring closets. Technicians see each patch panel as a live grid of free, cabled and claimed ports, and file requests to join two ports or pull a cable, which they can withdraw while they're pending. A lead approves or rejects them, and approved moves are applied to the recorded cabling, which can be downloaded for an audit.
+A web service for a building's wiring closets. Technicians see each patch panel as a live grid of free, cabled and claimed ports, and file requests to join ports or pull cables, which they can withdraw while they're pending. A lead approves or rejects them, and approved moves are applied to the recorded cabling, which can be downloaded for an audit.
 
 ## Running it
 
@@ -10,7 +10,7 @@ A web service for a building's wiring closets. Technicians see each patch panel 
 Open http://127.0.0.1:8080 and sign in as that lead.
 
 1. Add a closet and its panels. A switch is a panel too. Add the technicians under "Manage who can use the desk".
-2. Choose a port on a panel's grid to file a request. To move a desk, join its port to the new switch port, and the old cable is pulled when that's approved. If you made a mistake, press Withdraw on the request's page.
+2. Choose a port on a panel's grid to file a request. To move a desk, join its port to the new switch port, and the old cable is pulled when that's approved. To swap desks, replace a switch or record a whole panel, choose "File several moves" on the closet's page. If you made a mistake, press Withdraw on the request's page.
 3. As a lead, open the first request in the Queue, and approve or reject it.
 4. Download a closet's cabling from its page, as CSV.
 
@@ -22,9 +22,24 @@ Open http://127.0.0.1:8080 and sign in as that lead.
 | `HOST`, `PORT` | Where it listens, 127.0.0.1 and 8080 by default |
 | `STET_BEHIND_PROXY=https`, `HOSTS` | To serve other machines, put it behind an HTTPS proxy, and set these. `HOSTS` is the name that they call it by |
 
+## Filing several moves
+
+Write a line for each move, with its action, panel, port, far panel and far port:
+
+    join, PP-1, 1, SW1, 2
+    pull, PP-1, 7, SW1, 7
+    join, PP-1, 25-48, SW2, 1-24
+    join, SW1, 48, "Core, A", 1, MDF
+
+- Both panels are in the form's closet, unless a sixth field names the far panel's.
+- Commas separate the fields, or tabs if the line has any, so rows can be pasted from a spreadsheet. A field may be quoted as in CSV. Case, extra spaces and blank lines don't matter.
+- A range, from low to high, stands for one move for each port, paired in order.
+- A request holds 1 to 500 moves, and names no port twice. It's approved, rejected or withdrawn whole. Its page lists the ports that it would leave with no cable.
+- **The form can be up to 2 MiB** as the browser sends it, which fits 500 lines with the longest names. A larger one gets 413.
+
 ## Backups
 
-**The desk makes no backups itself,** and its data folder is the only record of the cabling. Back it up regularly, and before an upgrade, since an older build may refuse newer data.
+**The desk makes no backups itself,** and its data folder is the only record of the cabling. Back it up regularly, and before an upgrade, since an older build may refuse newer data. A build from before requests could hold several moves refuses the data once this one has saved a request.
 
 Run these steps in the folder that you start the desk from. If you give the desk a `DATA`, set it in your shell too.
 
@@ -61,10 +76,11 @@ Everything is then as it was at the backup, including passwords and who is signe
 ## What's proved
 
 For every route, starting from an empty desk:
-- No two pending requests claim the same port.
-- A request is applied only if none that was filed earlier is still pending, and neither of its ports has changed since it was filed, even if it changed back.
+- No two pending requests claim the same port, and no request names a port twice.
+- A request is applied only if none that was filed earlier is still pending, and none of its ports has changed since it was filed, even if it changed back.
 - A request is rejected for its changed ports only if they have changed.
-- The cabling changes only as a request is applied, and then just as it says: the cables in its two ports go, and a join adds its own.
+- The cabling changes only as a request is applied, and then just as it says: the cables in its ports go, and its joins add their own. One change makes all of its moves.
+- Applying a request cuts off exactly the ports on its list of those left with no cable. Showing that list is only tested.
 - A cable is pulled only if the request that pulls it recorded that cable when it was filed. A pull removes only the cable that it names.
 - Each port holds at most one cable, and every cable joins two different ports that exist.
 - Only a lead decides a request, or adds a closet or a panel.
@@ -73,7 +89,7 @@ For every route, starting from an empty desk:
 - A request is never removed, and changes only once, when it's decided or withdrawn. A closet or a panel never changes.
 
 For the functions that file a request, decide or withdraw one, and number the ports:
-- Filing is refused only if the request doesn't name two different ports that exist, one of them is claimed, or there's nothing to do. Otherwise it's saved with the move, reason and ticket that were given, unless that person has the very same request pending. Then they get its number, and nothing changes.
+- Filing is refused just if one of the moves doesn't name two different ports that exist, names a port that's claimed or that an earlier move names, or would do nothing. Then none is filed. Otherwise the request is saved with the moves, in order, and the reason and ticket that were given. But if that person has the very same request pending, they get its number, and nothing changes.
 - Approving a pending request whose ports have changed rejects it, and moves no cable.
 - Otherwise, approving the first in the queue applies it, and approving a later one is refused.
 - Any pending request can be rejected, and that moves no cable. No decision changes another request.
@@ -86,21 +102,22 @@ For the functions that file a request, decide or withdraw one, and number the po
 - The request that's saved is the one that was typed, and a button does what it says.
 - A request has the names of the people who filed and closed it. No two people share a name, and package.stet keeps the code from renaming or removing an account.
 - A technician doesn't count as a lead.
-- The lead is shown the cables that a request recorded.
+- The lead is shown the cables that a request recorded, the ports that have changed since, and those left with no cable.
+- A typed list is read as the moves that it means, and each faulty line is reported under its own number.
 
-**Also checked on every change, before it's saved:** the rules on claims, order, cabling, leads and withdrawals, for the rows that changed. Tests break each check in src/guards.stet on purpose, and it's proved that no route does.
+**Also checked on every change, before it's saved:** the rules on claims, order, cabling, who is cut off, leads and withdrawals, for the rows that changed. Tests break each check in src/guards.stet on purpose, and it's proved that no route does.
 
 **Only tested:**
 - The pages and the sheet: what they show, where each link leads, and what each form sends. The tests press the pages' own buttons.
 - Refusing a blank name, ticket or reason, and a name that looks like another.
 - Signing in, adding people and shutting them out. A stranger, or someone who is shut out, can't tell what the desk holds. A password is saved only as a hash.
 - Refreshing an open page, and warning when that fails. test/live.py runs src/live.js against the built server, with a stand-in for the browser. It's skipped unless `nodejs` is installed.
-- Several people acting at once, and surviving a crash.
+- Several people acting at once, and surviving a crash. Neither a crash nor a page or a sheet that's read meanwhile shows a request half made.
 - The commands above for backing up and restoring, which test/backup.py reads from this file and runs.
-- Opening data that was saved before requests could be withdrawn.
+- Opening data that was saved before requests could be withdrawn, or could hold several moves.
 
 **Not tested:** how the pages look. Nothing has been tried in a real browser.
 
 ## The code
 
-Start with src/desk.stet, which files, decides and withdraws requests. src/state.stet has the stored data, src/guards.stet the checks on each change, and src/soundness.stet the terms that the proofs use. src/repeats.stet proves that doing something twice is harmless. Most of the other files each serve a page or two. src/pages.tests uses those pages through the small browser in src/browser.tests.
+Start with src/desk.stet, which files, decides and withdraws requests, and src/cabling.stet, which makes their moves. src/move_list.stet reads a typed list. src/state.stet has the stored data, src/guards.stet the checks on each change, and src/soundness.stet the terms that the proofs use. src/repeats.stet proves that doing something twice is harmless. Most of the other files each serve a page or two. src/pages.tests uses those pages through the small browser in src/browser.tests.
