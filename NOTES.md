@@ -1,7 +1,7 @@
 # Notes
 
 ## Open questions
-None.
+- Should a lead be able to shrink a panel past a port that's in use? The ticket on correcting a size lets it go down, and doesn't mention such ports. But removing a cabled port would break rule 4 or 6, and so would approving a request for a port that has gone. For now that correction is refused, and the lead first has the cable pulled or the request closed.
 
 ## Rules that must always hold
 1. While my request is pending, no other pending request claims any of its ports.
@@ -15,6 +15,9 @@ None.
 9. A withdrawn request never moves a cable, and claims no port.
 10. All of a request's moves are made, or none is, even across a crash. No page or sheet shows it half made.
 11. Applying a request cuts off exactly the ports that its page lists under "Left with no cable".
+12. Only a lead can correct a panel's size. A panel's name and closet never change, and no panel is removed.
+13. A correction changes no other panel. One that's refused changes nothing, and says why.
+14. A correction never removes a port that's cabled, or claimed by a pending request.
 
 ## Other rules
 - Nobody signs up alone: a lead adds each person.
@@ -36,8 +39,12 @@ None.
 - Approving a request whose ports have changed rejects it even if it isn't first in the queue. Until it's decided or withdrawn, it keeps its claims.
 - A pending request's page has a Withdraw button for the person who filed it, and for nobody else. It works anywhere in the queue, even if the request's ports have changed, and affects no other request. The request stays in History as "Withdrawn", and its page says who withdrew it and when.
 - Anyone else who tries to withdraw a request gets 403, even a lead, and its filer gets 409 once it's decided. A lead who approves or rejects a withdrawn request gets 409, and is told that it was withdrawn.
-- A decision or a withdrawal is final, so if two arrive together, just one takes effect. Requests, closets and panels are never edited or removed, and cabling that's already in place is recorded by filing requests.
+- A decision or a withdrawal is final, so if two arrive together, just one takes effect. Requests and closets are never edited or removed, and cabling that's already in place is recorded by filing requests.
 - Ports are numbered from 1, left to right and then top to bottom. A panel has at most 100 rows and 100 columns.
+- A panel's page has the form "Correct its size" for a lead, and for nobody else. A correction takes effect at once, redraws open grids, and isn't in Queue or History. Sending the size that the panel already has succeeds, and changes nothing. If two leads send different sizes, the later one stands.
+- Ports keep their numbers when a size is corrected. Moving to another row or column isn't a change to a port, and outdates no request. New ports are free, even if the panel once had them.
+- A correction that would remove a cabled or claimed port gets 409, and names the highest such port. That includes a claim by a request whose ports have changed.
+- A port that was only used in the past can be removed. Its page then gets 404, and requests' pages still name it, but with no link.
 - A port that's both cabled and claimed is shaded as claimed, and hovering over it tells of both. Of the request's moves, it tells only of that port's.
 - A new closet, person, or panel within its closet, is refused if its name is taken, ignoring case, extra spaces and invisible characters. Letters that look alike, such as a Latin and a Cyrillic a, still differ.
 - A closet's or a panel's name and a ticket have at most 80 characters, and a reason 2,000. Each has to have one that can be seen.
