@@ -1,7 +1,9 @@
 import random
 import server/saved_state
+import ./grid { Grid }
 import ./patch { Socket }
 import ./repeats { Button, press }
+import ./resizing
 import ./state { lead_role }
 import ./fixtures {
   ask, ask_all, building, change_by, desk_port, join, patch_in, stamp, switch_port,
@@ -98,7 +100,8 @@ test "its filer withdraws a request from anywhere in the queue, and that frees i
 }
 
 // A plain version of the desk, written from SPEC.md and NOTES.md. Its ports are 0 to 5, and it
-// marks a request as spoiled at the moment that one of its ports is touched.
+// marks a request as spoiled at the moment that one of its ports is touched. `missing` has the
+// ports that a correction has removed.
 type Slot = Int where 0 <= it <= 5
 type Person = ann | bo
 type Wish { is_join: Bool, a: Slot, b: Slot }
@@ -112,6 +115,7 @@ type Model {
   queue: List<Waiting> = [],
   closed: List<Closed> = [],
   filed: Int = 0,
+  missing: List<Slot> = [],
 }
 
 fn slots_of(wishes: [Wish]) -> List<Slot> { wishes.flat_map(it => [it.a, it.b]) }
@@ -135,6 +139,7 @@ fn Model.file(edit self, by: Person, wishes: [Wish]) -> Int? {
   }
 
   named = slots_of(wishes)
+  if named.any(it => @missing.has(it)) { return none }
   if Set.of(named).size < named.size or named.any(it => @claim_on(it) is not none) { return none }
   if wishes.any(it => it.is_join == (@far_end(it.a) == some(it.b))) { return none }
   @filed += 1
@@ -174,6 +179,15 @@ fn Model.apply(edit self, request: Waiting) {
   }
 }
 
+// Returns false if it's refused.
+fn Model.resize(edit self, panel: [Slot], ports: Int) -> Bool {
+  lost = panel[min(ports, panel.size)..]
+  if lost.any(it => @far_end(it) is not none or @claim_on(it) is not none) { return false }
+  @missing.retain(it => not panel.has(it))
+  @missing.extend(lost)
+  true
+}
+
 fn port_of(slot: Slot) -> Port {
   if slot < 3 { desk_port(slot + 1) } else { switch_port(slot - 2) }
 }
@@ -181,6 +195,8 @@ fn port_of(slot: Slot) -> Port {
 // A place is in the queue, or among the last requests to be closed. `pull_from` names a cable
 // that's there, and `rewire` pairs off unclaimed ports, so that most steps do something.
 type Place = Int where 0 <= it <= 2
+type Rows = Int where 1 <= it <= 2
+type Columns = Int where 1 <= it <= 3
 
 type Step =
   | join(Slot, Slot)
@@ -192,6 +208,7 @@ type Step =
   | resend_reversed(Place)
   | press_pending(Button, Place)
   | press_closed(Button, Place)
+  | resize(is_switch: Bool, rows: Rows, columns: Columns)
 
 fn stamp_of(person: Person) -> Stamp { Stamp { ..stamp, by: person.name } }
 
@@ -273,6 +290,12 @@ test "the desk agrees with a plain version" (steps: List<(Person, Step)>) {
         button,
         model.closed.get(place)?.number else continue,
       )
+      :resize(is_switch, rows, columns) => {
+        (id, panel) = if is_switch { ("switch", slots[3..]) } else { ("desks", slots[..3]) }
+        var worked = true
+        resizing.resize(edit state, id, Grid { rows, columns }) catch _ { worked = false }
+        expect worked == model.resize(panel, rows * columns)
+      }
     }
 
     // The store's guards accept every change that the desk makes.
@@ -288,6 +311,7 @@ test "the desk agrees with a plain version" (steps: List<(Person, Step)>) {
 
     expect state.first_pending() == model.queue.first()?.number
     for slot in 0..=5 {
+      expect state.has_port(port_of(slot)) == not model.missing.has(slot)
       expect state.socket(port_of(slot)).far_end == model.far_end(slot).map(it => port_of(it))
       expect state.claim_on(port_of(slot)) == model.claim_on(slot)
     }

@@ -3,19 +3,38 @@
 import server/saved_state { Tx }
 import ./patch { FiledMove, Move, PatchRequest, Port }
 import ./soundness { is_sound, socket_at }
-import ./state { State, lead_role }
+import ./state { Panel, State, lead_role }
 
 pub fn check_change(before: State, after: State, edit tx: Tx) {
   // A new table won't compile until it's listed here.
   State { closets, panels, sockets, requests } = after
   is_lead = tx.role >= lead_role
 
-  // Cables rely on this, since their ports have to go on existing.
   only_added = closets.all_changes(before.closets, (_, was, _) => was is none and is_lead)
-    and panels.all_changes(before.panels, (_, was, _) => was is none and is_lead)
-  kept_only_added =
-    tx.keeps_rule("closets and panels are only ever added, and by a lead", only_added)
+  kept_only_added = tx.keeps_rule("closets are only ever added, and by a lead", only_added)
   proved require kept_only_added
+
+  only_resized = panels.all_changes(before.panels, (_, was, now) => match (was, now) {
+    (_, none) => false
+    (none, some(_)) => is_lead
+    (some(panel), some(resized)) => is_lead and resized == Panel { ..panel, grid: resized.grid }
+  })
+
+  kept_only_resized =
+    tx.keeps_rule("panels are only ever added or resized, and by a lead", only_resized)
+  proved require kept_only_resized
+
+  // Cables and pending requests rely on this, since their ports have to go on existing.
+  only_unused = panels.all_changes(before.panels, (id, was, now) => {
+    not (was is some(panel)
+      and now is some(resized)
+      and any number in resized.grid.port_count() + 1..=panel.grid.port_count() {
+        is_in_use(after, Port { panel: id, number })
+      })
+  })
+
+  kept_only_unused = tx.keeps_rule("a panel loses no port that's cabled or claimed", only_unused)
+  proved require kept_only_unused
 
   in_closet = panels.all_new_values(before.panels, panel => panel.closet, id => closets.has(id))
   kept_in_closet = tx.keeps_rule("a panel is in a closet that exists", in_closet)
@@ -142,6 +161,10 @@ pub fn check_change(before: State, after: State, edit tx: Tx) {
     proved require if is_sound(before) { carried_out }
     proved require if is_sound(before) { as_listed }
   }
+}
+
+fn is_in_use(state: State, port: Port) -> Bool {
+  state.socket(port).far_end is not none or state.claim_on(port) is not none
 }
 
 fn is_closing(was: PatchRequest, now: PatchRequest) -> Bool {

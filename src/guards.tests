@@ -6,7 +6,7 @@ import ./fixtures {
   ask, ask_all, building, change_by, desk_port, join, patch_in, pull, stamp, switch_port,
 }
 import ./patch { Action, FiledMove, Move, PatchRequest, Socket, Status }
-import ./state { Closet, Panel }
+import ./state { Closet }
 import ./grid { Grid }
 
 // Returns the name of the rule that an edit breaks, or "". It starts with a cable between the two
@@ -33,7 +33,7 @@ fn set_status(edit state: State, number: Int, status: Status) {
   })
 }
 
-test "closets and panels are only added, and by a lead" {
+test "closets and panels are added by a lead, and never removed" {
   closet = Closet { name: "South" }
   expect broken_by(state => state.closets.insert("south", closet)) == ""
   expect broken_by(0, state => state.closets.insert("south", closet)).contains("only ever added")
@@ -41,6 +41,38 @@ test "closets and panels are only added, and by a lead" {
 
   stray = Panel { closet: "south", name: "A", grid: Grid { rows: 1, columns: 1 } }
   expect broken_by(state => state.panels.insert("a", stray)).contains("a closet that exists")
+
+  expect broken_by(0, state => state.panels.insert("a", Panel { ..stray, closet: "north" }))
+    .contains("only ever added")
+}
+
+fn edit_desks(edit state: State, make_edit: fn(edit Panel)) {
+  expect state.panels.update("desks", panel => make_edit(edit panel))
+}
+
+test "only a lead resizes a panel, and its name and closet never change" {
+  expect broken_by(state => edit_desks(edit state, it => { it.grid.rows = 2 })) == ""
+  expect broken_by(0, state => edit_desks(edit state, it => { it.grid.rows = 2 }))
+    .contains("added or resized")
+  expect broken_by(state => edit_desks(edit state, it => { it.name = "A" }))
+    .contains("added or resized")
+  expect broken_by(state => {
+    state.closets.insert("south", Closet { name: "South" })
+    edit_desks(edit state, it => { it.closet = "south" })
+  }).contains("added or resized")
+}
+
+test "a panel loses no port that's cabled or claimed" {
+  var before = building()
+  (used, columns) = (each(1, 2, 3), each(1, 2, 3))
+  number = ask(edit before, :join, desk_port(used), switch_port(1))
+  if each(false, true) { desk.approve(edit before, number, stamp) }
+
+  broken = broken_from(before, lead_role, state => {
+    edit_desks(edit state, it => { it.grid.columns = columns })
+  })
+
+  expect if used <= columns { broken == "" } else { broken.contains("cabled or claimed") }
 }
 
 test "only a lead decides a request, and nothing else about it changes" {
