@@ -3,9 +3,10 @@ import error
 import markup
 import server/http { Request, Response, SignedIn, Staff }
 import server/verbs { Verbs }
-import ./grid { max_side }
+import ./grid { Grid }
 import ./layout
 import ./looks
+import ./panels { size_fields }
 import ./state { Closet, NewName, database, lead_role }
 
 pub fn add_routes(edit router: http.Router<Text>) {
@@ -58,8 +59,7 @@ fn new_panel_form(closet_id: Str) -> Html {
     <h2>Add a panel or a switch</h2>
     <form method="post" action="/closets/{closet_id}/panels">
       <label>Name <input name="name" maxlength="80" required></label>
-      <label>Rows <input name="rows" type="number" min="1" max="{max_side}" value="2" required></label>
-      <label>Columns <input name="columns" type="number" min="1" max="{max_side}" value="24" required></label>
+      {size_fields(Grid { rows: 2, columns: 24 })}
       <button>Add panel</button>
     </form>
     """

@@ -41,7 +41,7 @@ pub fn sign_in_page(status: u16, notice: Html) -> Response {
 }
 
 // Makes the response for every failure, including the library's own.
-pub fn error_page(_: Request, failure: error.Error) -> Response {
+pub fn error_page(request: Request, failure: error.Error) -> Response {
   if failure.server_kind() is :bad_password and failure.status == 401 {
     return sign_in_page(401, warning("That name or password is wrong."))
   }
@@ -55,7 +55,7 @@ pub fn error_page(_: Request, failure: error.Error) -> Response {
       """
         <main>
           <h1>That didn't work</h1>
-          {warning(explain(failure))}
+          {warning(explain(request, failure))}
           <p><a href="/">Back to the desk</a></p>
         </main>
         """,
@@ -63,13 +63,16 @@ pub fn error_page(_: Request, failure: error.Error) -> Response {
   )
 }
 
-// The library gives some of its refusals about accounts only a code.
-fn explain(failure: error.Error) -> Text {
+// The library gives some of its refusals about accounts only a code. It also doesn't say why it
+// turns away a technician, or another site's form.
+fn explain(request: Request, failure: error.Error) -> Text {
   match failure.server_kind() {
     :name_taken => "Someone has that name."
     :bad_name | :name_size => "That can't be used as a name."
     :bad_password if failure.status == 403 => "That password is wrong."
     :shut_out => "A lead has shut this account out."
+    _ if failure.status == 403 and request.path.ends_with("/size") =>
+      "Only a lead can correct a panel's size, and only from the desk's own page."
     else => failure.public_message()
   }
 }

@@ -895,6 +895,8 @@ fn set_up_team(name: Str) -> Customer {
     _ = created(lead.post(access_address(lead, "{name}-leaver"), "access={access}", :form))
   }
 
+  _ = created(lead.post("{site.desks}/size", "rows=1&columns=4", :form))
+
   // The queue is shared, so whatever another team left in it has to be decided first.
   for link in lead.get("/queue").body.split_text("href='/requests/").list()[1..] {
     _ = created(lead.post("/requests/{link.cut('\'').0}/reject", "", :form))

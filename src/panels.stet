@@ -3,26 +3,32 @@ import error
 import markup
 import server/http { Request, Response, SignedIn, Staff }
 import server/verbs { Verbs }
-import ./grid { Grid, Position, Side }
+import ./grid { Grid, Position, Side, max_side }
 import ./layout
 import ./live
 import ./looks
 import ./patch { Port }
-import ./state { NewName, Panel, State, database }
+import ./resizing { CannotResize }
+import ./state { NewName, Panel, State, database, lead_role }
 import ./wording { move_summary, port_name }
 
 pub fn add_routes(edit router: http.Router<Text>) {
   router.read("GET /panels/:id", show)
   router.write("POST /closets/:id/panels", add)
+  router.write("POST /panels/:id/size", correct_size)
 }
 
-fn show(_: SignedIn<Text>, request: Request, id: Str) -> Response {
+fn show(caller: SignedIn<Text>, request: Request, id: Str) -> Response {
   database.read(request, state => {
     panel = error.found(state.panels.get(id))
+    form: Html = if caller.role >= lead_role { size_form(id, panel.grid) } else { "" }
+
+    // The form is outside the live region, so that a redraw can't wipe what's being typed.
     layout.respond(panel.name, """
       <p>In <a href="/closets/{panel.closet}">{state.closet_of(panel).name}</a></p>
       {legend}
       {live.region(draw(state, id, panel.grid))}
+      {form}
       """)
   })
 }
@@ -72,6 +78,13 @@ fn draw_port(state: State, port: Port) -> Html {
   "<td><a class='{shade.name}' href='{address}' title='{title}'>{port.number}</a></td>"
 }
 
+pub fn size_fields(grid: Grid) -> Html {
+  """
+    <label>Rows <input name="rows" type="number" min="1" max="{max_side}" value="{grid.rows}" required></label>
+    <label>Columns <input name="columns" type="number" min="1" max="{max_side}" value="{grid.columns}" required></label>
+    """
+}
+
 data NewPanel is http.Form { name: NewName, rows: Side, columns: Side }
 
 fn add(lead: Staff<Text>, request: Request, id: Str, form: NewPanel) -> Response {
@@ -86,4 +99,33 @@ fn add(lead: Staff<Text>, request: Request, id: Str, form: NewPanel) -> Response
     state.panels.insert(panel_id, Panel { closet: id, name: form.name, grid })
     http.redirect("/panels/{panel_id}")
   })
+}
+
+fn size_form(panel_id: Str, grid: Grid) -> Html {
+  """
+    <h2>Correct its size</h2>
+    <form method="post" action="/panels/{panel_id}/size">
+      {size_fields(grid)}
+      <button>Correct its size</button>
+    </form>
+    """
+}
+
+data NewSize is http.Form { rows: Side, columns: Side }
+
+fn correct_size(lead: Staff<Text>, request: Request, id: Str, form: NewSize) -> Response {
+  database.write(request, lead, (state, _) => {
+    grid = Grid { rows: form.rows, columns: form.columns }
+    resizing.resize(edit state, id, grid) catch refusal { fail explain(refusal) }
+    http.redirect("/panels/{id}")
+  })
+}
+
+fn explain(refusal: CannotResize) -> error.Error {
+  match refusal {
+    :no_such_panel => error.not_found()
+    :cabled(port) => error.conflict("That size would remove port {port.number}, which has a cable.")
+    :claimed(port, by) =>
+      error.conflict("That size would remove port {port.number}, which is claimed by request {by}.")
+  }
 }

@@ -3,7 +3,7 @@ import ./grid { Grid }
 import ./patch { Port }
 import ./state { Panel, State }
 
-pub type CannotResize = no_such_panel | cabled(port: Port, to: Port) | claimed(port: Port, by: Int)
+pub type CannotResize = no_such_panel | cabled(Port) | claimed(port: Port, by: Int)
 
 // Ports keep their numbers, so a smaller panel loses its highest ones. It's refused if one of those
 // is in use, and the refusal names the highest, which tells the lead how many ports are needed.
@@ -13,7 +13,7 @@ pub fn resize(edit state: State, id: Str, grid: Grid) {
 
   for number in reverse grid.port_count() + 1..=panel.grid.port_count() {
     port = Port { panel: id, number }
-    if state.socket(port).far_end is some(far_end) { fail CannotResize.cabled(port, far_end) }
+    if state.socket(port).far_end is not none { fail CannotResize.cabled(port) }
     if state.claim_on(port) is some(request) { fail CannotResize.claimed(port, request) }
   }
 

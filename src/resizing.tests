@@ -15,15 +15,14 @@ test "a panel grows, shrinks or changes shape, and no other does" {
 
 test "a panel shrinks as far as its highest port that's cabled or claimed, at either end of a move" {
   var state = building()
-  (id, port, other) =
-    each(("desks", desk_port(2), switch_port(2)), ("switch", switch_port(2), desk_port(2)))
+  (id, port) = each(("desks", desk_port(2)), ("switch", switch_port(2)))
   number = ask(edit state, :join, desk_port(2), switch_port(2))
   expect resize(edit state, id, one_row(1)) fails CannotResize.claimed(port, number)
   expect state.panels.get(id)?.grid == one_row(3)
 
   resize(edit state, id, one_row(2))
   desk.approve(edit state, number, stamp)
-  expect resize(edit state, id, one_row(1)) fails CannotResize.cabled(port, other)
+  expect resize(edit state, id, one_row(1)) fails CannotResize.cabled(port)
   expect state.panels.get(id)?.grid == one_row(2)
 }
 
