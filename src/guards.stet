@@ -7,7 +7,7 @@ import ./state { Panel, State, lead_role }
 
 pub fn check_change(before: State, after: State, edit tx: Tx) {
   // A new table won't compile until it's listed here.
-  State { closets, panels, sockets, requests } = after
+  State { closets, panels, sockets, requests, resizes: _ } = after
   is_lead = tx.role >= lead_role
 
   only_added = closets.all_changes(before.closets, (_, was, _) => was is none and is_lead)

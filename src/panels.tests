@@ -1,7 +1,7 @@
 // Scenes about correcting a panel's size.
 import csv
 import tasks
-import server/scenarios { Reply, TestClient, anonymous }
+import server/scenarios { Reply, TestClient, anonymous, kill, start }
 import ./browser { Tab, open_tab }
 import ./main { add_person, created, log_in, ports_on, press, with_server }
 import ./pages { request_join }
@@ -129,6 +129,37 @@ test "a port that moves to another row or column outdates no request" {
     expect lee.page.all("mark").is_empty() and not lee.says("changed")
     lee.press("Approve")
     expect lee.says("Approved and applied")
+  })
+}
+
+test "a panel that shrinks loses its last ports, on an open grid and after a restart" {
+  with_server(() => {
+    floor = new_floor()
+    changes = floor.uma.stream("/changes")
+    expect changes.read_for(2s).size == 1
+    for events in [1, 0] {
+      _ = created(floor.send_size(floor.sw1, 1, 24))
+      expect changes.read_for(2s).size == events
+    }
+
+    expect floor.shades(floor.sw1) == all_free(1, 24)
+    expect floor.uma.get("{floor.sw1}/ports/25").status() == 404
+
+    kill()
+    start([])
+    expect floor.size_of(floor.sw1) == "1 by 24"
+  })
+}
+
+test "an open grid is told of a new shape with as many ports, and of a correction that's undone" {
+  with_server(() => {
+    floor = new_floor()
+    changes = floor.uma.stream("/changes")
+    expect changes.read_for(2s).size == 1
+    for (rows, columns) in [(24, 2), (2, 24)] {
+      _ = created(floor.send_size(floor.sw1, rows, columns))
+      expect changes.read_for(2s).size == 1
+    }
   })
 }
 

@@ -18,4 +18,5 @@ pub fn resize(edit state: State, id: Str, grid: Grid) {
   }
 
   state.panels.put(id, Panel { ..panel, grid })
+  state.resizes += 1
 }

@@ -67,12 +67,14 @@ pub RequestIndexes is store.Indexes<Int, PatchRequest> {
 }
 
 // A cable is recorded at both of its ends, in `sockets`. A port that has never been cabled has no
-// row there. Requests are numbered from 1 in filing order, and are never removed.
+// row there. Requests are numbered from 1 in filing order, and are never removed. `resizes` counts
+// the changes to panels' sizes, so that open grids can be told of each.
 pub data State {
   closets: store.Table<Text, Closet, store.InMemory, ClosetIndexes> = store.Table(),
   panels: store.Table<Text, Panel, store.InMemory, PanelIndexes> = store.Table(),
   sockets: store.Table<Port, Socket> = store.Table(),
   requests: store.Table<Int, PatchRequest, store.InMemory, RequestIndexes> = store.Table(),
+  resizes: Int = 0,
 }
 
 pub State is store.Tables

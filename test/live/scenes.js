@@ -116,6 +116,13 @@ async function main() {
   await gridShows("cabled cabled cabled cabled free free");
   await eventually("the queue empties", () => queue.shown().includes("No requests are waiting"));
 
+  console.log("A grid redraws as its size is corrected, and leaves the lead's form alone.");
+  await post(`${panel}/size`, { rows: 2, columns: 2 });
+  await gridShows("cabled cabled cabled cabled");
+  await post(`${panel}/size`, { rows: 1, columns: 6 });
+  await gridShows("cabled cabled cabled cabled free free");
+  assert(!grid.shown().includes("<form"));
+
   const replies = {
     arrives: async () => {},
     fails: async () => { throw new TypeError("the network failed"); },
