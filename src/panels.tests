@@ -4,7 +4,7 @@ import tasks
 import server/scenarios { Reply, TestClient, anonymous, kill, start }
 import ./browser { Tab, open_tab }
 import ./main { add_person, created, log_in, ports_on, press, with_server }
-import ./pages { request_join }
+import ./pages { left_with_no_cable, request_join }
 
 with scenarios
 
@@ -210,4 +210,28 @@ fn Floor.refusal(self, panel: Str) -> Text {
   lee.press("Correct its size", [("Rows", "1")])
   expect lee.reply.status() == 409 and @lee.get(panel).body == before
   lee.page.texts("p")[0]
+}
+
+test "a closed request still names a port that has been removed, but doesn't link to it" {
+  with_server(() => {
+    floor = new_floor()
+    floor.patch_in("join, PP-1, 1, SW1, 48")
+    floor.patch_in("join, PP-1, 1, SW1, 1")
+    _ = created(floor.ask("join, PP-1, 2-3, SW1, 46-47"))
+    _ = created(press(floor.lee, "reject", 3))
+    paths = ["/history", "/requests/1", "/requests/2", "/requests/3"]
+    before = paths.map(it => open_tab(floor.uma, it).page.words())
+
+    _ = created(floor.send_size(floor.sw1, 1, 24))
+    for index, path in paths {
+      tab = open_tab(floor.uma, path)
+      expect tab.page.words() == before[index]
+      expect tab.page.all("a").all(it => floor.uma.get(it.attribute("href")).status() == 200)
+    }
+
+    var uma = open_tab(floor.uma, "/requests/2")
+    expect left_with_no_cable(uma) == ["IDF-2 / SW1 / port 48"]
+    uma.follow("IDF-2 / SW1 / port 1")
+    expect floor.sheet(floor.idf) == ["'IDF-2|'PP-1|1|1|1|'IDF-2|'SW1|1|1|1|2|4711"]
+  })
 }

@@ -9,7 +9,9 @@ pub fn port_name(state: State, port: Port) -> Text {
   "{state.closet_of(panel).name} / {panel.name} / port {port.number}"
 }
 
+// A request's record may name a port that its panel has since lost, and which has no page.
 pub fn port_link(state: State, port: Port) -> Html {
+  if not state.has_port(port) { return "{port_name(state, port)}" }
   "<a href='/panels/{port.panel}/ports/{port.number}'>{port_name(state, port)}</a>"
 }
 
