@@ -235,3 +235,62 @@ test "a closed request still names a port that has been removed, but doesn't lin
     expect floor.sheet(floor.idf) == ["'IDF-2|'PP-1|1|1|1|'IDF-2|'SW1|1|1|1|2|4711"]
   })
 }
+
+test "when a port is asked for as it's being removed, just one of the two happens" {
+  with_server(() => {
+    floor = new_floor()
+    statuses = simulate(only: [], () => tasks.map_index(2, i => {
+      reply = if i == 0 {
+        floor.ask("join, PP-1, 1, SW1, 48")
+      } else {
+        floor.send_size(floor.sw1, 1, 24)
+      }
+
+      reply.status()
+    }))
+
+    if statuses[0] == 303 {
+      expect statuses[1] == 409 and floor.shades(floor.sw1)[1][23] == "claimed"
+    } else {
+      expect statuses == [400, 303] and floor.shades(floor.sw1) == all_free(1, 24)
+      expect floor.lee.get("/requests/1").status() == 404
+    }
+  })
+}
+
+test "a port can't be removed in the moment that its claim turns into a cable" {
+  with_server(() => {
+    floor = new_floor()
+    _ = created(floor.ask("join, PP-1, 1, SW1, 48"))
+    statuses = simulate(only: [], () => tasks.map_index(2, i => {
+      reply = if i == 0 {
+        press(floor.lee, "approve", 1)
+      } else {
+        floor.send_size(floor.sw1, 1, 24)
+      }
+
+      reply.status()
+    }))
+
+    expect statuses == [303, 409] and floor.shades(floor.sw1)[1][23] == "cabled"
+  })
+}
+
+test "when two sizes arrive together, the panel gets one of them whole" {
+  with_server(() => {
+    floor = new_floor()
+    replies =
+      simulate(only: [], () => tasks.map_index(2, i => floor.send_size(floor.sw1, 3 + i, 10 + i)))
+    expect replies.all(it => created(it) == floor.sw1)
+    expect floor.size_of(floor.sw1) is "3 by 10" | "4 by 11"
+  })
+}
+
+test "whatever fails, a correction is saved whole or not at all" {
+  with_server(() => {
+    floor = new_floor()
+    reply = simulate(() => floor.send_size(floor.sw1, 4, 12))
+    size = floor.size_of(floor.sw1)
+    expect size == "4 by 12" or (size == "2 by 24" and reply.end is not :status(303))
+  })
+}
