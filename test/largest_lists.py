@@ -2,7 +2,8 @@
 """Runs the built server on the largest lists of moves, on real sockets and files.
 
 It fills a page of the queue with requests of 500 moves each, approves them, moves 500 cables that
-each cut off two ports, and kills the server. Then it sends the largest faulty forms.
+each cut off two ports, and kills the server. Then it sends the largest faulty forms, and empties a
+panel and corrects its size from the largest to the smallest and back.
 """
 import csv
 import io
@@ -73,6 +74,17 @@ try:
     assert reply.status == 400 and reply.read().count(b"<li>Line ") == count
 
     timed("one long line", lambda: send("." * (FORM_BYTES - 25_000), 400))
+
+    for low in range(1, PORTS, MOVES):
+        assert "port 10000" in lee.post(f"{grids[8]}/size", 409, rows=1, columns=1).text
+        ports = f"{low}-{low + MOVES - 1}"
+        last = send(f"pull, {PANELS[8]}, {ports}, {PANELS[9]}, {ports}").headers["location"]
+        lee.post(f"{last}/approve")
+
+    timed("removing 9,999 ports", lambda: lee.post(f"{grids[8]}/size", rows=1, columns=1))
+    assert f"{grids[8]}/ports/" not in lee.get(last)
+    timed("adding them back", lambda: lee.post(f"{grids[8]}/size", rows=100, columns=100))
+    assert lee.get(grids[8]).count("<a class='free'") == PORTS
 
     server.terminate()
     assert server.wait(15) == 0

@@ -62,3 +62,25 @@ try:
     assert cells == ["'PP-1", "1", "'SW2", "1", "2", "'T-2"], cells
 finally:
     server.kill()
+    server.wait()
+
+# Here PP-1 and SW1 have 2 rows of 24, and port 48 of PP-1 is cabled to port 1 of SW1.
+server = start_on("before-corrections.tar.gz")
+try:
+    cookie = sign_in("lee")
+    lee = Browser(cookie)
+    closet = re.search(r"href=.(/closets/[^'\"]+).>IDF-2", lee.get("/"))[1]
+    panel = re.search(r"href=.(/panels/[^'\"]+).>PP-1", lee.get(closet))[1]
+    assert "port 48, which has a cable" in lee.post(f"{panel}/size", 409, rows=1, columns=47).text
+    assert lee.post(f"{panel}/size", rows=100, columns=100).headers["location"] == panel
+
+    server.kill()
+    server.wait()
+    server = start(DATA_THERE="1")
+    lee = Browser(cookie)
+    [cable] = csv.DictReader(lee.get(f"{closet}/cabling.csv").splitlines())
+    cells = [cable[key] for key in ("Panel", "Port", "Row", "Column", "Far panel", "Far port")]
+    assert cells == ["'PP-1", "48", "1", "48", "'SW1", "1"], cells
+    assert "Row 100, column 100 of" in lee.get(f"{panel}/ports/10000")
+finally:
+    server.kill()
