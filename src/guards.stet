@@ -1,8 +1,9 @@
 // The rules that each change has to pass before it's saved. They read only the rows that changed.
 // Each is also proved of every route, so none of them turns a fair request into a server error.
 import server/saved_state { Tx }
+import ./grid { Grid }
 import ./patch { FiledMove, Move, PatchRequest, Port }
-import ./soundness { is_sound, socket_at }
+import ./soundness { is_sound, is_used, socket_at }
 import ./state { Panel, State, lead_role }
 
 pub fn check_change(before: State, after: State, edit tx: Tx) {
@@ -28,9 +29,7 @@ pub fn check_change(before: State, after: State, edit tx: Tx) {
   only_unused = panels.all_changes(before.panels, (id, was, now) => {
     not (was is some(panel)
       and now is some(resized)
-      and any number in resized.grid.port_count() + 1..=panel.grid.port_count() {
-        is_in_use(after, Port { panel: id, number })
-      })
+      and loses_used_port(after, id, panel.grid, resized.grid))
   })
 
   kept_only_unused = tx.keeps_rule("a panel loses no port that's cabled or claimed", only_unused)
@@ -163,8 +162,21 @@ pub fn check_change(before: State, after: State, edit tx: Tx) {
   }
 }
 
-fn is_in_use(state: State, port: Port) -> Bool {
-  state.socket(port).far_end is not none or state.claim_on(port) is not none
+fn loses_used_port(state: State, id: Str, was: Grid, now: Grid) -> Bool {
+  claim if result {
+    any port: Port {
+      port.panel == id
+        and now.port_count() < port.number <= was.port_count()
+        and is_used(state, port)
+    }
+  }
+
+  for number in now.port_count() + 1..=was.port_count() {
+    port = Port { panel: id, number }
+    if state.socket(port).far_end is not none or state.claim_on(port) is not none { return true }
+  }
+
+  false
 }
 
 fn is_closing(was: PatchRequest, now: PatchRequest) -> Bool {

@@ -7,7 +7,6 @@ import ./fixtures {
 }
 import ./patch { Action, FiledMove, Move, PatchRequest, Socket, Status }
 import ./state { Closet }
-import ./grid { Grid }
 
 // Returns the name of the rule that an edit breaks, or "". It starts with a cable between the two
 // ports numbered 1, and with two requests pending: 2 joins the ports numbered 2, and 3 those

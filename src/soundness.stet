@@ -1,7 +1,7 @@
 // What's proved of the stored data. These terms are only for claims, and don't rely on any of the
 // code that they judge.
 import ./patch { FiledMove, Move, PatchRequest, Port, Socket, Status }
-import ./state { State }
+import ./state { Panel, State }
 
 pub spec fn exists(state: State, port: Port) -> Bool {
   state.panels.row(port.panel) is some(panel)
@@ -125,13 +125,19 @@ pub spec fn no_port_is_claimed_twice(state: State) -> Bool {
   }
 }
 
-// No number is above the count, so a new request's number is above all of the others.
+// No number is above the count, so a new request's number is above all of the others. Once a
+// request is closed, its panels may lose the ports that it named.
 pub spec fn requests_are_sound(state: State) -> Bool {
   every number: Int {
     if state.requests.row(number) is some(request) {
       number <= state.requests.size()
         and names_no_port_twice(request.moves)
-        and every filed in request.moves { are_two_ports(state, filed.move.from, filed.move.to) }
+        and every filed in request.moves {
+          filed.move.from != filed.move.to
+            and if request.status is :pending {
+              exists(state, filed.move.from) and exists(state, filed.move.to)
+            }
+        }
     }
   }
 }
@@ -224,10 +230,37 @@ pub spec fn hides_no_change(before: State, after: State) -> Bool {
   }
 }
 
-// A panel keeps its grid, so a port's number always means the same row and column.
+// A panel is never removed, and only its grid can change.
 pub spec fn keeps_panels(before: State, after: State) -> Bool {
   every id: Text {
-    if before.panels.row(id) is some(panel) { after.panels.row(id) == some(panel) }
+    if before.panels.row(id) is some(was) {
+      after.panels.row(id) is some(now) and now == Panel { ..was, grid: now.grid }
+    }
+  }
+}
+
+pub spec fn is_used(state: State, port: Port) -> Bool {
+  far_end(state, port) is not none or any number: Int { claims(state, number, port) }
+}
+
+// Whether this panel would lose a port that's in use, if it had only this many.
+pub spec fn would_lose_used_port(state: State, id: Str, count: Int) -> Bool {
+  any port: Port {
+    port.panel == id and port.number > count and exists(state, port) and is_used(state, port)
+  }
+}
+
+// The harm to avoid is that correcting a panel costs anyone their cable or their request, spoils
+// another panel, or goes unseen on an open grid. Nor may a new port come with a cable or a claim.
+pub spec fn resizes_harmlessly(before: State, after: State) -> Bool {
+  every id: Text, other: Text, number: Int, port: Port {
+    if before.panels.row(id) is some(was) and after.panels.row(id) != some(was) {
+      (other == id or after.panels.row(other) == before.panels.row(other))
+        and after.requests.row(number) == before.requests.row(number)
+        and socket_at(after, port) == socket_at(before, port)
+        and (exists(after, port) == exists(before, port) or not is_used(after, port))
+        and after.resizes > before.resizes
+    }
   }
 }
 

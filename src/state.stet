@@ -9,7 +9,8 @@ import ./patch { PatchRequest, Port, Socket }
 import ./soundness {
   applies_fairly, carries_out_requests, claims, cuts_off_as_listed, has_status, hides_no_change,
   is_first, is_named, is_sound, keeps_filing_order, keeps_panels, keeps_requests_as_filed,
-  moves_only_by_request, outdates_fairly, pulls_no_cable_unawares, withdraws_harmlessly,
+  moves_only_by_request, outdates_fairly, pulls_no_cable_unawares, resizes_harmlessly,
+  withdraws_harmlessly,
 }
 
 // A technician's role is 0.
@@ -144,6 +145,7 @@ pub State is saved_state.Stored {
       proved require if is_sound(before) { keeps_requests_as_filed(before, after) }
       proved require if is_sound(before) { hides_no_change(before, after) }
       proved require if is_sound(before) { withdraws_harmlessly(before, after) }
+      proved require if is_sound(before) { resizes_harmlessly(before, after) }
       proved require keeps_panels(before, after)
     }
   }
