@@ -60,6 +60,7 @@ fn make_joins(edit state: State, moves: [FiledMove], request_number: Int) {
   }
 
   for at, filed in moves {
+    // No later join undoes an earlier one, since they share no port.
     invariant if names_no_port_twice(moves) {
       has_joined(old state, state, moves, at, request_number)
     }
