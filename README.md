@@ -37,9 +37,13 @@ Write a line for each move, with its action, panel, port, far panel and far port
 - A request holds 1 to 500 moves, and names no port twice. It's approved, rejected or withdrawn whole. Its page lists the ports that it would leave with no cable.
 - **The form can be up to 2 MiB** as the browser sends it, which fits 500 lines with the longest names. A larger one gets 413.
 
+## Correcting a panel's size
+
+If a grid doesn't match the panel on the wall, a lead can change its rows and columns under "Correct its size" on the panel's page. That takes effect at once. Ports keep their numbers, along with their cables and requests, so a panel that shrinks loses its highest ports. **That's refused while one of those is cabled or claimed.** First have the cable pulled, or the request rejected or withdrawn.
+
 ## Backups
 
-**The desk makes no backups itself,** and its data folder is the only record of the cabling. Back it up regularly, and before an upgrade, since an older build may refuse newer data. A build from before requests could hold several moves refuses the data once this one has saved a request.
+**The desk makes no backups itself,** and its data folder is the only record of the cabling. Back it up regularly, and before an upgrade, since an older build may refuse newer data. A build from before requests could hold several moves refuses the data once this one has saved a request, and one from before sizes could be corrected refuses it after the first correction.
 
 Run these steps in the folder that you start the desk from. If you give the desk a `DATA`, set it in your shell too.
 
@@ -83,12 +87,13 @@ For every route, starting from an empty desk:
 - Applying a request cuts off exactly the ports on its list of those left with no cable. Showing that list is only tested.
 - A cable is pulled only if the request that pulls it recorded that cable when it was filed. A pull removes only the cable that it names.
 - Each port holds at most one cable, and every cable joins two different ports that exist.
-- Only a lead decides a request, or adds a closet or a panel.
+- Only a lead decides a request, adds a closet or a panel, or corrects a panel's size.
 - A request is withdrawn only by the person whose name it was filed under.
 - A withdrawal moves no cable and changes no other request, and a withdrawn request is never applied.
-- A request is never removed, and changes only once, when it's decided or withdrawn. A closet or a panel never changes.
+- A request is never removed, and changes only once, when it's decided or withdrawn. A closet never changes.
+- A panel is never removed, and only its size can change. Correcting that changes no other panel, no cable and no request. It removes no port that's cabled or claimed, and the ports that it adds are free.
 
-For the functions that file a request, decide or withdraw one, and number the ports:
+For the functions that file a request, decide or withdraw one, correct a size, and number the ports:
 - Filing is refused just if one of the moves doesn't name two different ports that exist, names a port that's claimed or that an earlier move names, or would do nothing. Then none is filed. Otherwise the request is saved with the moves, in order, and the reason and ticket that were given. But if that person has the very same request pending, they get its number, and nothing changes.
 - Approving a pending request whose ports have changed rejects it, and moves no cable.
 - Otherwise, approving the first in the queue applies it, and approving a later one is refused.
@@ -96,16 +101,17 @@ For the functions that file a request, decide or withdraw one, and number the po
 - Its filer can withdraw any pending request, and then nothing claims its ports.
 - Once a request is closed, only the person who closed it can press that button again, which changes nothing. Anything else is refused.
 - Filing, deciding or withdrawing twice in a row works the second time if it did the first, and does no more than doing it once.
+- A correction is refused just if the panel doesn't exist, or would lose a port that's cabled or claimed, and then nothing changes. Otherwise the panel gets the size that was given, and if it had that size already, nothing changes. What a refusal says is only tested.
 - A port's number and its row and column convert into each other exactly, on a grid of any allowed size.
 
 **Where the proofs stop.** They take the libraries' word for how rows are kept, and for who is signed in with what role. Apart from the port numbers, they don't rule out a panic, which fails that call and saves nothing. They say nothing of what goes in from a form, or out to a page. So these are only tested:
-- The request that's saved is the one that was typed, and a button does what it says.
+- The request or the size that's saved is the one that was typed, and a button does what it says.
 - A request has the names of the people who filed and closed it. No two people share a name, and package.stet keeps the code from renaming or removing an account.
 - A technician doesn't count as a lead.
 - The lead is shown the cables that a request recorded, the ports that have changed since, and those left with no cable.
 - A typed list is read as the moves that it means, and each faulty line is reported under its own number.
 
-**Also checked on every change, before it's saved:** the rules on claims, order, cabling, who is cut off, leads and withdrawals, for the rows that changed. Tests break each check in src/guards.stet on purpose, and it's proved that no route does.
+**Also checked on every change, before it's saved:** the rules on claims, order, cabling, who is cut off, leads, withdrawals and the ports that a panel may lose, for the rows that changed. Tests break each check in src/guards.stet on purpose, and it's proved that no route does.
 
 **Only tested:**
 - The pages and the sheet: what they show, where each link leads, and what each form sends. The tests press the pages' own buttons.
@@ -114,10 +120,10 @@ For the functions that file a request, decide or withdraw one, and number the po
 - Refreshing an open page, and warning when that fails. test/live.py runs src/live.js against the built server, with a stand-in for the browser. It's skipped unless `nodejs` is installed.
 - Several people acting at once, and surviving a crash. Neither a crash nor a page or a sheet that's read meanwhile shows a request half made.
 - The commands above for backing up and restoring, which test/backup.py reads from this file and runs.
-- Opening data that was saved before requests could be withdrawn, or could hold several moves.
+- Opening data that was saved before requests could be withdrawn or hold several moves, or before sizes could be corrected.
 
 **Not tested:** how the pages look. Nothing has been tried in a real browser.
 
 ## The code
 
-Start with src/desk.stet, which files, decides and withdraws requests, and src/cabling.stet, which makes their moves. src/move_list.stet reads a typed list. src/state.stet has the stored data, src/guards.stet the checks on each change, and src/soundness.stet the terms that the proofs use. src/repeats.stet proves that doing something twice is harmless. Most of the other files each serve a page or two. src/pages.tests uses those pages through the small browser in src/browser.tests.
+Start with src/desk.stet, which files, decides and withdraws requests, and src/cabling.stet, which makes their moves. src/move_list.stet reads a typed list, and src/resizing.stet corrects a panel's size. src/state.stet has the stored data, src/guards.stet the checks on each change, and src/soundness.stet the terms that the proofs use. src/repeats.stet proves that doing something twice is harmless. Most of the other files each serve a page or two. src/pages.tests uses those pages through the small browser in src/browser.tests.
