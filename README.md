@@ -79,7 +79,7 @@ Everything is then as it was at the backup, including passwords and who is signe
 
 ## What's proved
 
-For every route, starting from an empty desk:
+Whatever is sent to a desk that started empty:
 - No two pending requests claim the same port, and no request names a port twice.
 - A request is applied only if none that was filed earlier is still pending, and none of its ports has changed since it was filed, even if it changed back.
 - A request is rejected for its changed ports only if they have changed.
@@ -94,24 +94,26 @@ For every route, starting from an empty desk:
 - A panel is never removed, and only its size can change. Correcting that changes no other panel, no cable and no request. It removes no port that's cabled or claimed, and the ports that it adds are free.
 
 For the functions that file a request, decide or withdraw one, correct a size, and number the ports:
-- Filing is refused just if one of the moves doesn't name two different ports that exist, names a port that's claimed or that an earlier move names, or would do nothing. Then none is filed. Otherwise the request is saved with the moves, in order, and the reason and ticket that were given. But if that person has the very same request pending, they get its number, and nothing changes.
+- Someone who files the very same request that they have pending gets its number, and nothing changes.
+- Any other request is refused whole if one of its moves is faulty. Otherwise it's saved with the moves, in order, and the reason and ticket that were given. A move is faulty if it doesn't name two different ports that exist, names a port that's claimed or that an earlier move names, joins ports that are already joined, or pulls a cable that isn't there.
 - Approving a pending request whose ports have changed rejects it, and moves no cable.
 - Otherwise, approving the first in the queue applies it, and approving a later one is refused.
 - Any pending request can be rejected, and that moves no cable. No decision changes another request.
-- Its filer can withdraw any pending request, and then nothing claims its ports.
-- Once a request is closed, only the person who closed it can press that button again, which changes nothing. Anything else is refused.
+- The person who filed a pending request can always withdraw it, and then nothing claims its ports.
+- Once a request is closed, only the person who closed it can repeat what they did, which changes nothing. Anything else is refused.
 - Filing, deciding or withdrawing twice in a row works the second time if it did the first, and does no more than doing it once.
-- A correction is refused just if the panel doesn't exist, or would lose a port that's cabled or claimed, and then nothing changes. Otherwise the panel gets the size that was given, and if it had that size already, nothing changes. What a refusal says is only tested.
-- A port's number and its row and column convert into each other exactly, on a grid of any allowed size.
+- A correction is refused if the panel doesn't exist, or would lose a port that's cabled or claimed, and then nothing changes. Otherwise the panel gets the size that was given, and if it had that size already, nothing changes. What a refusal says is only tested.
+- A port's number and its row and column convert into each other exactly, on a grid of any allowed size. That the numbers run left to right and then top to bottom is only tested.
 
 **Where the proofs stop.** They take the libraries' word for how rows are kept, and for who is signed in with what role. Apart from the port numbers, they don't rule out a panic, which fails that call and saves nothing. They say nothing of what goes in from a form, or out to a page. So these are only tested:
 - The request or the size that's saved is the one that was typed, and a button does what it says.
+- Grids and sheets show each port in its own row and column, with its own cable.
 - A request has the names of the people who filed and closed it. No two people share a name, and package.stet keeps the code from renaming or removing an account.
 - A technician doesn't count as a lead.
 - The lead is shown the cables that a request recorded, the ports that have changed since, and those left with no cable.
 - A typed list is read as the moves that it means, and each faulty line is reported under its own number.
 
-**Also checked on every change, before it's saved:** the rules on claims, order, cabling, who is cut off, leads, withdrawals and the ports that a panel may lose, for the rows that changed. Tests break each check in src/guards.stet on purpose, and it's proved that no route does.
+**Also checked on every change, before it's saved:** the rules on claims, order, cabling, who is cut off, leads, withdrawals and the ports that a panel may lose, for the rows that changed. It's proved that nothing sent to the desk fails those checks, and tests break each one on purpose, to see that it works.
 
 **Only tested:**
 - The pages and the sheet: what they show, where each link leads, and what each form sends. The tests press the pages' own buttons.
