@@ -1,7 +1,7 @@
 # Notes
 
 ## Open questions
-- Should a lead be able to shrink a panel past a port that's in use? The ticket on correcting a size lets it go down, and doesn't mention such ports. But removing a cabled port would break rule 4 or 6, and so would approving a request for a port that has gone. For now that correction is refused, and the lead first has the cable pulled or the request closed.
+None.
 
 ## Rules that must always hold
 1. While my request is pending, no other pending request claims any of its ports.
@@ -46,7 +46,7 @@
 - A correction that would remove a cabled or claimed port gets 409, and names the highest such port. That includes a claim by a request whose ports have changed.
 - A port that was only used in the past can be removed. Its page then gets 404, and requests' pages still name it, but with no link.
 - A port that's both cabled and claimed is shaded as claimed, and hovering over it tells of both. Of the request's moves, it tells only of that port's.
-- A new closet, person, or panel within its closet, is refused if its name is taken, ignoring case, extra spaces and invisible characters. Letters that look alike, such as a Latin and a Cyrillic a, still differ.
+- A new closet, person, or panel within its closet, is refused if its name is taken, ignoring case, extra spaces and invisible characters. Letters that look alike, such as a Latin and a Cyrillic a, still differ. A name in `LEAD_NAME` is the exception, and may differ from another only in its spaces.
 - A closet's or a panel's name and a ticket have at most 80 characters, and a reason 2,000. Each has to have one that can be seen.
 - A closet's sheet is a CSV file with one row for each cable with an end in that closet, with the request and ticket that put it there. Free ports and pending requests aren't on it. So that a spreadsheet won't run or convert it, a name or a ticket begins with a ' if it has a digit, looks like a formula, or is true or false. A plain whole number of up to 11 digits, such as 12345, isn't marked, but one with a leading zero, such as 007, is.
 - A lead chooses a person's first password, and so can sign in as them until they change it. Someone who forgets theirs needs a new account.
