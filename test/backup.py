@@ -4,26 +4,10 @@ import csv
 import os
 import shutil
 import subprocess
-import time
 from pathlib import Path
 
 from driver import PASSWORD, Browser, sign_in, start
-
-README = (Path(__file__).parent.parent / "README.md").read_text()
-
-
-def follow(heading):
-    """Runs the commands under this heading, and returns whether they worked."""
-    section = README.split(f"### {heading}\n")[1].split("\n#")[0]
-    commands = [line for line in section.splitlines() if line.startswith(" " * 7)]
-    assert commands, heading
-    time.sleep(1)  # What they save is named by the second.
-    return subprocess.run(["sh", "-c", "\n".join(commands)]).returncode == 0
-
-
-def stop(server):
-    server.terminate()
-    assert server.wait(15) == 0
+from steps import NUMBERED, Desk, archives, back_up_unchecked, begin, follow, link_to_disk, running, stop
 
 
 def fill_desk():
@@ -94,9 +78,43 @@ def back_up_and_restore(folder):
         server.wait()
 
 
-os.environ.pop("DATA", None)
+begin("The data is in its usual folder.")
 back_up_and_restore(Path("data"))
 
-shutil.rmtree("backups")
+begin("The data is in a folder that DATA names.")
 os.environ["DATA"] = "another folder"
 back_up_and_restore(Path("another folder"))
+
+begin("A backup of linked data files holds the data itself.")
+desk = Desk(cables=2)
+for name in NUMBERED:
+    link_to_disk(name)
+assert follow("To back up")
+with running():
+    desk.record(3)
+assert follow("To restore") and desk.cables_once_started() == [1, 2]
+shutil.rmtree("disk")
+shutil.rmtree("data")
+del os.environ["MORE_DATA"]
+assert follow("To restore") and desk.cables_once_started() == [1, 2]
+
+begin("A folder with no data isn't backed up.")
+desk = Desk(cables=1)
+assert follow("To back up")
+shutil.rmtree("data")
+for folder in ("data", "data/lost+found"):
+    os.mkdir(folder)
+    assert not follow("To back up") and len(archives()) == 1
+assert follow("To restore") and desk.cables_once_started() == [1]
+
+begin("An archive of an empty folder isn't restored, and nor is one of links.")
+desk = Desk(cables=1)
+os.rename("data", "aside")
+os.mkdir("data")
+back_up_unchecked()
+os.rename("aside", "data")
+assert not follow("To restore") and desk.cables_once_started() == [1]
+for name in NUMBERED:
+    link_to_disk(name)
+back_up_unchecked()
+assert not follow("To restore") and desk.cables_once_started() == [1]

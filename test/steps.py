@@ -1,0 +1,110 @@
+"""Follows README.md's steps to back up and restore, and sets up desks to try them on."""
+import csv
+import os
+import subprocess
+import tempfile
+import time
+from contextlib import contextmanager
+from pathlib import Path
+
+from driver import PASSWORD, Browser, sign_in, start
+
+README = (Path(__file__).resolve().parent.parent / "README.md").read_text()
+TOP = Path.cwd()
+NUMBERED = ("state.0", "state.1")
+
+
+def section(heading):
+    return README.split(f"### {heading}\n")[1].split("\n#")[0]
+
+
+def follow(heading):
+    """Runs the commands under this heading, and returns whether they worked."""
+    commands = [line for line in section(heading).splitlines() if line.startswith(" " * 7)]
+    assert commands, heading
+    while any(Path("backups").glob(time.strftime("*-%Y%m%dT%H%M%SZ*", time.gmtime()))):
+        time.sleep(0.1)  # What they save is named by the second.
+    return subprocess.run(["sh", "-c", "\n".join(commands)]).returncode == 0
+
+
+def archives():
+    return sorted(Path("backups").glob("desk-*"))
+
+
+def back_up_unchecked():
+    """Makes the newest archive as README.md once did, whatever the data folder holds."""
+    Path("backups").mkdir(exist_ok=True)
+    subprocess.run(["tar", "-czf", "backups/desk-99990101T000000Z.tar.gz", "-C", "data", "."], check=True)
+
+
+def begin(title):
+    """Moves to an empty folder."""
+    print(title)
+    os.chdir(tempfile.mkdtemp(dir=TOP))
+    for setting in ("DATA", "MORE_DATA"):
+        os.environ.pop(setting, None)
+
+
+def stop(server):
+    server.terminate()
+    assert server.wait(15) == 0
+
+
+@contextmanager
+def running(**settings):
+    server = start(**{"DATA_THERE": "1", **settings})
+    try:
+        yield
+        stop(server)
+    finally:
+        server.kill()
+        server.wait()
+
+
+class Desk:
+    """A new desk with the leads lee and max, the technician tam, and the panels PP-1 and SW1."""
+
+    def __init__(self, cables=0):
+        with running(DATA_THERE="0"):
+            self.cookies = {"lee": sign_in("lee")}
+            lee = self.browser("lee")
+            self.closet = lee.post("/closets", name="IDF-2").headers["location"]
+            self.desks, self.switch = (
+                lee.post(f"{self.closet}/panels", name=name, rows=2, columns=24).headers["location"]
+                for name in ("PP-1", "SW1")
+            )
+            for name, is_lead in (("max", "true"), ("tam", "false")):
+                lee.post("/people", name=name, password=PASSWORD, is_lead=is_lead)
+                self.cookies[name] = sign_in(name)
+            for port in range(1, cables + 1):
+                self.record(port)
+
+    def browser(self, name):
+        return Browser(self.cookies[name])
+
+    def file(self, port, far_port):
+        """Has tam ask to join a port of PP-1 to one of SW1, and returns the request's address."""
+        to = {"to_panel": self.switch.split("/")[-1], "to_port": far_port}
+        form = {"action": "join", "ticket": "4711", "reason": "new desk", **to}
+        return self.browser("tam").post(f"{self.desks}/ports/{port}", **form).headers["location"]
+
+    def record(self, port):
+        self.browser("lee").post(f"{self.file(port, port)}/approve")
+
+    def cables(self):
+        """Returns the port of PP-1 that each cable on the sheet is in."""
+        sheet = self.browser("lee").open(f"{self.closet}/cabling.csv").read().decode("utf-8-sig")
+        return [int(cable["Port"]) for cable in csv.DictReader(sheet.splitlines())]
+
+    def cables_once_started(self, **settings):
+        with running(**settings):
+            return self.cables()
+
+
+def link_to_disk(name, is_relative=False):
+    """Moves a data file to the folder `disk`, and leaves a link to it."""
+    disk = Path("disk").resolve()
+    disk.mkdir(exist_ok=True)
+    Path("data", name).rename(disk / name)
+    Path("data", name).symlink_to(f"../disk/{name}" if is_relative else disk / name)
+    os.environ["MORE_DATA"] = str(disk)
