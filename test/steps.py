@@ -19,12 +19,27 @@ def section(heading):
 
 
 def follow(heading):
-    """Runs the commands under this heading, and returns whether they worked."""
+    """Runs the commands under this heading, and returns whether they worked.
+
+    If they don't, they have to say why, and leave every file as it was.
+    """
     commands = [line for line in section(heading).splitlines() if line.startswith(" " * 7)]
     assert commands, heading
     while any(Path("backups").glob(time.strftime("*-%Y%m%dT%H%M%SZ*", time.gmtime()))):
         time.sleep(0.1)  # What they save is named by the second.
-    return subprocess.run(["sh", "-c", "\n".join(commands)]).returncode == 0
+    before = every_file()
+    run = subprocess.run(["sh", "-c", "\n".join(commands)], capture_output=True, text=True)
+    print(run.stdout + run.stderr, end="")
+    if run.returncode != 0:
+        assert run.stderr.strip(), "it gave no reason"
+        after = every_file()
+        assert after == before, {path for path, _ in after.items() ^ before.items()}
+    return run.returncode == 0
+
+
+def every_file():
+    paths = [path for path in Path().rglob("*") if path.is_symlink() or path.is_file()]
+    return {path: os.readlink(path) if path.is_symlink() else path.read_bytes() for path in paths}
 
 
 def archives():
