@@ -50,11 +50,19 @@ Run these steps in the folder that you start the desk from. If you give the desk
 ### To back up
 
 1. Stop the desk, with Ctrl-C or `kill`, and wait until it has exited. A copy of a running desk may be incomplete.
-2. Save the data as a dated archive in backups/. It gets its name only once it's whole.
+2. Save the data as a dated archive in backups/. This follows links, so the archive holds the data itself. If the data isn't there, as when its disk isn't mounted, it says so and adds no archive.
 
-       mkdir -p backups && chmod 700 backups &&
-       tar -czf backups/unfinished -C "${DATA:-data}" . &&
-       mv backups/unfinished "backups/desk-$(date -u +%Y%m%dT%H%M%SZ).tar.gz"
+       (
+         refuse() { rm -f backups/unfinished; echo "Not backed up: $1" >&2; exit 1; }
+         folder=${DATA:-data}
+         for file in "$folder/state.0" "$folder/state.1"; do
+           [ -f "$file" ] && [ -s "$file" ] || refuse "$file is missing or empty. Is its disk mounted?"
+         done
+         mkdir -p backups && chmod 700 backups &&
+         tar -czhf backups/unfinished --exclude=./lost+found -C "$folder" . &&
+         mv backups/unfinished "backups/desk-$(date -u +%Y%m%dT%H%M%SZ).tar.gz" ||
+         refuse "the archive couldn't be made."
+       )
 
 3. Start the desk again, with `DATA_THERE=1 tmp/main`.
 4. Copy the archive to another machine. Keep it private, since it has the hashes of everyone's passwords.
@@ -64,18 +72,30 @@ The desk can't see these archives, so its log still says at each start that it k
 ### To restore
 
 1. Stop the desk, if it's running. If this machine has lost the archive, copy it back into backups/.
-2. Unpack the newest archive, or set `backup` to an older one in the first line. This checks the archive first, and moves any data folder that's still there into backups/.
+2. Unpack the newest archive, or set `backup` to an older one in the first line. This refuses an archive that's cut short or lacks the data, and then changes nothing. Otherwise it moves any data folder that's still there into backups/.
 
-       backup=$(ls backups/desk-*.tar.gz | tail -n 1) &&
-       gzip -t "$backup" &&
-       folder=${DATA:-data} &&
-       if [ -e "$folder" ]; then mv "$folder" "backups/replaced-$(date -u +%Y%m%dT%H%M%SZ)"; fi &&
-       mkdir -p -m 700 "$folder" &&
-       tar -xzf "$backup" -C "$folder"
+       backup=$(ls backups/desk-*.tar.gz | tail -n 1) && (
+         refuse() { echo "Not restored: $1" >&2; exit 1; }
+         folder=${DATA:-data}
+         new=$(mktemp -d backups/unpacked-XXXXXX) || exit
+         trap 'rm -rf "$new"' EXIT
+         gzip -t "$backup" && tar -xzf "$backup" -C "$new" || refuse "$backup couldn't be unpacked."
+         find "$new" -type l -delete
+         for file in "$new/state.0" "$new/state.1"; do
+           [ -f "$file" ] && [ -s "$file" ] || refuse "$backup lacks the desk's data. Try an older one."
+         done
+         if [ -e "$folder" ]; then mv "$folder" "backups/replaced-$(date -u +%Y%m%dT%H%M%SZ)"; fi &&
+         mkdir -p -m 700 "$folder" &&
+         cp -p "$new"/state.* "$folder"
+       )
 
 3. Start the desk, with `DATA_THERE=1 tmp/main`.
 
 Everything is then as it was at the backup, including passwords and who is signed in. So file any later moves again, and shut out anyone who has left since. Request numbers that were given out after the backup will be used again.
+
+### What isn't checked
+
+The steps check that the two numbered data files, state.0 and state.1, are there and aren't empty, and that an archive unpacks. They don't look inside those files. So they won't notice damage within one, a copy of a running desk, or the wrong desk's data, such as an empty desk that was started without `DATA_THERE=1`. Keep older archives too. To be sure of one, restore it with `DATA` set to a spare folder, start a desk there as in step 3, and look at its sheets.
 
 ## What's proved
 
