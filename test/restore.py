@@ -3,13 +3,7 @@
 import os
 from pathlib import Path
 
-from steps import Desk, begin, follow, running
-
-
-def replaced():
-    [folder] = Path("backups").glob("replaced-*")
-    return str(folder)
-
+from steps import Desk, begin, follow, replaced, running
 
 for setting in ("data", "data/"):
     begin(f"With DATA={setting}, a restore leaves a linked folder on its disk.")

@@ -42,6 +42,12 @@ def every_file():
     return {path: os.readlink(path) if path.is_symlink() else path.read_bytes() for path in paths}
 
 
+def replaced():
+    """Returns the folder in which the one restore so far kept what it replaced."""
+    [folder] = Path("backups").glob("replaced-*")
+    return str(folder)
+
+
 def archives():
     return sorted(Path("backups").glob("desk-*"))
 
