@@ -18,6 +18,7 @@ Open http://127.0.0.1:8080 and sign in as that lead.
 |-|-|
 | `LEAD_NAME`, `LEAD_PASSWORD` | Adds a lead at startup. Each name is used only once, so this never resets a password |
 | `DATA` | The folder for the data, `data` by default |
+| `MORE_DATA` | If files in the data folder are links to another disk, the folder that they lead into |
 | `DATA_THERE=1` | Refuses to start if the data is missing. Set it for every start after the first, since without it a lost or mistyped folder starts an empty desk |
 | `HOST`, `PORT` | Where it listens, 127.0.0.1 and 8080 by default |
 | `STET_BEHIND_PROXY=https`, `HOSTS` | To serve other machines, put it behind an HTTPS proxy, and set these. `HOSTS` is the name that they call it by |
@@ -45,7 +46,7 @@ If a grid doesn't match the panel on the wall, a lead can change its rows and co
 
 **The desk makes no backups itself,** and its data folder is the only record of the cabling. Back it up regularly, and before an upgrade, since an older build may refuse newer data. A build from before requests could hold several moves refuses the data once this one has saved a request, and one from before sizes could be corrected refuses it after the first correction.
 
-Run these steps in the folder that you start the desk from. If you give the desk a `DATA`, set it in your shell too.
+Run these steps in sh or bash, as the user who runs the desk, in the folder that you start it from. If you give the desk a `DATA`, set it in your shell too.
 
 ### To back up
 
@@ -71,23 +72,43 @@ The desk can't see these archives, so its log still says at each start that it k
 
 ### To restore
 
-1. Stop the desk, if it's running. If this machine has lost the archive, copy it back into backups/.
-2. Unpack the newest archive, or set `backup` to an older one in the first line. This refuses an archive that's cut short or lacks the data, and then changes nothing. Otherwise it moves any data folder that's still there into backups/.
+1. Stop the desk, if it's running. If this machine has lost the archive, copy it back into backups/. If the data belongs on another disk, see that it's mounted.
+2. Restore the newest archive, or set `backup` to an older one in the first line. This refuses an archive that's cut short or lacks the data, and then changes nothing. Otherwise it copies the present data to a folder backups/replaced-…, and prints where it puts each file. If it's interrupted, run it again.
 
        backup=$(ls backups/desk-*.tar.gz | tail -n 1) && (
          refuse() { echo "Not restored: $1" >&2; exit 1; }
-         folder=${DATA:-data}
-         new=$(mktemp -d backups/unpacked-XXXXXX) || exit
-         trap 'rm -rf "$new"' EXIT
-         gzip -t "$backup" && tar -xzf "$backup" -C "$new" || refuse "$backup couldn't be unpacked."
-         find "$new" -type l -delete
-         for file in "$new/state.0" "$new/state.1"; do
+         real() { readlink -f "$1" || echo "$1"; }
+         place() { real "$folder/${1##*/}"; }
+         umask 077
+         folder=$(real "${DATA:-data}")
+         work=$(mktemp -d backups/work-XXXXXX) && mkdir "$work/new" "$work/old" || exit
+         trap 'for file in "$work"/new/state.*; do rm -f "$(place "$file").new"; done; rm -rf "$work"' EXIT
+
+         gzip -t "$backup" && tar -xzf "$backup" -C "$work/new" || refuse "$backup couldn't be unpacked."
+         find "$work/new" -type l -delete
+         for file in "$work/new/state.0" "$work/new/state.1"; do
            [ -f "$file" ] && [ -s "$file" ] || refuse "$backup lacks the desk's data. Try an older one."
          done
-         if [ -e "$folder" ]; then mv "$folder" "backups/replaced-$(date -u +%Y%m%dT%H%M%SZ)"; fi &&
-         mkdir -p -m 700 "$folder" &&
-         cp -p "$new"/state.* "$folder"
+
+         mkdir -p "$folder" || refuse "$folder couldn't be made. Is its disk mounted?"
+         for file in "$folder"/state.*; do
+           [ ! -e "$file" ] || cp -pRL "$file" "$work/old" || refuse "$file couldn't be kept."
+         done
+         for file in "$work"/new/state.*; do
+           cp -pR "$file" "$(place "$file").new" || refuse "the data couldn't be written."
+         done
+         rmdir "$work/old" 2>/dev/null ||
+         mv "$work/old" "backups/replaced-$(date -u +%Y%m%dT%H%M%SZ)-${work##*-}" || exit
+
+         for file in "$work"/new/state.*; do
+           to=$(place "$file") && mv "$to.new" "$to" && echo "Restored $to" || exit
+         done
+         for file in "$folder"/state.*; do
+           [ -e "$work/new/${file##*/}" ] || rm -r "$file" || exit
+         done
        )
+
+   It replaces only the desk's own files, state.*. If the data folder or a file in it is a link, the link stays, and the data goes where it leads. But a file that's linked into a folder that has gone comes back as a plain file.
 
 3. Start the desk, with `DATA_THERE=1 tmp/main`.
 
