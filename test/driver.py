@@ -19,8 +19,8 @@ def start(**extra):
 
 
 class Browser:
-    def __init__(self, cookie=""):
-        self.connection = http.client.HTTPConnection("127.0.0.1", os.environ["PORT"], timeout=60)
+    def __init__(self, cookie="", address=None):
+        self.connection = http.client.HTTPConnection(address or f"127.0.0.1:{os.environ['PORT']}", timeout=60)
         self.headers = {"cookie": cookie} if cookie else {}
 
     def open(self, path):

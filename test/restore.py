@@ -1,9 +1,12 @@
 #!/usr/bin/env python3
 """Checks where README.md's steps to restore put the data, and what the restored desk allows."""
 import os
+import re
+import subprocess
 from pathlib import Path
 
-from steps import Desk, begin, follow, replaced, running
+from driver import PASSWORD, Browser
+from steps import Desk, begin, follow, replaced, running, section, stop
 
 for setting in ("data", "data/"):
     begin(f"With DATA={setting}, a restore leaves a linked folder on its disk.")
@@ -18,3 +21,67 @@ for setting in ("data", "data/"):
     assert Path("data").is_symlink() and os.readlink("data") == "disk"
     assert desk.cables_once_started(DATA="disk") == [1]
     assert desk.cables_once_started(DATA=replaced()) == [1, 2]
+
+
+def log_in(name, address):
+    return Browser(address=address).post("/login", name=name, password=PASSWORD).headers["set-cookie"].split(";")[0]
+
+
+def shut_out_max(address):
+    lee = Browser(log_in("lee", address), address)
+    lee.post(re.search(r'<td>max</td>.*?action="([^"]+)', lee.get("/people"), re.S)[1], access="shut")
+
+
+def status_for(cookie, address):
+    """Returns none if nothing is listening there."""
+    browser = Browser(cookie, address)
+    try:
+        browser.connection.request("GET", "/people", headers=browser.headers)
+    except ConnectionRefusedError:
+        return None
+    return browser.connection.getresponse().status
+
+
+def start_as_in(step):
+    """Runs the step's command, with a free port for the one it names, and returns where it listens."""
+    command = re.search(r"`([^`]*) tmp/main`", step)[1]
+    command = re.sub(r"PORT=\d+", f"PORT={int(os.environ['PORT']) + 1}", command)
+    with open("start.log", "w") as log:
+        server = subprocess.Popen(["sh", "-c", f'exec env {command} "$PROGRAM"'], stdout=subprocess.PIPE, stderr=log)
+    assert server.stdout.readline().startswith(b"ready"), Path("start.log").read_text()
+    return server, re.search(r"listening on http://([\d.:]+)", Path("start.log").read_text())[1]
+
+
+def restore_without_max():
+    Desk()
+    usual = f"127.0.0.1:{os.environ['PORT']}"
+    with running():
+        cookie = log_in("max", usual)
+        assert status_for(cookie, usual) == 200
+    assert follow("To back up")
+    with running():
+        shut_out_max(usual)
+
+    assert follow("To restore")
+    server = None
+    try:
+        for step in re.split(r"^\d\. ", section("To restore"), flags=re.M)[3:]:
+            if "Stop the desk" in step:
+                stop(server)
+            if " tmp/main`" in step:
+                server, address = start_as_in(step)
+            assert status_for(cookie, usual) in (None, 401), step
+            if "Shut out" in step:
+                shut_out_max(address)
+
+        assert status_for(cookie, usual) == 401
+        assert status_for(log_in("lee", usual), usual) == 200
+        assert status_for(log_in("tam", usual), usual) == 403
+    finally:
+        if server:
+            server.kill()
+            server.wait()
+
+
+begin("A lead who was shut out after the backup can't reach the restored desk.")
+restore_without_max()
