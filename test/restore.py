@@ -52,9 +52,10 @@ def start_as_in(step):
     return server, re.search(r"listening on http://([\d.:]+)", Path("start.log").read_text())[1]
 
 
-def restore_without_max():
+def restore_without_max(settings):
     Desk()
-    usual = f"127.0.0.1:{os.environ['PORT']}"
+    os.environ.update(settings)
+    usual = f"{settings.get('HOST', '127.0.0.1')}:{os.environ['PORT']}"
     with running():
         cookie = log_in("max", usual)
         assert status_for(cookie, usual) == 200
@@ -63,16 +64,20 @@ def restore_without_max():
         shut_out_max(usual)
 
     assert follow("To restore")
-    server = None
+    server, is_shut_out = None, False
     try:
         for step in re.split(r"^\d\. ", section("To restore"), flags=re.M)[3:]:
             if "Stop the desk" in step:
                 stop(server)
             if " tmp/main`" in step:
                 server, address = start_as_in(step)
+                assert is_shut_out or address == f"127.0.0.1:{int(os.environ['PORT']) + 1}", step
             assert status_for(cookie, usual) in (None, 401), step
             if "Shut out" in step:
+                # The lead's browser is on plain HTTP there, so it can't rely on a secure cookie.
+                assert not log_in("lee", address).startswith("__Host-")
                 shut_out_max(address)
+                is_shut_out = True
 
         assert status_for(cookie, usual) == 401
         assert status_for(log_in("lee", usual), usual) == 200
@@ -83,5 +88,13 @@ def restore_without_max():
             server.wait()
 
 
-begin("A lead who was shut out after the backup can't reach the restored desk.")
-restore_without_max()
+# Until max is shut out, the desk may listen only on this machine, at a port that no proxy knows of.
+for settings in (
+    {},
+    {"HOST": "127.0.0.2"},
+    {"HOST": "127.0.0.1", "STET_BEHIND_PROXY": "https", "HOSTS": "desk.example.com"},
+):
+    begin(f"With {settings}, a lead who was shut out after the backup can't reach the restored desk.")
+    restore_without_max(settings)
+    for setting in settings:
+        del os.environ[setting]
