@@ -72,7 +72,7 @@ The desk can't see these archives, so its log still says at each start that it k
 
 ### To restore
 
-1. Stop the desk, if it's running. If this machine has lost the archive, copy it back into backups/. If the data belongs on another disk, see that it's mounted.
+1. Stop the desk, if it's running, and anything that would start it again. If this machine has lost the archive, copy it back into backups/. If the data belongs on another disk, see that it's mounted.
 2. Restore the newest archive, or set `backup` to an older one in the first line. This refuses an archive that's cut short or lacks the data, and then changes nothing. Otherwise it copies the present data to a folder backups/replaced-…, and prints where it puts each file. If it's interrupted, run it again.
 
        backup=$(ls backups/desk-*.tar.gz | tail -n 1) && (
@@ -110,9 +110,11 @@ The desk can't see these archives, so its log still says at each start that it k
 
    It replaces only the desk's own files, state.*. If the data folder or a file in it is a link, the link stays, and the data goes where it leads. But a file that's linked into a folder that has gone comes back as a plain file.
 
-3. Start the desk, with `DATA_THERE=1 tmp/main`.
+3. **Don't open the desk yet.** Anyone who was shut out after the backup has their access back, and a lead among them could shut you out. Start it where only this machine can reach it, with `env -u STET_BEHIND_PROXY -u HOSTS HOST=127.0.0.1 PORT=8081 DATA_THERE=1 tmp/main`. If 8081 is the desk's usual port, or a proxy or a tunnel leads to it, choose another. Anyone who can log in to this machine can still reach it, so first take that away from those who have left, and end their sessions.
+4. Have a lead sign in at http://127.0.0.1:8081, on this machine or through `ssh -L 8081:127.0.0.1:8081`, with the password that they had at the backup. Under "Manage who can use the desk", they press "Shut out" for each person who has left or was shut out since. If no remaining lead can sign in, repeat step 3 with a new `LEAD_NAME` and `LEAD_PASSWORD`.
+5. Stop the desk, and start it at its usual address, with `DATA_THERE=1 tmp/main` and your usual settings.
 
-Everything is then as it was at the backup, including passwords and who is signed in. So file any later moves again, and shut out anyone who has left since. Request numbers that were given out after the backup will be used again.
+Everything else is then as it was at the backup, including passwords and who is signed in. So file any later moves again. Request numbers that were given out after the backup will be used again.
 
 ### What isn't checked
 

@@ -48,8 +48,10 @@ def start_as_in(step):
     command = re.sub(r"PORT=\d+", f"PORT={int(os.environ['PORT']) + 1}", command)
     with open("start.log", "w") as log:
         server = subprocess.Popen(["sh", "-c", f'exec env {command} "$PROGRAM"'], stdout=subprocess.PIPE, stderr=log)
-    assert server.stdout.readline().startswith(b"ready"), Path("start.log").read_text()
-    return server, re.search(r"listening on http://([\d.:]+)", Path("start.log").read_text())[1]
+    ready = server.stdout.readline().decode()
+    assert ready.startswith("ready"), Path("start.log").read_text()
+    host = re.search(r"listening on (?:http://)?([\d.]+)", Path("start.log").read_text())[1]
+    return server, f"{host}:{ready.split()[1]}"
 
 
 def restore_without_max(settings):
