@@ -100,3 +100,53 @@ for settings in (
     restore_without_max(settings)
     for setting in settings:
         del os.environ[setting]
+
+
+def form_on(page, button):
+    """Returns where a button on a page posts, and the fields that it sends."""
+    [form] = [form for form in re.findall(r"<form.*?</form>", page, re.S) if f">{button}</button>" in form]
+    action = re.search(f'formaction="([^"]+)">{button}<', form) or re.search(r"action=.([^'\"]+)", form)
+    return action[1], dict(re.findall(r"<input type=.hidden. name=.(\w+). value=.([^'\"]*)", form))
+
+
+def press(browser, page, button, status=303):
+    action, fields = form_on(page, button)
+    return browser.post(action, status, **fields)
+
+
+for ports in ((2, 9), (1, 1)):
+    begin(f"After a restore, old pages don't act on a new request that joins {ports}.")
+    desk = Desk()
+    assert follow("To back up")
+    with running():
+        desk.file(1, 1)
+        lees, tams = (desk.browser(name).get("/requests/1") for name in ("lee", "tam"))
+    assert follow("To restore")
+    with running():
+        lee, tam = desk.browser("lee"), desk.browser("tam")
+        press(lee, lees, "Approve", 404)
+        assert desk.file(*ports) == "/requests/1"
+        for browser, page, button in ((lee, lees, "Approve"), (lee, lees, "Reject"), (tam, tams, "Withdraw")):
+            assert "page is out of date" in press(browser, page, button, 409).text
+        page = lee.get("/requests/1")
+        assert "<dd>Pending</dd>" in page and desk.cables() == []
+        for _ in range(2):
+            press(lee, page, "Approve")
+        assert desk.cables() == [ports[0]]
+        press(lee, lees, "Approve", 409)
+
+begin("A page still works after a restore that keeps its request, and so does a call with no fields.")
+desk = Desk()
+with running():
+    for port in (1, 2, 3):
+        desk.file(port, port)
+    page = desk.browser("lee").get("/requests/1")
+assert follow("To back up") and desk.cables_once_started() == [] and follow("To restore")
+with running():
+    lee = desk.browser("lee")
+    press(lee, page, "Approve")
+    assert desk.cables() == [1]
+    lee.post("/requests/2/approve")
+    assert desk.cables() == [1, 2]
+    lee.connection.request("POST", "/requests/3/approve", headers=lee.headers)  # with no content type
+    assert lee.connection.getresponse().status == 303 and desk.cables() == [1, 2, 3]
