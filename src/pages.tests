@@ -14,7 +14,7 @@ fn sign_in(name: Str, password: Str) -> Tab {
 
 // Returns a lead's tab. Each of the closets North and South has the panels Desks, with 2 rows of 3
 // ports, and Switch, with 2 rows of 4.
-fn lead_in_building() -> Tab {
+pub fn lead_in_building() -> Tab {
   var tab = sign_in("lee", "lee password")
   for closet in ["North", "South"] {
     tab.follow("Closets")
@@ -232,7 +232,7 @@ pub fn table_on(tab: Tab) -> List<Text> {
   tab.page.all("tr").map(row => row.texts("th td").join("|"))
 }
 
-fn add_technician(edit lead: Tab, name: Str) -> Tab {
+pub fn add_technician(edit lead: Tab, name: Str) -> Tab {
   lead.visit("/people")
   lead.press("Add person", [("Name", name), ("First password", "a first password")])
   sign_in(name, "a first password")
