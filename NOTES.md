@@ -18,6 +18,9 @@ None.
 12. Only a lead can correct a panel's size. A panel's name and closet never change, and no panel is removed.
 13. A correction changes no other panel. One that's refused changes nothing, and says why.
 14. A correction never removes a port that's cabled, or claimed by a pending request.
+15. A page's button acts only on the request that the page showed.
+16. A backup that succeeds holds the desk's data, and restoring it needs no other copy.
+17. A refused backup or restore harms no data and no archive.
 
 ## Other rules
 - Nobody signs up alone: a lead adds each person.
@@ -27,6 +30,7 @@ None.
 - A pull names both ends of its cable, and claims both. It's refused if no cable joins them, and a join is refused if one already does. Each move of a list is judged against the present cabling and claims, and not against what its other moves would do.
 - Someone who sends the same moves again, in the same order and direction and with the same ticket and reason, is taken to their request if it's still pending. It doesn't matter how the moves were written, or on which form. If the ticket or the reason differs, even in case, or someone else sends it, it's refused. Once the request is closed, the form is judged as a new one.
 - The person who closed a request is taken to its page if they press the same button again, even an Approve that rejected it. Any other button, or another lead, is refused.
+- If a restore has given a request's number to another, Approve, Reject and Withdraw on the old page get 409, and say that it's out of date, whoever filed the new one and even if it's closed. If no request has the number, they get 404. Requests are told apart by all that was filed, including who filed it and the millisecond. A call to those addresses with no fields acts on the number.
 - The other forms don't forgive a double click. Adding a closet, a panel or a person twice adds one, and the second reply says that the name is taken. Changing a password twice changes it, and the second reply asks the person to sign in.
 - If a request from a port's page is refused for the state of its ports, what was typed comes back only in a form that would ask for the same move.
 - If anything is wrong with a list, its ticket or its reason, nothing is filed. The form comes back as typed, with one reason for each faulty line. The status is 409 if the only faults are claimed ports, ports already joined or pulls of no cable, and otherwise 400.

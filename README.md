@@ -114,7 +114,7 @@ The desk can't see these archives, so its log still says at each start that it k
 4. Have a lead sign in at http://127.0.0.1:8081, on this machine or through `ssh -L 8081:127.0.0.1:8081`, with the password that they had at the backup. Under "Manage who can use the desk", they press "Shut out" for each person who has left or was shut out since. If no remaining lead can sign in, repeat step 3 with a new `LEAD_NAME` and `LEAD_PASSWORD`.
 5. Stop the desk, and start it at its usual address, with `DATA_THERE=1 tmp/main` and your usual settings.
 
-Everything else is then as it was at the backup, including passwords and who is signed in. So file any later moves again. Request numbers that were given out after the backup will be used again.
+Everything else is then as it was at the backup, including passwords and who is signed in. So file any later moves again. Request numbers that were given out after the backup will be used again, but a page that was left open can't act on the request that takes its number.
 
 ### What isn't checked
 

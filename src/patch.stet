@@ -1,4 +1,6 @@
 // Ports, and the requests to move the cables between them.
+import codec
+import sha256
 import unicode
 import server/store
 import ./soundness { is_far_end, is_joined }
@@ -48,6 +50,13 @@ pub data PatchRequest {
 }
 
 pub fn PatchRequest.is_pending(self) -> Bool { @status is :pending }
+
+// A restore lets a number be used again, and this tells apart the requests that have had it. It
+// covers all that was filed, including the millisecond, and stays the same once the request closes.
+pub fn PatchRequest.fingerprint(self) -> Text {
+  as_filed = PatchRequest { ..self, status: :pending, decided: none }
+  codec.hex(sha256.sha256("{as_filed}"))
+}
 
 // Returns the move that names this port. A request names no port twice.
 pub fn PatchRequest.move_of(self, port: Port) -> Move? {

@@ -103,7 +103,7 @@ fn show(caller: SignedIn<Text>, request: Request, number: Int) -> Response {
     }
 
     may_withdraw = filed.is_pending() and filed.filed.by == viewer
-    withdrawal: Html = if may_withdraw { withdraw_form(number) } else { "" }
+    withdrawal: Html = if may_withdraw { withdraw_form(number, filed) } else { "" }
     layout.respond(
       "Request {number}",
       "{details(state, filed)}{cut_off(state, filed)}{ending}{withdrawal}",
@@ -200,32 +200,70 @@ fn choices(state: State, number: Int, filed: PatchRequest, is_lead: Bool) -> Htm
   """
     {note}
     <form method="post" action="/requests/{number}/approve">
+      {shown_field(filed)}
       <button disabled={must_wait}>Approve</button>
       <button formaction="/requests/{number}/reject">Reject</button>
     </form>
     """
 }
 
-fn withdraw_form(number: Int) -> Html {
-  "<form method='post' action='/requests/{number}/withdraw'><button>Withdraw</button></form>"
+fn withdraw_form(number: Int, filed: PatchRequest) -> Html {
+  """
+    <form method="post" action="/requests/{number}/withdraw">
+      {shown_field(filed)}
+      <button>Withdraw</button>
+    </form>
+    """
 }
 
-fn approve(lead: Staff<Text>, request: Request, number: Int) -> Response {
+fn shown_field(filed: PatchRequest) -> Html {
+  "<input type='hidden' name='shown' value='{filed.fingerprint()}'>"
+}
+
+// What a button sends. `shown` is the fingerprint of the request that its page showed.
+data Press { shown: Text? }
+Press is http.Form { null_is_none = false }
+
+// A call with no fields acts on whichever request has the number, even if its body isn't a form.
+fn shown_by(form: http.Later<Press>) -> Text? {
+  form.read().shown catch error.Error { status: 415, .. } { none }
+}
+
+fn check_page(state: State, number: Int, shown: Text?) {
+  if shown is some(seen) and error.found(state.requests.get(number)).fingerprint() != seen {
+    fail error.conflict(
+      "That page is out of date: request {number} is now another request. Nothing was changed."
+    )
+  }
+}
+
+fn approve(lead: Staff<Text>, request: Request, number: Int, form: http.Later<Press>) -> Response {
+  shown = shown_by(form)
   database.write(request, lead, (state, tx) => {
+    check_page(state, number, shown)
     desk.approve(edit state, number, accounts.stamp(tx)) catch refusal { fail explain(refusal) }
     http.redirect("/requests/{number}")
   })
 }
 
-fn reject(lead: Staff<Text>, request: Request, number: Int) -> Response {
+fn reject(lead: Staff<Text>, request: Request, number: Int, form: http.Later<Press>) -> Response {
+  shown = shown_by(form)
   database.write(request, lead, (state, tx) => {
+    check_page(state, number, shown)
     desk.reject(edit state, number, accounts.stamp(tx)) catch refusal { fail explain(refusal) }
     http.redirect("/requests/{number}")
   })
 }
 
-fn withdraw(caller: SignedIn<Text>, request: Request, number: Int) -> Response {
+fn withdraw(
+  caller: SignedIn<Text>,
+  request: Request,
+  number: Int,
+  form: http.Later<Press>,
+) -> Response {
+  shown = shown_by(form)
   database.write(request, caller, (state, tx) => {
+    check_page(state, number, shown)
     desk.withdraw(edit state, number, accounts.stamp(tx)) catch refusal { fail explain(refusal) }
     http.redirect("/requests/{number}")
   })

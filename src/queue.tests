@@ -1,8 +1,11 @@
-// These scenes leave a request's page open while the desk is restored.
-import server/scenarios { read_file_bytes, send_sigterm, start, write_file }
+// A request's buttons, on a page that was left open while the desk was restored.
+import server/scenarios { BodyType, read_file_bytes, send_sigterm, start, write_file }
 import ./browser { Tab }
-import ./main { with_server }
+import ./fixtures { building, join, stamp }
+import ./main { log_in, with_server }
 import ./pages { add_technician, lead_in_building, request_join }
+import ./patch { Moves, Reason, Stamp, Ticket }
+import ./desk
 
 with scenarios
 
@@ -80,4 +83,37 @@ test "every button works, and can be pressed twice, after a restore that keeps i
       expect tab.heading() == "Request 1" and tab.page.texts("dd")[0] == status
     }
   })
+}
+
+test "a call with no fields acts on the number, whatever its content type" {
+  with_server(() => {
+    var lee = lead_in_building()
+    request_join(edit lee, "North / Desks / 1", "North / Switch", "1")
+    address = "/requests/1/{each("approve", "reject", "withdraw")}"
+    expect log_in("lee").post(address, "shown=", :form).status() == 409
+
+    (body, kind) = each(("", BodyType.form), ("", BodyType.json), (`{}`, BodyType.json))
+    expect log_in("lee").post(address, body, kind).status() == 303
+    expect not record_of(lee).contains("Pending")
+  })
+}
+
+fn fingerprint_of(moves: Moves, reason: Reason, ticket: Ticket, filed: Stamp) -> Text {
+  var state = building()
+  number = desk.file(edit state, moves, reason, ticket, filed)
+  state.requests.get(number)?.fingerprint() else panic("it was just filed")
+}
+
+// A restored machine's clock may have been set back, so the time alone isn't relied on.
+test "requests that differ in anything that was filed have different fingerprints" {
+  moves: Moves = [join(1, 1), join(2, 2)]
+  fingerprints = [
+    fingerprint_of(moves, "a", "b", stamp),
+    fingerprint_of([join(1, 1), join(2, 3)], "a", "b", stamp),
+    fingerprint_of(moves, "c", "b", stamp),
+    fingerprint_of(moves, "a", "c", stamp),
+    fingerprint_of(moves, "a", "b", Stamp { ..stamp, by: "bo" }),
+    fingerprint_of(moves, "a", "b", Stamp { ..stamp, at: stamp.at + 1ms }),
+  ]
+  expect Set.of(fingerprints).size == fingerprints.size
 }
