@@ -125,6 +125,36 @@ fn value_in(form: Element, name: Str) -> Text {
   form.all("input").first_where(it => it.attribute("name") == name)?.attribute("value") else ""
 }
 
+test "a blank ticket or reason comes back in its form, which can then be filed" {
+  with_server(() => {
+    var tab = lead_in_building()
+    go_to(edit tab, "North / Desks / 1")
+    tab.press("Request join", [
+      ("Panel", "North / Switch"),
+      ("Port", "5"),
+      ("Ticket", "  "),
+      ("Reason", "new desk"),
+    ])
+    expect tab.reply.status() == 400
+    expect tab.says("Not filed. The ticket has to have 1 to 80 characters, and can't be blank.")
+    var queue = copy tab
+    queue.follow("Queue")
+    expect queue.says("No requests are waiting.")
+
+    tab.press("Request join", [("Ticket", "4711")])
+    expect tab.heading() == "Request 1" and tab.page.texts("dd")[1..3] == ["4711", "new desk"]
+    expect tab.says("Join North / Desks / port 1 to North / Switch / port 5")
+    tab.press("Approve")
+
+    go_to(edit tab, "North / Desks / 1")
+    tab.press("Request pull", [("Ticket", "4712"), ("Reason", " ")])
+    expect tab.reply.status() == 400
+    expect tab.says("Not filed. The reason has to have 1 to 2,000 characters, and can't be blank.")
+    [form] = filled_in_forms(tab) else panic("just one form is filled in")
+    expect value_in(form, "action") == "pull" and value_in(form, "ticket") == "4712"
+  })
+}
+
 test "a pull that comes too late isn't handed back as a join" {
   with_server(() => {
     var lee = lead_in_building()
