@@ -82,6 +82,8 @@ fn Tab.show(edit self, take reply: Reply) {
 
 pub fn Tab.visit(edit self, path: Str) { @show(@client.get(path)) }
 
+pub fn Tab.post(edit self, path: Str, fields: Str) { @show(@client.post(path, fields)) }
+
 pub fn Tab.heading(self) -> Text { @page.one("h1").words() }
 
 pub fn Tab.says(self, words: Str) -> Bool { @page.one("main").words().contains(words) }
@@ -118,7 +120,7 @@ pub fn Tab.press(edit self, label: Str, typed: [(Str, Str)] = [], row: Str? = no
     }
   }
 
-  @show(@client.post(button.tag.get("formaction") else form.attribute("action"), fields.join("&")))
+  @post(button.tag.get("formaction") else form.attribute("action"), fields.join("&"))
 }
 
 fn field(control: Element, value: Str) -> Text {
