@@ -32,7 +32,7 @@ None.
 - The person who closed a request is taken to its page if they press the same button again, even an Approve that rejected it. Any other button, or another lead, is refused.
 - If a restore has given a request's number to another, Approve, Reject and Withdraw on the old page get 409, and say that it's out of date, whoever filed the new one and even if it's closed. If no request has the number, they get 404. Requests are told apart by all that was filed, including who filed it and the millisecond. A call to those addresses with no fields acts on the number.
 - The other forms don't forgive a double click. Adding a closet, a panel or a person twice adds one, and the second reply says that the name is taken. Changing a password twice changes it, and the second reply asks the person to sign in.
-- If a request from a port's page is refused for the state of its ports, what was typed comes back only in a form that would ask for the same move.
+- If a request from a port's page is refused, what was typed comes back only in a form that would ask for the same move. A ticket or a reason that's blank or too long gets 400, in the same words as for a list, and the move is judged only once both are allowed. A form of over 64 KiB, which the page's own limits don't let a browser send, gets 413.
 - If anything is wrong with a list, its ticket or its reason, nothing is filed. The form comes back as typed, with one reason for each faulty line. The status is 409 if the only faults are claimed ports, ports already joined or pulls of no cable, and otherwise 400.
 - A port that's named twice is the later line's fault. A line that would take the request past 500 moves is faulty too. Such a line, or one that can't be read as moves, names no port and isn't counted, so it puts no later line at fault.
 - A name in a list matches ignoring case, extra spaces and invisible characters. If old data has two names that match it, the line is refused.

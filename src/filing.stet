@@ -19,12 +19,27 @@ pub fn add_routes(edit router: http.Router<Text>) {
 pub type NewReason = Reason where looks.shows_something(it), "can't be blank"
 pub type NewTicket = Ticket where looks.shows_something(it), "can't be blank"
 
+// Returns a sentence for each of these that isn't allowed.
+pub fn text_faults(ticket: Str, reason: Str) -> List<Html> {
+  var faults = List<Html>()
+  if NewTicket.of(ticket) is none {
+    faults.push("The ticket has to have 1 to 80 characters, and can't be blank.")
+  }
+
+  if NewReason.of(reason) is none {
+    faults.push("The reason has to have 1 to 2,000 characters, and can't be blank.")
+  }
+
+  faults
+}
+
+// The reason and the ticket are plain texts, so that a bad one doesn't lose what was typed.
 data Filing is http.Form {
   action: Action,
   to_panel: Text,
   to_port: Int,
-  reason: NewReason,
-  ticket: NewTicket,
+  reason: Text,
+  ticket: Text,
 }
 
 fn Filing.to(self) -> Port { Port { panel: @to_panel, number: @to_port } }
@@ -34,16 +49,18 @@ fn show(_: SignedIn<Text>, request: Request, id: Str, number: Int) -> Response {
 }
 
 fn file(caller: SignedIn<Text>, request: Request, id: Str, number: Int, form: Filing) -> Response {
+  (some(reason), some(ticket)) = (NewReason.of(form.reason), NewTicket.of(form.ticket)) else {
+    why = text_faults(form.ticket, form.reason).map<Html>(fault => " {fault}")
+    return database.read(request, state => {
+      from = existing_port(state, id, number)
+      port_page(state, from, 400, layout.warning("Not filed.{why}"), form)
+    })
+  }
+
   database.write(request, caller, (state, tx) => {
     from = existing_port(state, id, number)
     move = Move { action: form.action, from, to: form.to() }
-    filed = desk.file(
-      edit state,
-      [move],
-      form.reason,
-      form.ticket,
-      accounts.stamp(tx),
-    ) catch refusal {
+    filed = desk.file(edit state, [move], reason, ticket, accounts.stamp(tx)) catch refusal {
       status: u16 = if refusal.is_conflict() { 409 } else { 400 }
       why = explain(state, refusal)
       return port_page(state, from, status, layout.warning("Not filed. {why}"), form)

@@ -55,7 +55,7 @@ pub fn error_page(request: Request, failure: error.Error) -> Response {
       """
         <main>
           <h1>That didn't work</h1>
-          {warning(explain(request, failure))}
+          {warning("{explain(request, failure)}")}
           <p><a href="/">Back to the desk</a></p>
         </main>
         """,
@@ -77,7 +77,7 @@ fn explain(request: Request, failure: error.Error) -> Text {
   }
 }
 
-pub fn warning(message: Str) -> Html { "<p class='warning' role='alert'>{message}</p>" }
+pub fn warning(message: Html) -> Html { "<p class='warning' role='alert'>{message}</p>" }
 
 fn document(title: Str, body: Html) -> Html {
   """

@@ -55,13 +55,7 @@ fn refusal(state: State, closet_id: Str, form: ListFiling, list: MoveList) -> Re
   faults = list.faults(state)
   var items = List<Html>()
   if list.moves.is_empty() and faults.is_empty() { items.push("<li>List at least one move.</li>") }
-  if NewTicket.of(form.ticket) is none {
-    items.push("<li>The ticket has to have 1 to 80 characters, and can't be blank.</li>")
-  }
-
-  if NewReason.of(form.reason) is none {
-    items.push("<li>The reason has to have 1 to 2,000 characters, and can't be blank.</li>")
-  }
+  for fault in filing.text_faults(form.ticket, form.reason) { items.push("<li>{fault}</li>") }
 
   status: u16 = if items.is_empty() and faults.all(it => it.is_conflict) { 409 } else { 400 }
   for fault in faults { items.push("<li>Line {fault.line}: {fault.why}</li>") }
