@@ -60,7 +60,7 @@ fn Site.ask(
   client.post("{@desks}/ports/{desk_port}", "action={action}&{to}&{why}", :form)
 }
 
-// Sends what one of the buttons on a request's page does.
+// Calls the address of one of the buttons on a request's page, with no fields.
 pub fn press(client: TestClient, verb: Str, number: Int) -> Reply {
   client.post("/requests/{number}/{verb}", "", :form)
 }
@@ -883,6 +883,11 @@ fn in_core(client: TestClient, link: Str) -> Text {
   tab.client.path
 }
 
+fn close_from_page(client: TestClient, address: Str, verb: Str) {
+  shown = open_tab(client, address).page.one("input").attribute("value")
+  _ = created(client.post("{address}/{verb}", "shown={shown}", :form))
+}
+
 // Everyone at the desk shares all of its data, so a "customer" here is a lead and a technician. The
 // next two tests find each route by themselves.
 fn set_up_team(name: Str) -> Customer {
@@ -905,6 +910,11 @@ fn set_up_team(name: Str) -> Customer {
   _ = created(lead.post("{created(site.ask(technician, "join", 1, 1))}/approve", "", :form))
   _ = created(lead.post("{created(site.ask(technician, "pull", 1, 1))}/reject", "", :form))
   _ = created(technician.post("{created(site.ask(technician, "join", 2, 2))}/withdraw", "", :form))
+
+  // The search can't replay a page's fingerprint, so it needs those calls as well as these.
+  close_from_page(technician, created(site.ask(technician, "pull", 1, 1)), "withdraw")
+  close_from_page(lead, created(site.ask(technician, "join", 2, 2)), "reject")
+  close_from_page(lead, created(site.ask(technician, "join", 2, 2)), "approve")
 
   // Approving a closed request again saves nothing, so the search needs one that's pending.
   _ = created(site.ask(technician, "join", 3, 3))

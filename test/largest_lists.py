@@ -7,6 +7,7 @@ panel and corrects its size from the largest to the smallest and back.
 """
 import csv
 import io
+import re
 import time
 
 from driver import Browser, sign_in, start
@@ -47,8 +48,10 @@ try:
     longest = "\r\n".join(f'join, "{PANELS[0]}", {n}, "{PANELS[2]}", {n}, "{CLOSET}"' for n in range(PORTS, PORTS - MOVES, -1))
     for _ in range(2):
         assert timed("the longest list", lambda: send(longest)).headers["location"] == "/requests/101"
-    assert lee.get("/requests/101").split("Left with no cable")[1].count("<li>") == 2 * MOVES
-    timed("approving it", lambda: lee.post("/requests/101/approve"))
+    page = lee.get("/requests/101")
+    assert page.split("Left with no cable")[1].count("<li>") == 2 * MOVES
+    shown = re.search(r"name='shown' value='(\w+)'", page)[1]
+    timed("approving it", lambda: lee.post("/requests/101/approve", shown=shown))
 
     server.kill()
     server.wait()
@@ -74,6 +77,9 @@ try:
     assert reply.status == 400 and reply.read().count(b"<li>Line ") == count
 
     timed("one long line", lambda: send("." * (FORM_BYTES - 25_000), 400))
+
+    form = {"action": "join", "to_panel": grids[9].split("/")[-1], "to_port": 2, "ticket": "T", "reason": "r" * 65_000}
+    assert form["reason"] in timed("a port's largest form", lambda: lee.post(f"{grids[8]}/ports/1", 400, **form)).text
 
     for low in range(1, PORTS, MOVES):
         assert "port 10000" in lee.post(f"{grids[8]}/size", 409, rows=1, columns=1).text
