@@ -149,7 +149,7 @@ For the functions that file a request, decide or withdraw one, correct a size, a
 - A port's number and its row and column convert into each other exactly, on a grid of any allowed size. That the numbers run left to right and then top to bottom is only tested.
 
 **Where the proofs stop.** They take the libraries' word for how rows are kept, and for who is signed in with what role. Apart from the port numbers, they don't rule out a panic, which fails that call and saves nothing. They say nothing of what goes in from a form, or out to a page. So these are only tested:
-- The request or the size that's saved is the one that was typed, and a button does what it says.
+- The request or the size that's saved is the one that was typed, and a button does what it says, to the request that its page showed, even after a restore.
 - Grids and sheets show each port in its own row and column, with its own cable.
 - A request has the names of the people who filed and closed it. No two people share a name, and package.stet keeps the code from renaming or removing an account.
 - A technician doesn't count as a lead.
@@ -160,11 +160,11 @@ For the functions that file a request, decide or withdraw one, correct a size, a
 
 **Only tested:**
 - The pages and the sheet: what they show, where each link leads, and what each form sends. The tests press the pages' own buttons.
-- Refusing a blank name, ticket or reason, and a name that looks like another.
+- Refusing a blank name, ticket or reason, and a name that looks like another. A form with a bad ticket or reason comes back as it was typed.
 - Signing in, adding people and shutting them out. A stranger, or someone who is shut out, can't tell what the desk holds. A password is saved only as a hash.
 - Refreshing an open page, and warning when that fails. test/live.py runs src/live.js against the built server, with a stand-in for the browser. It's skipped unless `nodejs` is installed.
 - Several people acting at once, and surviving a crash. Neither a crash nor a page or a sheet that's read meanwhile shows a request half made.
-- The commands above for backing up and restoring, which test/backup.py reads from this file and runs.
+- The steps above for backing up and restoring, which the scripts in test/ read from this file and run, with GNU tar. They try linked, missing and empty files, a copy that fails, and a lead who was shut out after the backup.
 - Opening data that was saved before requests could be withdrawn or hold several moves, or before sizes could be corrected.
 
 **Not tested:** how the pages look. Nothing has been tried in a real browser.
