@@ -118,7 +118,7 @@ Everything else is then as it was at the backup, including passwords and who is 
 
 ### What isn't checked
 
-The steps check that the two numbered data files, state.0 and state.1, are there and aren't empty, and that an archive unpacks. They don't look inside those files. So they won't notice damage within one, a copy of a running desk, or the wrong desk's data, such as an empty desk that was started without `DATA_THERE=1`. Keep older archives too. To be sure of one, restore it with `DATA` set to a spare folder, start a desk there as in step 3, and look at its sheets.
+The steps check that the two numbered data files, state.0 and state.1, are there and aren't empty, and that an archive unpacks. They don't look inside those files. So they won't notice damage within one, a copy of a running desk, or the wrong desk's data, such as an empty desk that was started without `DATA_THERE=1`. Keep older archives too. To be sure of one, restore it with `DATA` set to a spare folder, start a desk there as in step 3, and look at its sheets. Then put `DATA` back as it was.
 
 ## What's proved
 
