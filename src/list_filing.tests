@@ -1,10 +1,10 @@
 // Scenes about requests with several moves.
-import csv
 import tasks
 import server/scenarios { Reply, TestClient, kill, start }
 import ./browser { Tab, open_tab }
-import ./main { add_person, created, log_in, ports_on, press, with_server }
-import ./pages { go_to, left_with_no_cable, request_join, table_on }
+import ./by_hand { go_to, request_join }
+import ./reading { cables_in, left_with_no_cable, ports_on, table_on }
+import ./scenes { add_person, created, log_in, post_button, with_server }
 
 with scenarios
 
@@ -31,17 +31,6 @@ fn Office.send(self, by: TestClient, lines: Str, why: Str = "ticket=T-9&reason=a
 fn Office.patch_in(self, lines: Str) {
   address = created(@send(@uma, lines, "ticket=T-1&reason=as+found"))
   _ = created(@lee.post("{address}/approve", "", :form))
-}
-
-// Returns each cable on a closet's sheet, as in "PP-1 1 to SW1 5 by 2 T-9".
-fn Office.cables(self, closet: Str = "IDF-2") -> List<Text> {
-  var tab = open_tab(@lee, "/")
-  tab.follow(closet)
-  tab.follow("Download its cabling (CSV)")
-  csv.rows(tab.reply.body.trim_prefix("\u{feff}"), ',')[1..].map(row => {
-    cells = row.map(it => copy it.trim_prefix("'"))
-    "{cells[1]} {cells[2]} to {cells[6]} {cells[7]} by {cells[10]} {cells[11]}"
-  })
 }
 
 // Returns the shade and the title of each port on a panel, such as "IDF-2 / PP-1".
@@ -96,8 +85,9 @@ test "two desks swap ports by one request, however often it's sent" {
     expect office.claimed() == ["PP-1 1", "PP-1 2", "SW1 1", "SW1 2"]
     expect not office.lee.get("/requests/2").contains("Left with no cable")
 
-    _ = created(press(office.lee, "approve", 2))
-    expect office.cables() == ["PP-1 1 to SW1 2 by 2 T-9", "PP-1 2 to SW1 1 by 2 T-9"]
+    _ = created(post_button(office.lee, "approve", 2))
+    expect cables_in(office.lee, "IDF-2")
+      == ["PP-1 1 to SW1 2 by 2 T-9", "PP-1 2 to SW1 1 by 2 T-9"]
     expect office.listed("/history") == ["request 2: 2 moves", "request 1: 2 moves"]
   })
 }
@@ -113,10 +103,11 @@ test "one approval replaces a switch, and an open grid is told" {
 
     changes = office.uma.stream("/changes")
     expect changes.read_for(2s).size == 1
-    _ = created(press(office.lee, "approve", 2))
+    _ = created(post_button(office.lee, "approve", 2))
     expect changes.read_for(2s).size == 1
     expect office.grid("IDF-2 / SW1").count(it => it.0 == "free") == 48
-    expect office.cables() == List.filled_by(48, i => "PP-1 {i + 1} to SW2 {i + 1} by 2 T-9")
+    expect cables_in(office.lee, "IDF-2")
+      == List.filled_by(48, i => "PP-1 {i + 1} to SW2 {i + 1} by 2 T-9")
   })
 }
 
@@ -127,8 +118,9 @@ test "shifting cables along cuts off just the ports at the two ends" {
     tab = office.fill_in(office.tam, "join, PP-1, 1-2, SW1, 2-3")
     expect left_with_no_cable(tab) == ["IDF-2 / PP-1 / port 3", "IDF-2 / SW1 / port 1"]
 
-    _ = created(press(office.lee, "approve", 2))
-    expect office.cables() == ["PP-1 1 to SW1 2 by 2 T-9", "PP-1 2 to SW1 3 by 2 T-9"]
+    _ = created(post_button(office.lee, "approve", 2))
+    expect cables_in(office.lee, "IDF-2")
+      == ["PP-1 1 to SW1 2 by 2 T-9", "PP-1 2 to SW1 3 by 2 T-9"]
   })
 }
 
@@ -148,16 +140,17 @@ test "a request's page marks just the port that has changed, and approving it ma
         "Join IDF-2 / PP-1 / port 2 to IDF-2 / SW2 / port 2|IDF-2 / PP-1 / port 2 had no cable.|IDF-2 / SW2 / port 2 had no cable.",
         "Join IDF-2 / PP-1 / port 1 to IDF-2 / SW2 / port 1|IDF-2 / PP-1 / port 1 was cabled to IDF-2 / SW1 / port 1.|IDF-2 / SW2 / port 1 had no cable.",
       ]
-    expect press(office.lee, "approve", 3).status() == 409
+    expect post_button(office.lee, "approve", 3).status() == 409
 
-    _ = created(press(office.lee, "approve", 2))
+    _ = created(post_button(office.lee, "approve", 2))
     lee.visit("/requests/3")
     expect lee.page.all("td").filter(it => not it.all("mark").is_empty()).map(it => it.words())
       == ["IDF-2 / PP-1 / port 1 was cabled to IDF-2 / SW1 / port 1. It has changed since."]
 
     lee.press("Approve")
     expect lee.says("Rejected, because its ports changed") and table_on(lee) == as_filed
-    expect office.cables() == ["PP-1 9 to SW1 1 by 2 T-7"] and office.claimed().is_empty()
+    expect cables_in(office.lee, "IDF-2") == ["PP-1 9 to SW1 1 by 2 T-7"]
+      and office.claimed().is_empty()
   })
 }
 
@@ -243,14 +236,15 @@ test "a list claims ports in another closet, and is withdrawn whole" {
     request_join(edit uma, "IDF-2 / SW2 / 1", "MDF / Core, A", "1")
     expect uma.reply.status() == 409 and uma.says("is claimed by request 2")
 
-    _ = created(press(office.tam, "withdraw", 2))
-    expect office.claimed().is_empty() and office.cables() == ["PP-1 1 to SW1 1 by 1 T-1"]
+    _ = created(post_button(office.tam, "withdraw", 2))
+    expect office.claimed().is_empty()
+      and cables_in(office.lee, "IDF-2") == ["PP-1 1 to SW1 1 by 1 T-1"]
 
     pasted = "pull\tPP-1\t1\tSW1\t1 / join\tSW1\t48\tCore, A\t1\tMDF"
     expect created(office.send(office.tam, pasted)) == "/requests/3"
-    _ = created(press(office.lee, "approve", 3))
-    expect office.cables() == ["SW1 48 to Core, A 1 by 3 T-9"]
-    expect office.cables("MDF") == ["Core, A 1 to SW1 48 by 3 T-9"]
+    _ = created(post_button(office.lee, "approve", 3))
+    expect cables_in(office.lee, "IDF-2") == ["SW1 48 to Core, A 1 by 3 T-9"]
+    expect cables_in(office.lee, "MDF") == ["Core, A 1 to SW1 48 by 3 T-9"]
   })
 }
 
@@ -263,10 +257,11 @@ test "a request holds up to 500 moves, and they outlast a restart" {
 
     lines = List.filled_by(500, i => "join, A, {i + 1}, B, {i + 1}")
     expect created(office.send(office.tam, lines.join(" / "))) == "/requests/1"
-    _ = created(press(office.lee, "approve", 1))
+    _ = created(post_button(office.lee, "approve", 1))
     kill()
     start([])
-    expect office.cables() == List.filled_by(500, i => "A {i + 1} to B {i + 1} by 1 T-9")
+    expect cables_in(office.lee, "IDF-2")
+      == List.filled_by(500, i => "A {i + 1} to B {i + 1} by 1 T-9")
 
     for (list, words) in [
       ("join, A, 501-1001, B, 501-1001", "at most 500 moves"),
@@ -343,18 +338,18 @@ test "when lists that share their last port arrive together, one is filed and th
 fn Office.begin_migration(self) -> (List<Text>, List<Text>) {
   @patch_in("join, PP-1, 1-4, SW1, 1-4")
   _ = created(@send(@tam, "join, PP-1, 1-4, SW2, 1-4"))
-  (@cables(), List.filled_by(4, i => "PP-1 {i + 1} to SW2 {i + 1} by 2 T-9"))
+  (cables_in(@lee, "IDF-2"), List.filled_by(4, i => "PP-1 {i + 1} to SW2 {i + 1} by 2 T-9"))
 }
 
 test "whatever fails, all of a request's moves are made or none is" {
   with_server(() => {
     office = new_office()
     (before, after) = office.begin_migration()
-    reply = simulate(() => press(office.lee, "approve", 2))
+    reply = simulate(() => post_button(office.lee, "approve", 2))
 
     is_applied = office.lee.get("/requests/2").contains("Approved and applied")
     if reply.end is :status(303) { expect is_applied }
-    expect office.cables() == if is_applied { after } else { before }
+    expect cables_in(office.lee, "IDF-2") == if is_applied { after } else { before }
     expect office.claimed().size == if is_applied { 0 } else { 8 }
   })
 }
@@ -368,11 +363,11 @@ test "a sheet or a grid that's read during an approval doesn't show it half made
     path: Text = each(tab.client.path, "{office.idf}/cabling.csv")
     was = office.uma.get(path).body
     replies = simulate(only: [], () => tasks.map_index(4, i => {
-      if i == 1 { press(office.lee, "approve", 2) } else { office.uma.get(path) }
+      if i == 1 { post_button(office.lee, "approve", 2) } else { office.uma.get(path) }
     }))
 
     now = office.uma.get(path).body
-    expect office.cables() == after and now != was
+    expect cables_in(office.lee, "IDF-2") == after and now != was
     expect [0, 2, 3].all(i => replies[i].body == was or replies[i].body == now)
   })
 }

@@ -1,6 +1,4 @@
 // These tests run the real server on a simulated network, disk and clock.
-import csv
-import html
 import tasks
 import server/access_test { Customer }
 import server/request_search
@@ -9,33 +7,8 @@ import server/scenarios {
 }
 import server/two_worlds
 import ./browser { open_tab }
-
-pub fn with_server(scene: fn()) {
-  scenarios.run(main, settings: ["LEAD_NAME=lee", "LEAD_PASSWORD=lee password"], scene)
-}
-
-pub fn log_in(name: Str) -> TestClient {
-  as_user(name)
-    .with_login(anonymous().post("/login", "name={name}&password={name}+password", :form))
-}
-
-// Returns the address of what a form created.
-pub fn created(reply: Reply) -> Text {
-  expect reply.status() == 303
-  reply.header("location")
-}
-
-// Has a lead add someone, and signs them in.
-pub fn add_person(lead: TestClient, name: Str, is_lead: Bool = false) -> TestClient {
-  _ = created(lead.post("/people", "name={name}&password={name}+password&is_lead={is_lead}", :form))
-  log_in(name)
-}
-
-// Returns the address that sets a person's access.
-fn access_address(lead: TestClient, name: Str) -> Text {
-  row = lead.get("/people").body.cut_text("<td>{name}</td>").1 else panic("they aren't listed")
-  (row.cut_text(`action="`).1 else panic("there's no form")).cut('"').0
-}
+import ./reading { cables_in, ports_on, sheet_of }
+import ./scenes { access_address, add_person, created, log_in, post_button, with_server }
 
 // The addresses of a closet and of its two panels, which have 2 rows of 3 ports.
 data Site { closet: Text, desks: Text, switch: Text }
@@ -58,27 +31,6 @@ fn Site.ask(
 ) -> Reply {
   to = "to_panel={@switch.trim_prefix("/panels/")}&to_port={switch_port}"
   client.post("{@desks}/ports/{desk_port}", "action={action}&{to}&{why}", :form)
-}
-
-// Calls the address of one of the buttons on a request's page, with no fields.
-pub fn press(client: TestClient, verb: Str, number: Int) -> Reply {
-  client.post("/requests/{number}/{verb}", "", :form)
-}
-
-fn decide(lead: TestClient, verb: Str, number: Int) -> Int { press(lead, verb, number).status() }
-
-// Returns the class and the title of each port on a panel's page, row by row.
-pub fn ports_on(page: Reply) -> List<List<(Text, Text)>> {
-  var rows = List<List<(Text, Text)>>()
-  for token in html.tokens(page.body) {
-    :start(tag) = token else continue
-    if tag.get("scope") == "row" { rows.push([]) }
-    if tag.get("title") is some(title) {
-      rows[rows.size - 1].push((tag.get("class") else "", title))
-    }
-  }
-
-  rows
 }
 
 test "a stranger is asked to sign in, and a session ends at sign-out" with scenarios {
@@ -273,11 +225,13 @@ test "a lead works through the queue in filing order" with scenarios {
     site = add_site(lee)
     for n in 1..=3 { _ = created(site.ask(lee, "join", n, n)) }
     expect lee.get("/requests/2").contains("<button disabled")
-    expect decide(lee, "approve", 2) == 409
-    expect decide(lee, "reject", 2) == 303
-    expect decide(lee, "approve", 1) == 303
-    expect decide(lee, "approve", 1) == 303 and decide(lee, "approve", 4) == 404
-    expect decide(lee, "reject", 1) == 409 and decide(lee, "approve", 2) == 409
+    expect post_button(lee, "approve", 2).status() == 409
+    expect post_button(lee, "reject", 2).status() == 303
+    expect post_button(lee, "approve", 1).status() == 303
+    expect post_button(lee, "approve", 1).status() == 303
+      and post_button(lee, "approve", 4).status() == 404
+    expect post_button(lee, "reject", 1).status() == 409
+      and post_button(lee, "approve", 2).status() == 409
 
     expect lee.get("/requests/1").contains("Approved and applied")
     expect lee.get("{site.desks}/ports/1").contains("North / Switch / port 1")
@@ -288,7 +242,8 @@ test "a lead works through the queue in filing order" with scenarios {
       and not queue.contains("/requests/2")
 
     _ = created(site.ask(lee, "pull", 1, 1))
-    expect decide(lee, "approve", 3) == 303 and decide(lee, "approve", 4) == 303
+    expect post_button(lee, "approve", 3).status() == 303
+      and post_button(lee, "approve", 4).status() == 303
     expect lee.get("{site.switch}/ports/1").contains("It has no cable.")
   })
 }
@@ -299,14 +254,14 @@ test "the pages warn of a request whose ports have changed, and approving it rej
     lee = log_in("lee")
     site = add_site(lee)
     _ = created(site.ask(lee, "join", 1, 1))
-    expect decide(lee, "approve", 1) == 303
+    expect post_button(lee, "approve", 1).status() == 303
     _ = created(site.ask(lee, "join", 1, 2))
     _ = created(site.ask(lee, "join", 2, 1))
-    expect decide(lee, "approve", 2) == 303
+    expect post_button(lee, "approve", 2).status() == 303
 
     expect lee.get("/queue").contains("its ports have changed")
     expect lee.get("/requests/3").contains("approving it will reject it")
-    expect decide(lee, "approve", 3) == 303
+    expect post_button(lee, "approve", 3).status() == 303
     expect lee.get("/history").contains("Rejected, because its ports changed")
     expect lee.get("{site.desks}/ports/2").contains("It has no cable.")
   })
@@ -318,7 +273,8 @@ test "when a request is approved and rejected at once, only one decision counts"
     site = add_site(lee)
     _ = created(site.ask(lee, "join", 1, 1))
     verbs = ["approve", "reject"]
-    statuses = simulate(only: [], () => tasks.map_index(2, i => decide(lee, verbs[i], 1)))
+    statuses =
+      simulate(only: [], () => tasks.map_index(2, i => post_button(lee, verbs[i], 1).status()))
     expect statuses.sorted() == [303, 409]
     expect lee.get("{site.desks}/ports/1").contains("Cabled to") == (statuses[0] == 303)
   })
@@ -373,7 +329,7 @@ test "the queue's second page doesn't say that the queue is empty when its own r
   with_server(() => {
     lee = log_in("lee")
     second_page = file_many(lee, 101)
-    expect decide(lee, "reject", 101) == 303
+    expect post_button(lee, "reject", 101).status() == 303
     expect not lee.get(second_page).contains("No requests are waiting")
   })
 }
@@ -385,7 +341,9 @@ test "as the queue drains from either end, each of its pages says that it's empt
     second_page = file_many(lee, 102)
     is_from_front = each(true, false)
     for decided in 1..=102 {
-      expect decide(lee, "reject", if is_from_front { decided } else { 103 - decided }) == 303
+      expect post_button(lee, "reject", if is_from_front { decided } else { 103 - decided })
+          .status()
+        == 303
       for path in ["/queue", second_page[..]] {
         expect lee.get(path).contains("No requests are waiting") == (decided == 102)
       }
@@ -399,7 +357,7 @@ test "each port is shaded, and its title names the far end" with scenarios {
     site = add_site(lee, "O%27Hare")
     for n in [1, 2] {
       _ = created(site.ask(lee, "join", n, n + 3))
-      expect decide(lee, "approve", n) == 303
+      expect post_button(lee, "approve", n).status() == 303
     }
 
     _ = created(site.ask(lee, "join", 2, 6))
@@ -436,7 +394,7 @@ test "an open page is told of each request that's filed or decided, and of nothi
     for (number, verb) in [(1, "approve"), (2, "reject")] {
       _ = created(site.ask(lee, "join", number, number))
       expect changes.read_for(2s).size == 1
-      expect decide(lee, verb, number) == 303
+      expect post_button(lee, verb, number).status() == 303
       expect changes.read_for(2s).size == 1
     }
 
@@ -445,38 +403,28 @@ test "an open page is told of each request that's filed or decided, and of nothi
   })
 }
 
-// Returns the rows under the headings, each with its cells joined by |.
-fn sheet_of(client: TestClient, site: Site) -> List<Text> {
-  reply = client.get("{site.closet}/cabling.csv")
-  expect reply.header("content-disposition").starts_with("attachment")
-  rows = csv.rows(reply.body.trim_prefix("\u{feff}"), ',').map(cells => cells.join("|"))
-  expect rows[0]
-    == "Closet|Panel|Port|Row|Column|Far closet|Far panel|Far port|Far row|Far column|Request|Ticket"
-  copy rows[1..]
-}
-
 test "a closet's sheet lists each of its cables once, and none that's pending or pulled"
     with scenarios {
   with_server(() => {
     lee = log_in("lee")
     (north, south) = (add_site(lee), add_site(lee, "%3DSouth%2C+%22B%2F2%22"))
-    expect sheet_of(lee, north).is_empty()
+    expect sheet_of(lee, north.closet).is_empty()
 
     across = Site { ..north, switch: south.switch }
     _ = created(north.ask(lee, "join", 5, 3))
     _ = created(across.ask(lee, "join", 1, 4))
     _ = created(north.ask(lee, "join", 2, 2))
-    for number in 1..=3 { expect decide(lee, "approve", number) == 303 }
+    for number in 1..=3 { expect post_button(lee, "approve", number).status() == 303 }
     _ = created(north.ask(lee, "pull", 2, 2))
-    expect decide(lee, "approve", 4) == 303
+    expect post_button(lee, "approve", 4).status() == 303
     _ = created(north.ask(lee, "join", 6, 6))
 
     // The ' keeps a spreadsheet from running the name as a formula.
-    expect sheet_of(lee, north) == [
+    expect sheet_of(lee, north.closet) == [
       `North|Desks|1|1|1|'=South, "B/2"|Switch|4|2|1|2|'T-7`,
       "North|Desks|5|2|2|North|Switch|3|1|3|1|'T-7",
     ]
-    expect sheet_of(lee, south) == [`'=South, "B/2"|Switch|4|2|1|North|Desks|1|1|1|2|'T-7`]
+    expect sheet_of(lee, south.closet) == [`'=South, "B/2"|Switch|4|2|1|North|Desks|1|1|1|2|'T-7`]
   })
 }
 
@@ -488,9 +436,8 @@ test "a name or a ticket that a spreadsheet would take for a date or a time is m
     panel = created(lee.post("{closet}/panels", "name=MAR12&rows=1&columns=2", :form))
     to = "to_panel={panel.trim_prefix("/panels/")}&to_port=2"
     _ = created(lee.post("{panel}/ports/1", "action=join&{to}&ticket=DEC-2041&reason=new", :form))
-    expect decide(lee, "approve", 1) == 303
-    expect sheet_of(lee, Site { closet, desks: panel, switch: panel })
-      == ["'2 P|'MAR12|1|1|1|'2 P|'MAR12|2|1|2|1|'DEC-2041"]
+    expect post_button(lee, "approve", 1).status() == 303
+    expect sheet_of(lee, closet) == ["'2 P|'MAR12|1|1|1|'2 P|'MAR12|2|1|2|1|'DEC-2041"]
   })
 }
 
@@ -502,10 +449,10 @@ test "the sheet leaves a ticket unmarked only if a spreadsheet would show it unc
     tickets = ["12345", "12345678901", "none", "123456789012", "007", "true"]
     for index, ticket in tickets {
       _ = created(site.ask(lee, "join", index + 1, index + 1, "ticket={ticket}&reason=new"))
-      expect decide(lee, "approve", index + 1) == 303
+      expect post_button(lee, "approve", index + 1).status() == 303
     }
 
-    expect sheet_of(lee, site).map(row => copy row.cut_last('|').1 else "")
+    expect sheet_of(lee, site.closet).map(row => copy row.cut_last('|').1 else "")
       == ["12345", "12345678901", "none", "'123456789012", "'007", "'true"]
   })
 }
@@ -516,8 +463,9 @@ test "a technician files requests, and only a lead decides them" with scenarios 
     (ann, site) = (add_person(lee, "ann"), add_site(lee))
     page = ann.get(created(site.ask(ann, "join", 1, 1)))
     expect page.contains("ann, 2027-03-01") and not page.contains("/approve")
-    expect decide(ann, "approve", 1) == 403 and decide(ann, "reject", 1) == 403
-    expect decide(add_person(lee, "max", is_lead: true), "approve", 1) == 303
+    expect post_button(ann, "approve", 1).status() == 403
+      and post_button(ann, "reject", 1).status() == 403
+    expect post_button(add_person(lee, "max", is_lead: true), "approve", 1).status() == 303
     expect ann.get("/requests/1").contains("Decided by max")
   })
 }
@@ -536,14 +484,6 @@ fn add_crew() -> Crew {
 }
 
 const new_desk = "ticket=INC0012345&reason=new+desk"
-
-// Returns each cable on the closet's sheet, as in "PP-1 1 to SW1 5".
-fn cables(client: TestClient, site: Site) -> List<Text> {
-  sheet_of(client, site).map(row => {
-    cells = row.split('|').map(it => copy it.trim_prefix("'"))
-    "{cells[1]} {cells[2]} to {cells[6]} {cells[7]}"
-  })
-}
 
 fn is_conflict(reply: Reply, words: Str) -> Bool { reply.status() == 409 and reply.contains(words) }
 
@@ -566,9 +506,13 @@ test "an approval or a pull that's sent twice leads to its request both times" w
   with_server(() => {
     Crew { lee, lou, tam, site, .. } = add_crew()
     _ = created(site.ask(tam, "join", 1, 5, new_desk))
-    for _ in 1..=2 { expect created(press(lee, "approve", 1)) == "/requests/1" }
-    expect cables(lee, site) == ["PP-1 1 to SW1 5"]
-    expect decide(lee, "reject", 1) == 409 and decide(lou, "approve", 1) == 409
+    for _ in 1..=2 {
+      expect created(post_button(lee, "approve", 1)) == "/requests/1"
+    }
+
+    expect cables_in(lee, "IDF-2") == ["PP-1 1 to SW1 5 by 1 INC0012345"]
+    expect post_button(lee, "reject", 1).status() == 409
+      and post_button(lou, "approve", 1).status() == 409
 
     expect is_conflict(site.ask(tam, "join", 1, 5, new_desk), "Those ports are already joined.")
     for _ in 1..=2 {
@@ -582,11 +526,11 @@ test "an approval or a pull that's sent twice leads to its request both times" w
 fn Crew.begin_swap(self) {
   for n in [1, 2] {
     _ = created(@site.ask(@tam, "join", n, n))
-    _ = created(press(@lee, "approve", n))
+    _ = created(post_button(@lee, "approve", n))
   }
 
   for n in [1, 2] { _ = created(@site.ask(@tam, "join", n, 3 - n)) }
-  _ = created(press(@lee, "approve", 3))
+  _ = created(post_button(@lee, "approve", 3))
 }
 
 test "an approval that rejected a request for its changed ports can be sent twice" with scenarios {
@@ -594,12 +538,12 @@ test "an approval that rejected a request for its changed ports can be sent twic
     crew = add_crew()
     crew.begin_swap()
     for _ in 1..=2 {
-      expect created(press(crew.lee, "approve", 4)) == "/requests/4"
+      expect created(post_button(crew.lee, "approve", 4)) == "/requests/4"
     }
 
     expect crew.lee.get("/requests/4").contains("Rejected, because its ports changed")
-    expect decide(crew.lee, "reject", 4) == 409
-    expect cables(crew.lee, crew.site) == ["PP-1 1 to SW1 2"]
+    expect post_button(crew.lee, "reject", 4).status() == 409
+    expect cables_in(crew.lee, "IDF-2") == ["PP-1 1 to SW1 2 by 3 T-7"]
   })
 }
 
@@ -610,7 +554,7 @@ test "a form is taken for a repeat only if the same person sends it with nothing
     (action, other_action) = each(("join", "pull"), ("pull", "join"))
     if action == "pull" {
       _ = created(site.ask(tam, "join", 1, 5))
-      _ = created(press(lee, "approve", 1))
+      _ = created(post_button(lee, "approve", 1))
     }
 
     address = created(site.ask(tam, action, 1, 5, new_desk))
@@ -643,7 +587,7 @@ test "when both halves of a double click arrive together, both lead to the one r
     verb = each("approve", "reject", "withdraw")
     replies = simulate(only: [], () => {
       tasks.map_index(2, _ => site.ask(lee, "join", 1, 1))
-        + tasks.map_index(2, _ => press(lee, verb, 1))
+        + tasks.map_index(2, _ => post_button(lee, verb, 1))
     })
 
     expect replies.all(it => created(it) == "/requests/1")
@@ -660,26 +604,30 @@ test "only its filer withdraws a request, which frees its ports and leaves the r
     expect tam.get("/requests/1").contains("Withdraw")
     for other in [copy uma, copy lee] {
       expect not other.get("/requests/1").contains("Withdraw")
-      refusal = press(other, "withdraw", 1)
+      refusal = post_button(other, "withdraw", 1)
       expect refusal.status() == 403 and refusal.contains("Only the person who filed")
     }
 
     changes = uma.stream("/changes")
     expect changes.read_for(2s).size == 1
     for events in [1, 0] {
-      expect created(press(tam, "withdraw", 1)) == "/requests/1"
+      expect created(post_button(tam, "withdraw", 1)) == "/requests/1"
       expect changes.read_for(2s).size == events
     }
 
     expect tam.get("/requests/1").contains("Withdrawn by tam")
     expect ports_on(uma.get(site.desks))[0][..2].map(it => copy it.0) == ["free", "claimed"]
     expect ports_on(uma.get(site.switch))[0][4..6].map(it => copy it.0) == ["free", "claimed"]
-    for verb in ["approve", "reject"] { expect is_conflict(press(lee, verb, 1), "was withdrawn") }
-    expect decide(uma, "withdraw", 1) == 403 and decide(lee, "withdraw", 1) == 403
+    for verb in ["approve", "reject"] {
+      expect is_conflict(post_button(lee, verb, 1), "was withdrawn")
+    }
 
-    _ = created(press(lee, "approve", 2))
+    expect post_button(uma, "withdraw", 1).status() == 403
+      and post_button(lee, "withdraw", 1).status() == 403
+
+    _ = created(post_button(lee, "approve", 2))
     expect lee.get("/requests/2").contains("Approved and applied")
-    expect cables(lee, site) == ["PP-1 2 to SW1 6"]
+    expect cables_in(lee, "IDF-2") == ["PP-1 2 to SW1 6 by 2 T-7"]
   })
 }
 
@@ -687,13 +635,14 @@ test "a withdrawn request can be filed again, and a decided one can't be withdra
   with_server(() => {
     Crew { lee, tam, uma, site, .. } = add_crew()
     _ = created(site.ask(tam, "join", 1, 5, new_desk))
-    _ = created(press(tam, "withdraw", 1))
+    _ = created(post_button(tam, "withdraw", 1))
     expect created(site.ask(tam, "join", 1, 5, new_desk)) == "/requests/2"
     expect tam.get("/requests/1").contains("<dd>Withdrawn</dd>")
 
-    _ = created(press(lee, each("approve", "reject"), 2))
-    expect is_conflict(press(tam, "withdraw", 2), "already been decided")
-    expect decide(uma, "withdraw", 2) == 403 and decide(tam, "withdraw", 3) == 404
+    _ = created(post_button(lee, each("approve", "reject"), 2))
+    expect is_conflict(post_button(tam, "withdraw", 2), "already been decided")
+    expect post_button(uma, "withdraw", 2).status() == 403
+      and post_button(tam, "withdraw", 3).status() == 404
   })
 }
 
@@ -701,9 +650,9 @@ test "a request whose ports have changed can be withdrawn" with scenarios {
   with_server(() => {
     crew = add_crew()
     crew.begin_swap()
-    expect created(press(crew.tam, "withdraw", 4)) == "/requests/4"
+    expect created(post_button(crew.tam, "withdraw", 4)) == "/requests/4"
     expect crew.tam.get("/requests/4").contains("<dd>Withdrawn</dd>")
-    expect cables(crew.lee, crew.site) == ["PP-1 1 to SW1 2"]
+    expect cables_in(crew.lee, "IDF-2") == ["PP-1 1 to SW1 2 by 3 T-7"]
   })
 }
 
@@ -713,10 +662,10 @@ test "a lead who closed their own request can press that button again, and no ot
     lee = log_in("lee")
     _ = created(add_site(lee).ask(lee, "join", 1, 1))
     first = each("approve", "reject", "withdraw")
-    page = lee.get(created(press(lee, first, 1))).body
+    page = lee.get(created(post_button(lee, first, 1))).body
     wait(5m)
     for verb in ["approve", "reject", "withdraw"] {
-      expect decide(lee, verb, 1) == if verb == first { 303 } else { 409 }
+      expect post_button(lee, verb, 1).status() == if verb == first { 303 } else { 409 }
     }
 
     expect lee.get("/requests/1").body == page
@@ -729,12 +678,15 @@ test "when a request is withdrawn and decided at once, just one takes effect" wi
     _ = created(site.ask(tam, "join", 1, 5))
     (verb, outcome) = each(("approve", "Approved and applied"), ("reject", "Rejected"))
     (people, verbs) = ([copy tam, copy lee], ["withdraw", verb])
-    statuses = simulate(only: [], () => tasks.map_index(2, i => decide(people[i], verbs[i], 1)))
+    statuses = simulate(
+      only: [],
+      () => tasks.map_index(2, i => post_button(people[i], verbs[i], 1).status()),
+    )
     expect statuses.sorted() == [303, 409]
 
     status = if statuses[0] == 303 { "Withdrawn" } else { outcome }
     expect lee.get("/requests/1").contains("<dd>{status}</dd>")
-    expect cables(lee, site).size == if status == "Approved and applied" { 1 } else { 0 }
+    expect cables_in(lee, "IDF-2").size == if status == "Approved and applied" { 1 } else { 0 }
   })
 }
 
@@ -830,7 +782,7 @@ test "a stranger, or someone who is shut out, can't tell what the desk holds" wi
     _ = worlds.secretly(owner: lee, outsiders: [ann, anonymous()], () => {
       _ = add_site(lee, "South")
       _ = created(site.ask(lee, "join", 1, 1))
-      expect decide(lee, "approve", 1) == 303
+      expect post_button(lee, "approve", 1).status() == 303
       site.ask(lee, "pull", 1, 1)
     })
 

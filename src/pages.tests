@@ -1,58 +1,11 @@
 // These scenes use the desk as a person does, by the links and forms on its pages.
-import csv
-import server/scenarios { anonymous, wait }
-import ./browser { Element, Tab, open_tab }
-import ./main { with_server }
+import server/scenarios { wait }
+import ./browser { Element, Tab }
+import ./by_hand { add_technician, go_to, lead_in_building, patch_in, request_join, sign_in }
+import ./reading { left_with_no_cable, ports_in_use, sheet_in, table_on }
+import ./scenes { with_server }
 
 with scenarios
-
-fn sign_in(name: Str, password: Str) -> Tab {
-  var tab = open_tab(anonymous(), "/")
-  tab.press("Sign in", [("Name", name), ("Password", password)])
-  tab
-}
-
-// Returns a lead's tab. Each of the closets North and South has the panels Desks, with 2 rows of 3
-// ports, and Switch, with 2 rows of 4.
-pub fn lead_in_building() -> Tab {
-  var tab = sign_in("lee", "lee password")
-  for closet in ["North", "South"] {
-    tab.follow("Closets")
-    tab.press("Add closet", [("Name", closet)])
-    for (panel, columns) in [("Desks", "3"), ("Switch", "4")] {
-      tab.press("Add panel", [("Name", panel), ("Rows", "2"), ("Columns", columns)])
-      expect tab.heading() == panel
-      tab.follow(closet)
-    }
-  }
-
-  tab
-}
-
-// Goes to a closet, a panel or a port, such as "North / Desks / 5".
-pub fn go_to(edit tab: Tab, place: Str) {
-  tab.follow("Closets")
-  for link in place.split_text(" / ") { tab.follow(link) }
-}
-
-pub fn request_join(edit tab: Tab, from: Str, to_panel: Str, to_port: Str) {
-  go_to(edit tab, from)
-  typed = [("Panel", to_panel), ("Port", to_port), ("Ticket", "T-7"), ("Reason", "a <new> hire")]
-  tab.press("Request join", typed)
-}
-
-fn patch_in(edit tab: Tab, from: Str, to_panel: Str, to_port: Str) {
-  request_join(edit tab, from, to_panel, to_port)
-  tab.press("Approve")
-  expect tab.says("Approved and applied")
-}
-
-// Returns the title of each port on a panel that isn't shaded as free.
-fn ports_in_use(edit tab: Tab, panel: Str) -> List<Text> {
-  go_to(edit tab, panel)
-  ports = tab.page.one("table").all("a")
-  ports.filter(it => it.attribute("class") != "free").map(it => it.attribute("title"))
-}
 
 test "Approve applies a request, and Reject moves no cable and frees its ports" {
   with_server(() => {
@@ -299,17 +252,6 @@ test "a person changes their password, and signs out" {
   })
 }
 
-// Returns each row of the page's table, with its cells joined by |.
-pub fn table_on(tab: Tab) -> List<Text> {
-  tab.page.all("tr").map(row => row.texts("th td").join("|"))
-}
-
-pub fn add_technician(edit lead: Tab, name: Str) -> Tab {
-  lead.visit("/people")
-  lead.press("Add person", [("Name", name), ("First password", "a first password")])
-  sign_in(name, "a first password")
-}
-
 test "a request's page lists the cables that approving it pulls, and it pulls just those" {
   with_server(() => {
     var lee = lead_in_building()
@@ -345,14 +287,6 @@ test "a request's page lists the cables that approving it pulls, and it pulls ju
     expect ports_in_use(edit lee, "North / Desks")
       == ["Port 1: cabled to South / Switch / port 6", "Port 3: cabled to South / Switch / port 7"]
   })
-}
-
-// Returns the ports under a request's heading "Left with no cable", which it has only if there are
-// any.
-pub fn left_with_no_cable(tab: Tab) -> List<Text> {
-  ports = tab.page.texts("li")
-  expect tab.page.texts("h2").has("Left with no cable") == not ports.is_empty()
-  ports
 }
 
 test "a request's page lists the ports that it leaves with no cable, even once it's closed" {
@@ -501,9 +435,7 @@ test "a closet's link downloads its sheet, and each cell is under its own headin
     tab.follow("Download its cabling (CSV)")
     expect tab.reply.header("content-disposition").contains("North cabling.csv")
 
-    [headings, cells] = csv.rows(tab.reply.body.trim_prefix("\u{feff}"), ',') else {
-      panic("the closet has one cable")
-    }
+    [headings, cells] = sheet_in(tab.reply) else { panic("the closet has one cable") }
 
     expect List.filled_by(cells.size, i => "{headings[i]}={cells[i]}") == [
       "Closet=North", "Panel=Desks", "Port=3", "Row=1", "Column=3",

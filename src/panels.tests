@@ -1,10 +1,10 @@
 // Scenes about correcting a panel's size.
-import csv
 import tasks
 import server/scenarios { Reply, TestClient, anonymous, kill, start }
-import ./browser { Tab, open_tab }
-import ./main { add_person, created, log_in, ports_on, press, with_server }
-import ./pages { left_with_no_cable, request_join }
+import ./browser { open_tab }
+import ./by_hand { request_join }
+import ./reading { left_with_no_cable, ports_on, sheet_of }
+import ./scenes { add_person, created, log_in, post_button, with_server }
 
 with scenarios
 
@@ -58,12 +58,6 @@ fn all_free(rows: Int, columns: Int) -> List<List<Text>> {
   List.filled(rows, List<Text>.filled(columns, "free"))
 }
 
-// Returns the rows under a sheet's headings, each with its cells joined by |.
-fn Floor.sheet(self, closet: Str) -> List<Text> {
-  body = @lee.get("{closet}/cabling.csv").body
-  csv.rows(body.trim_prefix("\u{feff}"), ',')[1..].map(cells => cells.join("|"))
-}
-
 test "a panel that grows has new ports, which can be named at once in either form" {
   with_server(() => {
     floor = new_floor()
@@ -110,8 +104,8 @@ test "a cabled port keeps its number, and the grid, its page and the sheets foll
     expect ports_on(floor.uma.get(floor.pp1))[1][0]
       == ("cabled", "Port 13: cabled to MDF / Core / port 30")
     expect floor.uma.get("{floor.pp1}/ports/13").contains("Row 2, column 1 of")
-    expect floor.sheet(floor.idf) == ["'IDF-2|'PP-1|13|2|1|MDF|Core|30|2|6|1|4711"]
-    expect floor.sheet(floor.mdf) == ["MDF|Core|30|2|6|'IDF-2|'PP-1|13|2|1|1|4711"]
+    expect sheet_of(floor.lee, floor.idf) == ["'IDF-2|'PP-1|13|2|1|MDF|Core|30|2|6|1|4711"]
+    expect sheet_of(floor.lee, floor.mdf) == ["MDF|Core|30|2|6|'IDF-2|'PP-1|13|2|1|1|4711"]
     expect floor.lee.get("/history").body.count(">request ") == 1
     expect floor.lee.get("/queue").contains("No requests are waiting")
   })
@@ -191,9 +185,9 @@ test "a correction that would remove a port in use is refused, until that port i
     expect floor.refusal(floor.sw1)
       == "That size would remove port 25, which is claimed by request 1."
 
-    _ = created(press(floor.lee, "approve", 1))
+    _ = created(post_button(floor.lee, "approve", 1))
     expect floor.refusal(floor.sw1) == "That size would remove port 25, which has a cable."
-    expect floor.sheet(floor.mdf) == ["MDF|Core|1|1|1|'IDF-2|'SW1|25|2|1|1|4711"]
+    expect sheet_of(floor.lee, floor.mdf) == ["MDF|Core|1|1|1|'IDF-2|'SW1|25|2|1|1|4711"]
 
     floor.patch_in("pull, SW1, 25, Core, 1, MDF")
     _ = created(floor.send_size(floor.sw1, 1, 24))
@@ -218,7 +212,7 @@ test "a closed request still names a port that has been removed, but doesn't lin
     floor.patch_in("join, PP-1, 1, SW1, 48")
     floor.patch_in("join, PP-1, 1, SW1, 1")
     _ = created(floor.ask("join, PP-1, 2-3, SW1, 46-47"))
-    _ = created(press(floor.lee, "reject", 3))
+    _ = created(post_button(floor.lee, "reject", 3))
     paths = ["/history", "/requests/1", "/requests/2", "/requests/3"]
     before = paths.map(it => open_tab(floor.uma, it).page.words())
 
@@ -232,7 +226,7 @@ test "a closed request still names a port that has been removed, but doesn't lin
     var uma = open_tab(floor.uma, "/requests/2")
     expect left_with_no_cable(uma) == ["IDF-2 / SW1 / port 48"]
     uma.follow("IDF-2 / SW1 / port 1")
-    expect floor.sheet(floor.idf) == ["'IDF-2|'PP-1|1|1|1|'IDF-2|'SW1|1|1|1|2|4711"]
+    expect sheet_of(floor.lee, floor.idf) == ["'IDF-2|'PP-1|1|1|1|'IDF-2|'SW1|1|1|1|2|4711"]
   })
 }
 
@@ -264,7 +258,7 @@ test "a port can't be removed in the moment that its claim turns into a cable" {
     _ = created(floor.ask("join, PP-1, 1, SW1, 48"))
     statuses = simulate(only: [], () => tasks.map_index(2, i => {
       reply = if i == 0 {
-        press(floor.lee, "approve", 1)
+        post_button(floor.lee, "approve", 1)
       } else {
         floor.send_size(floor.sw1, 1, 24)
       }

@@ -1,11 +1,11 @@
 // A request's buttons, on a page that was left open while the desk was restored.
 import server/scenarios { BodyType, read_file_bytes, send_sigterm, start, write_file }
 import ./browser { Tab }
-import ./fixtures { building, join, stamp }
-import ./main { log_in, with_server }
-import ./pages { add_technician, lead_in_building, request_join }
-import ./patch { Moves, Reason, Stamp, Ticket }
+import ./by_hand { add_technician, lead_in_building, request_join }
 import ./desk
+import ./fixtures { building, join, stamp }
+import ./patch { Moves, Reason, Stamp, Ticket }
+import ./scenes { log_in, with_server }
 
 with scenarios
 
