@@ -1,71 +1,32 @@
 // Scenes about requests with several moves.
 import tasks
-import server/scenarios { Reply, TestClient, kill, start }
+import server/scenarios { TestClient, kill, start }
 import ./browser { Tab, open_tab }
 import ./by_hand { go_to, request_join }
-import ./reading { cables_in, left_with_no_cable, ports_on, table_on }
-import ./scenes { add_person, created, log_in, post_button, with_server }
+import ./office { Office, new_office }
+import ./reading { cables_in, left_with_no_cable, ports_on, requests_at, shades_of, table_on }
+import ./scenes { add_panel, created, post_button, with_server }
 
 with scenarios
 
-// lee is a lead, and tam and uma are technicians. `idf` is the address of the closet IDF-2, which
-// has the panels PP-1, SW1 and SW2. The closet MDF has one named "Core, A".
-data Office { lee: TestClient, tam: TestClient, uma: TestClient, idf: Text }
-
-fn new_office() -> Office {
-  lee = log_in("lee")
-  idf = created(lee.post("/closets", "name=IDF-2", :form))
-  mdf = created(lee.post("/closets", "name=MDF", :form))
-  for (closet, name) in [(idf[..], "PP-1"), (idf, "SW1"), (idf, "SW2"), (mdf, "Core%2C+A")] {
-    _ = created(lee.post("{closet}/panels", "name={name}&rows=2&columns=24", :form))
-  }
-
-  Office { tam: add_person(lee, "tam"), uma: add_person(lee, "uma"), lee, idf }
-}
-
-// Sends a list as a browser would. " / " separates its lines here.
-fn Office.send(self, by: TestClient, lines: Str, why: Str = "ticket=T-9&reason=a+move") -> Reply {
-  by.post("{@idf}/moves", "moves={lines.replace(" / ", "\r\n").percent_encode()}&{why}", :form)
-}
-
-fn Office.patch_in(self, lines: Str) {
-  address = created(@send(@uma, lines, "ticket=T-1&reason=as+found"))
-  _ = created(@lee.post("{address}/approve", "", :form))
-}
-
-// Returns the shade and the title of each port on a panel, such as "IDF-2 / PP-1".
-fn Office.grid(self, panel: Str) -> List<(Text, Text)> {
-  var tab = open_tab(@uma, "/")
-  go_to(edit tab, panel)
-  ports_on(tab.reply).flat_map(row => row)
-}
+// The cables that a scene begins with get a ticket of their own, so that a sheet tells them apart.
+const as_found = "ticket=T-1&reason=as+found"
 
 // Returns each claimed port in the building, as in "PP-1 1".
-fn Office.claimed(self) -> List<Text> {
+fn claimed_in(office: Office) -> List<Text> {
   var found = List<Text>()
-  for panel in ["IDF-2 / PP-1", "IDF-2 / SW1", "IDF-2 / SW2", "MDF / Core, A"] {
-    for index, (shade, _) in @grid(panel) {
-      if shade == "claimed" { found.push("{panel.cut_text(" / ").1 else ""} {index + 1}") }
+  for panel in [office.pp1[..], office.sw1, office.sw2, office.core] {
+    tab = open_tab(office.uma, panel)
+    for index, (shade, _) in ports_on(tab.reply).flat_map(row => row) {
+      if shade == "claimed" { found.push("{tab.heading()} {index + 1}") }
     }
   }
 
   found
 }
 
-// Returns the number and the summary of each request in the queue or the history.
-fn Office.listed(self, path: Str) -> List<Text> {
-  rows = open_tab(@lee, path).page.all("tr").filter(it => it.all("th").is_empty())
-  rows.map(row => row.texts("td")[..2].join(": "))
-}
-
 // Follows the links to IDF-2's form, and presses its button.
-fn Office.fill_in(
-  self,
-  by: TestClient,
-  moves: Str,
-  ticket: Str = "T-9",
-  reason: Str = "a move",
-) -> Tab {
+fn fill_in(by: TestClient, moves: Str, ticket: Str = "T-9", reason: Str = "a move") -> Tab {
   var tab = open_tab(by, "/")
   go_to(edit tab, "IDF-2 / File several moves")
   tab.press("Request moves", [("Moves", moves), ("Ticket", ticket), ("Reason", reason)])
@@ -75,37 +36,37 @@ fn Office.fill_in(
 test "two desks swap ports by one request, however often it's sent" {
   with_server(() => {
     office = new_office()
-    office.patch_in("join, PP-1, 1-2, SW1, 1-2")
+    office.approve(office.send(office.uma, "join, PP-1, 1-2, SW1, 1-2", as_found))
     for _ in 1..=2 {
       reply = office.send(office.tam, "join, PP-1, 1, SW1, 2 / join, PP-1, 2, SW1, 1")
       expect created(reply) == "/requests/2"
     }
 
-    expect office.listed("/queue") == ["request 2: 2 moves"]
-    expect office.claimed() == ["PP-1 1", "PP-1 2", "SW1 1", "SW1 2"]
+    expect requests_at(office.lee, "/queue") == ["request 2: 2 moves"]
+    expect claimed_in(office) == ["PP-1 1", "PP-1 2", "SW1 1", "SW1 2"]
     expect not office.lee.get("/requests/2").contains("Left with no cable")
 
     _ = created(post_button(office.lee, "approve", 2))
     expect cables_in(office.lee, "IDF-2")
       == ["PP-1 1 to SW1 2 by 2 T-9", "PP-1 2 to SW1 1 by 2 T-9"]
-    expect office.listed("/history") == ["request 2: 2 moves", "request 1: 2 moves"]
+    expect requests_at(office.lee, "/history") == ["request 2: 2 moves", "request 1: 2 moves"]
   })
 }
 
 test "one approval replaces a switch, and an open grid is told" {
   with_server(() => {
     office = new_office()
-    office.patch_in("join, PP-1, 1-48, SW1, 1-48")
-    tab = office.fill_in(office.tam, "JOIN, pp-1, 1-48, sw2, 1-48")
+    office.approve(office.send(office.uma, "join, PP-1, 1-48, SW1, 1-48", as_found))
+    tab = fill_in(office.tam, "JOIN, pp-1, 1-48, sw2, 1-48")
     expect left_with_no_cable(tab) == List.filled_by(48, i => "IDF-2 / SW1 / port {i + 1}")
-    expect office.grid("IDF-2 / SW2")[6].1
+    expect ports_on(office.uma.get(office.sw2))[0][6].1
       == "Port 7: no cable. Claimed by request 2: Join IDF-2 / PP-1 / port 7 to IDF-2 / SW2 / port 7"
 
     changes = office.uma.stream("/changes")
     expect changes.read_for(2s).size == 1
     _ = created(post_button(office.lee, "approve", 2))
     expect changes.read_for(2s).size == 1
-    expect office.grid("IDF-2 / SW1").count(it => it.0 == "free") == 48
+    expect shades_of(office.uma, office.sw1).sum(row => row.count(it => it == "free")) == 48
     expect cables_in(office.lee, "IDF-2")
       == List.filled_by(48, i => "PP-1 {i + 1} to SW2 {i + 1} by 2 T-9")
   })
@@ -114,8 +75,8 @@ test "one approval replaces a switch, and an open grid is told" {
 test "shifting cables along cuts off just the ports at the two ends" {
   with_server(() => {
     office = new_office()
-    office.patch_in("join, PP-1, 1-3, SW1, 1-3")
-    tab = office.fill_in(office.tam, "join, PP-1, 1-2, SW1, 2-3")
+    office.approve(office.send(office.uma, "join, PP-1, 1-3, SW1, 1-3", as_found))
+    tab = fill_in(office.tam, "join, PP-1, 1-2, SW1, 2-3")
     expect left_with_no_cable(tab) == ["IDF-2 / PP-1 / port 3", "IDF-2 / SW1 / port 1"]
 
     _ = created(post_button(office.lee, "approve", 2))
@@ -127,7 +88,7 @@ test "shifting cables along cuts off just the ports at the two ends" {
 test "a request's page marks just the port that has changed, and approving it makes no move" {
   with_server(() => {
     office = new_office()
-    office.patch_in("join, PP-1, 1, SW1, 1")
+    office.approve(office.send(office.uma, "join, PP-1, 1, SW1, 1", as_found))
     var uma = open_tab(office.uma, "/")
     request_join(edit uma, "IDF-2 / PP-1 / 9", "IDF-2 / SW1", "1")
     expect left_with_no_cable(uma) == ["IDF-2 / PP-1 / port 1"]
@@ -150,7 +111,7 @@ test "a request's page marks just the port that has changed, and approving it ma
     lee.press("Approve")
     expect lee.says("Rejected, because its ports changed") and table_on(lee) == as_filed
     expect cables_in(office.lee, "IDF-2") == ["PP-1 9 to SW1 1 by 2 T-7"]
-      and office.claimed().is_empty()
+      and claimed_in(office).is_empty()
   })
 }
 
@@ -168,7 +129,7 @@ test "a refused list comes back as typed, with every faulty line" {
       "pull, PP-1, 8, SW1, 8",
       "join, PP-1, 47-49, SW2, 1-3",
     ]
-    var tab = office.fill_in(office.tam, lines.join("\r\n"))
+    var tab = fill_in(office.tam, lines.join("\r\n"))
     expect tab.reply.status() == 400 and tab.page.one("textarea").typed() == lines.join("\r\n")
     expect tab.page.texts("li") == [
       "Line 3: No panel in that closet is named “PP-9”.",
@@ -185,7 +146,7 @@ test "a refused list comes back as typed, with every faulty line" {
         "Line 2: IDF-2 / PP-1 / port 5 is claimed by request 1.",
         "Line 3: No cable joins IDF-2 / PP-1 / port 8 and IDF-2 / SW1 / port 8.",
       ]
-    expect office.listed("/history").size == 1
+    expect requests_at(office.lee, "/history").size == 1
 
     tab.press("Request moves", [("Moves", lines[0])])
     expect tab.heading() == "Request 2" and tab.page.texts("dd")[1..3] == ["T-9", "a move"]
@@ -197,7 +158,7 @@ test "markup, and a blank first line, come back as they were typed" {
     office = new_office()
     odd = `</textarea><i>'"&amp;`
     typed = "\r\njoin, {odd}, 1, SW1, 1"
-    var tab = office.fill_in(office.tam, typed, odd, odd)
+    var tab = fill_in(office.tam, typed, odd, odd)
     tab.press("Request moves")
     expect tab.page.texts("li") == ["Line 2: No panel in that closet is named “{odd}”."]
     expect tab.page.one("textarea").typed() == typed and tab.page.all("i").is_empty()
@@ -220,7 +181,7 @@ test "a bad ticket or reason gets 400, and doesn't lose the list" {
       expect reply.status() == 400 and reply.contains(words) and reply.contains(line)
     }
 
-    expect office.listed("/history").is_empty()
+    expect requests_at(office.lee, "/history").is_empty()
     expect office.tam.get("/closets/nowhere/moves").status() == 404
     expect office.tam.post("/closets/nowhere/moves", "moves=&{why}", :form).status() == 404
   })
@@ -229,7 +190,8 @@ test "a bad ticket or reason gets 400, and doesn't lose the list" {
 test "a list claims ports in another closet, and is withdrawn whole" {
   with_server(() => {
     office = new_office()
-    office.patch_in("join, PP-1, 1, SW1, 1")
+    office.approve(office.send(office.uma, "join, PP-1, 1, SW1, 1", as_found))
+    with_comma = add_panel(office.lee, office.mdf, "Core, A")
     moves = `pull, PP-1, 1, SW1, 1 / join, SW1, 48, "Core, A", 1, MDF`
     expect created(office.send(office.tam, moves)) == "/requests/2"
     var uma = open_tab(office.uma, "/")
@@ -237,8 +199,8 @@ test "a list claims ports in another closet, and is withdrawn whole" {
     expect uma.reply.status() == 409 and uma.says("is claimed by request 2")
 
     _ = created(post_button(office.tam, "withdraw", 2))
-    expect office.claimed().is_empty()
-      and cables_in(office.lee, "IDF-2") == ["PP-1 1 to SW1 1 by 1 T-1"]
+    expect claimed_in(office).is_empty() and shades_of(office.uma, with_comma)[0][0] == "free"
+    expect cables_in(office.lee, "IDF-2") == ["PP-1 1 to SW1 1 by 1 T-1"]
 
     pasted = "pull\tPP-1\t1\tSW1\t1 / join\tSW1\t48\tCore, A\t1\tMDF"
     expect created(office.send(office.tam, pasted)) == "/requests/3"
@@ -252,7 +214,7 @@ test "a request holds up to 500 moves, and they outlast a restart" {
   with_server(() => {
     office = new_office()
     for name in ["A", "B"] {
-      _ = created(office.lee.post("{office.idf}/panels", "name={name}&rows=100&columns=100", :form))
+      _ = add_panel(office.lee, office.idf, name, rows: 100, columns: 100)
     }
 
     lines = List.filled_by(500, i => "join, A, {i + 1}, B, {i + 1}")
@@ -297,7 +259,7 @@ test "a list is a repeat only if it has the same moves, in the same order and di
     }
 
     expect office.send(office.tam, "{moves} / nonsense").status() == 400
-    expect office.listed("/history").size == 1
+    expect requests_at(office.lee, "/history").size == 1
   })
 }
 
@@ -306,7 +268,7 @@ test "a list of one move is the same request as one from a port's page" {
     office = new_office()
     var tam = open_tab(office.tam, "/")
     go_to(edit tam, "IDF-2 / PP-1 / 1")
-    listed = office.fill_in(office.tam, "join, PP-1, 1, SW2, 1")
+    listed = fill_in(office.tam, "join, PP-1, 1, SW2, 1")
     tam.press("Request join", [
       ("Panel", "IDF-2 / SW2"),
       ("Port", "1"),
@@ -314,7 +276,7 @@ test "a list of one move is the same request as one from a port's page" {
       ("Reason", "a move"),
     ])
     expect listed.heading() == "Request 1" and tam.reply.body == listed.reply.body
-    expect office.listed("/queue")
+    expect requests_at(office.lee, "/queue")
       == ["request 1: Join IDF-2 / PP-1 / port 1 to IDF-2 / SW2 / port 1"]
   })
 }
@@ -329,38 +291,36 @@ test "when lists that share their last port arrive together, one is filed and th
 
     expect statuses.sorted() == [303, 409, 409]
     n = (statuses.find(303) else panic("one was filed")) + 1
-    expect office.claimed() == ["PP-1 {n}", "PP-1 {n + 3}", "SW1 {n}", "SW2 1"]
+    expect claimed_in(office) == ["PP-1 {n}", "PP-1 {n + 3}", "SW1 {n}", "SW2 1"]
   })
 }
 
 // Has tam ask to move four desks from SW1 to SW2, by request 2. Returns the closet's cables as they
 // are, and as they would be afterward.
-fn Office.begin_migration(self) -> (List<Text>, List<Text>) {
-  @patch_in("join, PP-1, 1-4, SW1, 1-4")
-  _ = created(@send(@tam, "join, PP-1, 1-4, SW2, 1-4"))
-  (cables_in(@lee, "IDF-2"), List.filled_by(4, i => "PP-1 {i + 1} to SW2 {i + 1} by 2 T-9"))
+fn begin_migration(office: Office) -> (List<Text>, List<Text>) {
+  office.approve(office.send(office.uma, "join, PP-1, 1-4, SW1, 1-4", as_found))
+  _ = created(office.send(office.tam, "join, PP-1, 1-4, SW2, 1-4"))
+  (cables_in(office.lee, "IDF-2"), List.filled_by(4, i => "PP-1 {i + 1} to SW2 {i + 1} by 2 T-9"))
 }
 
 test "whatever fails, all of a request's moves are made or none is" {
   with_server(() => {
     office = new_office()
-    (before, after) = office.begin_migration()
+    (before, after) = begin_migration(office)
     reply = simulate(() => post_button(office.lee, "approve", 2))
 
     is_applied = office.lee.get("/requests/2").contains("Approved and applied")
     if reply.end is :status(303) { expect is_applied }
     expect cables_in(office.lee, "IDF-2") == if is_applied { after } else { before }
-    expect office.claimed().size == if is_applied { 0 } else { 8 }
+    expect claimed_in(office).size == if is_applied { 0 } else { 8 }
   })
 }
 
 test "a sheet or a grid that's read during an approval doesn't show it half made" {
   with_server(() => {
     office = new_office()
-    (_, after) = office.begin_migration()
-    var tab = open_tab(office.uma, "/")
-    go_to(edit tab, "IDF-2 / PP-1")
-    path: Text = each(tab.client.path, "{office.idf}/cabling.csv")
+    (_, after) = begin_migration(office)
+    path: Text = each(office.pp1, "{office.idf}/cabling.csv")
     was = office.uma.get(path).body
     replies = simulate(only: [], () => tasks.map_index(4, i => {
       if i == 1 { post_button(office.lee, "approve", 2) } else { office.uma.get(path) }

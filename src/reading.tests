@@ -63,3 +63,14 @@ pub fn cables_in(client: TestClient, closet_name: Str) -> List<Text> {
     "{cells[1]} {cells[2]} to {cells[6]} {cells[7]} by {cells[10]} {cells[11]}"
   })
 }
+
+// Returns the shade of each port on a panel, row by row.
+pub fn shades_of(client: TestClient, panel: Str) -> List<List<Text>> {
+  ports_on(client.get(panel)).map(row => row.map(it => copy it.0))
+}
+
+// Returns the number and the summary of each request in the queue or the history.
+pub fn requests_at(client: TestClient, path: Str) -> List<Text> {
+  rows = open_tab(client, path).page.all("tr").filter(it => it.all("th").is_empty())
+  rows.map(row => row.texts("td")[..2].join(": "))
+}

@@ -34,3 +34,20 @@ pub fn access_address(lead: TestClient, name: Str) -> Text {
 pub fn post_button(client: TestClient, verb: Str, number: Int) -> Reply {
   client.post("/requests/{number}/{verb}", "", :form)
 }
+
+// Returns the closet's address.
+pub fn add_closet(lead: TestClient, name: Str) -> Text {
+  created(lead.post("/closets", "name={name.percent_encode()}", :form))
+}
+
+// Returns the panel's address.
+pub fn add_panel(
+  lead: TestClient,
+  closet: Str,
+  name: Str,
+  rows: Int = 2,
+  columns: Int = 24,
+) -> Text {
+  form = "name={name.percent_encode()}&rows={rows}&columns={columns}"
+  created(lead.post("{closet}/panels", form, :form))
+}
