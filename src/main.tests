@@ -7,30 +7,11 @@ import server/scenarios {
 }
 import server/two_worlds
 import ./browser { open_tab }
-import ./reading { cables_in, ports_on, sheet_of }
-import ./scenes { access_address, add_person, created, log_in, post_button, with_server }
-
-// The addresses of a closet and of its two panels, which have 2 rows of 3 ports.
-data Site { closet: Text, desks: Text, switch: Text }
-
-fn add_site(lead: TestClient, name: Str = "North") -> Site {
-  closet = created(lead.post("/closets", "name={name}", :form))
-  desks = created(lead.post("{closet}/panels", "name=Desks&rows=2&columns=3", :form))
-  switch = created(lead.post("{closet}/panels", "name=Switch&rows=2&columns=3", :form))
-  Site { closet, desks, switch }
-}
-
-// Files a request about a desk port and a switch port.
-fn Site.ask(
-  self,
-  client: TestClient,
-  action: Str,
-  desk_port: Int,
-  switch_port: Int,
-  why: Str = "ticket=T-7&reason=%3Cnew%3E+hire",
-) -> Reply {
-  to = "to_panel={@switch.trim_prefix("/panels/")}&to_port={switch_port}"
-  client.post("{@desks}/ports/{desk_port}", "action={action}&{to}&{why}", :form)
+import ./office { Office, new_office }
+import ./reading { cables_in, ports_on, shades_of, sheet_of }
+import ./scenes {
+  access_address, add_closet, add_panel, add_person, created, log_in, post_button, post_move,
+  with_server,
 }
 
 test "a stranger is asked to sign in, and a session ends at sign-out" with scenarios {
@@ -63,19 +44,14 @@ test "a closet needs a name of its own, and survives a crash" with scenarios {
 
 test "a name or a ticket can't be invisible, and a name can't pass for another" with scenarios {
   with_server(() => {
-    lee = log_in("lee")
-    site = add_site(lee, "Rack+A")
+    office = new_office()
+    _ = add_closet(office.lee, "Rack A")
     (zero_width_space, no_break_space) = ("%E2%80%8B", "%C2%A0")
-    to = "to_panel={site.switch.trim_prefix("/panels/")}&to_port=1"
     replies = [
-      lee.post("/closets", "name={zero_width_space}", :form),
-      lee.post(
-        "{site.desks}/ports/1",
-        "action=join&{to}&ticket={zero_width_space}&reason=a",
-        :form,
-      ),
-      lee.post("/closets", "name=Rack++A", :form),
-      lee.post("/closets", "name=Rack{no_break_space}A", :form),
+      office.lee.post("/closets", "name={zero_width_space}", :form),
+      office.ask(office.lee, "join", 1, 1, "ticket={zero_width_space}&reason=a"),
+      office.lee.post("/closets", "name=Rack++A", :form),
+      office.lee.post("/closets", "name=Rack{no_break_space}A", :form),
     ]
     expect replies.map(it => it.status()) == [400, 400, 409, 409]
   })
@@ -101,46 +77,45 @@ const unseen: List<Text> = [
 
 test "every name, ticket and reason has to show something" with scenarios {
   with_server(() => {
-    lee = log_in("lee")
-    site = add_site(lee)
-    join = "action=join&to_panel={site.switch.trim_prefix("/panels/")}&to_port"
+    office = new_office()
+    join = "action=join&to_panel={office.sw1.trim_prefix("/panels/")}&to_port"
     for index, (path, form) in [
       ("/closets", "name="),
-      ("{site.closet}/panels", "rows=1&columns=1&name="),
-      ("{site.desks}/ports/1", "{join}=1&reason=a&ticket="),
-      ("{site.desks}/ports/2", "{join}=2&ticket=a&reason="),
+      ("{office.idf}/panels", "rows=1&columns=1&name="),
+      ("{office.pp1}/ports/1", "{join}=1&reason=a&ticket="),
+      ("{office.pp1}/ports/2", "{join}=2&ticket=a&reason="),
     ] {
       for blank in gaps + unseen + [(gaps + unseen).join("")] {
-        expect lee.post(path, form + blank.percent_encode(), :form).status() == 400
+        expect office.lee.post(path, form + blank.percent_encode(), :form).status() == 400
       }
 
       // Persian words and emoji need their invisible joiners, so those are kept.
       typed = "نیم\u{200c}طبقه 👩\u{200d}🔧 {index}"
-      address = created(lee.post(path, form + typed.percent_encode(), :form))
-      expect lee.get(address).contains(typed)
+      address = created(office.lee.post(path, form + typed.percent_encode(), :form))
+      expect office.lee.get(address).contains(typed)
     }
   })
 }
 
 test "no two closets, panels in a closet or people have names that look the same" with scenarios {
   with_server(() => {
-    lee = log_in("lee")
+    office = new_office()
     (path, form) = each(
       ("/closets", "name="),
-      ("{add_site(lee).closet}/panels", "rows=1&columns=1&name="),
+      ("{office.idf}/panels", "rows=1&columns=1&name="),
       ("/people", "password=long+enough+words&name="),
     )
 
     // The first of these is untidy itself, and the rest differ from it in ways that show.
     for name in ["Old  Café", "OldCafé", "Old Cafe", "Old Café 2"] {
-      _ = created(lee.post(path, form + name.percent_encode(), :form))
+      _ = created(office.lee.post(path, form + name.percent_encode(), :form))
     }
 
     twins = gaps.map(it => "Old{it}Café")
       + unseen.map(it => "O{it}ld {it} Cafe{it}\u{301}")
       + (gaps + unseen).map(it => "{it}OLD CAFÉ{it}")
     for twin in twins {
-      expect lee.post(path, form + twin.percent_encode(), :form).status() == 409
+      expect office.lee.post(path, form + twin.percent_encode(), :form).status() == 409
     }
   })
 }
@@ -148,8 +123,8 @@ test "no two closets, panels in a closet or people have names that look the same
 test "a panel is drawn in rows and columns" with scenarios {
   with_server(() => {
     lee = log_in("lee")
-    closet = created(lee.post("/closets", "name=North", :form))
-    panel = created(lee.post("{closet}/panels", "name=Desks&rows=2&columns=3", :form))
+    closet = add_closet(lee, "North")
+    panel = add_panel(lee, closet, "Desks", rows: 2, columns: 3)
     expect lee.get(closet).contains(panel)
 
     rows = ports_on(lee.get(panel))
@@ -161,8 +136,8 @@ test "a panel is drawn in rows and columns" with scenarios {
 test "a panel needs a closet, a size, and a name of its own in that closet" with scenarios {
   with_server(() => {
     lee = log_in("lee")
-    north = created(lee.post("/closets", "name=North", :form))
-    south = created(lee.post("/closets", "name=South", :form))
+    north = add_closet(lee, "North")
+    south = add_closet(lee, "South")
     for (closet, form, status) in [
       (copy north, "name=A&rows=1&columns=1", 303),
       (copy south, "name=A&rows=1&columns=1", 303),
@@ -178,132 +153,128 @@ test "a panel needs a closet, a size, and a name of its own in that closet" with
 
 test "a request is filed from a port's page, with its reason and ticket" with scenarios {
   with_server(() => {
-    lee = log_in("lee")
-    site = add_site(lee)
-    expect lee.get("{site.desks}/ports/5").contains("Row 2, column 2")
-    expect created(site.ask(lee, "join", 5, 1)) == "/requests/1"
+    office = new_office()
+    expect office.lee.get("{office.pp1}/ports/26").contains("Row 2, column 2")
+    expect created(office.ask(office.lee, "join", 26, 1)) == "/requests/1"
 
-    page = lee.get("/requests/1").body
-    expect page.contains("Join North / Desks / port 5 to North / Switch / port 1")
+    page = office.lee.get("/requests/1").body
+    expect page.contains("Join IDF-2 / PP-1 / port 26 to IDF-2 / SW1 / port 1")
     expect page.contains("T-7") and page.contains("&lt;new&gt; hire")
     expect page.contains("lee, 2027-03-01 09:00 UTC")
-    expect lee.get("{site.switch}/ports/1").contains("/requests/1")
+    expect office.lee.get("{office.sw1}/ports/1").contains("/requests/1")
   })
 }
 
 test "a refused request says why, and keeps what was typed" with scenarios {
   with_server(() => {
-    lee = log_in("lee")
-    site = add_site(lee)
-    _ = created(site.ask(lee, "join", 1, 1))
+    office = new_office()
+    _ = created(office.ask(office.lee, "join", 1, 1))
 
-    clash = site.ask(lee, "join", 2, 1)
-    expect clash.status() == 409 and clash.contains("Switch / port 1 is claimed by request 1")
+    clash = office.ask(office.lee, "join", 2, 1)
+    expect clash.status() == 409 and clash.contains("SW1 / port 1 is claimed by request 1")
     expect clash.contains(`value="T-7"`)
-    expect site.ask(lee, "join", 2, 7).status() == 400
-    expect site.ask(lee, "join", 2, Int.min_value()).status() == 400
-    expect Site { ..site, switch: "x".repeat(40_000) }.ask(lee, "join", 2, 2).status() == 400
-    expect site.ask(lee, "join", 7, 2).status() == 404
-    expect site.ask(lee, "pull", 2, 2).status() == 409
-    expect lee.get("/requests/2").status() == 404
+    expect office.ask(office.lee, "join", 2, 49).status() == 400
+    expect office.ask(office.lee, "join", 2, Int.min_value()).status() == 400
+    expect post_move(office.lee, "join", (office.pp1, 2), ("x".repeat(40_000), 2)).status() == 400
+    expect office.ask(office.lee, "join", 49, 2).status() == 404
+    expect office.ask(office.lee, "pull", 2, 2).status() == 409
+    expect office.lee.get("/requests/2").status() == 404
   })
 }
 
 test "when several requests for one port arrive together, only one is filed" with scenarios {
   with_server(() => {
-    lee = log_in("lee")
-    site = add_site(lee)
-    statuses =
-      simulate(only: [], () => tasks.map_index(3, i => site.ask(lee, "join", i + 1, 1).status()))
+    office = new_office()
+    statuses = simulate(
+      only: [],
+      () => tasks.map_index(3, i => office.ask(office.lee, "join", i + 1, 1).status()),
+    )
     expect statuses.sorted() == [303, 409, 409]
   })
 }
 
 test "a lead works through the queue in filing order" with scenarios {
   with_server(() => {
-    lee = log_in("lee")
-    site = add_site(lee)
-    for n in 1..=3 { _ = created(site.ask(lee, "join", n, n)) }
-    expect lee.get("/requests/2").contains("<button disabled")
-    expect post_button(lee, "approve", 2).status() == 409
-    expect post_button(lee, "reject", 2).status() == 303
-    expect post_button(lee, "approve", 1).status() == 303
-    expect post_button(lee, "approve", 1).status() == 303
-      and post_button(lee, "approve", 4).status() == 404
-    expect post_button(lee, "reject", 1).status() == 409
-      and post_button(lee, "approve", 2).status() == 409
+    office = new_office()
+    for n in 1..=3 { _ = created(office.ask(office.lee, "join", n, n)) }
+    expect office.lee.get("/requests/2").contains("<button disabled")
+    expect post_button(office.lee, "approve", 2).status() == 409
+    expect post_button(office.lee, "reject", 2).status() == 303
+    expect post_button(office.lee, "approve", 1).status() == 303
+    expect post_button(office.lee, "approve", 1).status() == 303
+    expect post_button(office.lee, "approve", 4).status() == 404
+    expect post_button(office.lee, "reject", 1).status() == 409
+    expect post_button(office.lee, "approve", 2).status() == 409
 
-    expect lee.get("/requests/1").contains("Approved and applied")
-    expect lee.get("{site.desks}/ports/1").contains("North / Switch / port 1")
-    expect lee.get("{site.desks}/ports/2").contains("It has no cable.")
-    queue = lee.get("/queue")
+    expect office.lee.get("/requests/1").contains("Approved and applied")
+    expect office.lee.get("{office.pp1}/ports/1").contains("IDF-2 / SW1 / port 1")
+    expect office.lee.get("{office.pp1}/ports/2").contains("It has no cable.")
+    queue = office.lee.get("/queue")
     expect queue.contains("/requests/3")
       and not queue.contains("/requests/1")
       and not queue.contains("/requests/2")
 
-    _ = created(site.ask(lee, "pull", 1, 1))
-    expect post_button(lee, "approve", 3).status() == 303
-      and post_button(lee, "approve", 4).status() == 303
-    expect lee.get("{site.switch}/ports/1").contains("It has no cable.")
+    _ = created(office.ask(office.lee, "pull", 1, 1))
+    expect post_button(office.lee, "approve", 3).status() == 303
+    expect post_button(office.lee, "approve", 4).status() == 303
+    expect office.lee.get("{office.sw1}/ports/1").contains("It has no cable.")
   })
 }
 
 test "the pages warn of a request whose ports have changed, and approving it rejects it"
     with scenarios {
   with_server(() => {
-    lee = log_in("lee")
-    site = add_site(lee)
-    _ = created(site.ask(lee, "join", 1, 1))
-    expect post_button(lee, "approve", 1).status() == 303
-    _ = created(site.ask(lee, "join", 1, 2))
-    _ = created(site.ask(lee, "join", 2, 1))
-    expect post_button(lee, "approve", 2).status() == 303
+    office = new_office()
+    office.approve(office.ask(office.lee, "join", 1, 1))
+    _ = created(office.ask(office.lee, "join", 1, 2))
+    _ = created(office.ask(office.lee, "join", 2, 1))
+    expect post_button(office.lee, "approve", 2).status() == 303
 
-    expect lee.get("/queue").contains("its ports have changed")
-    expect lee.get("/requests/3").contains("approving it will reject it")
-    expect post_button(lee, "approve", 3).status() == 303
-    expect lee.get("/history").contains("Rejected, because its ports changed")
-    expect lee.get("{site.desks}/ports/2").contains("It has no cable.")
+    expect office.lee.get("/queue").contains("its ports have changed")
+    expect office.lee.get("/requests/3").contains("approving it will reject it")
+    expect post_button(office.lee, "approve", 3).status() == 303
+    expect office.lee.get("/history").contains("Rejected, because its ports changed")
+    expect office.lee.get("{office.pp1}/ports/2").contains("It has no cable.")
   })
 }
 
 test "when a request is approved and rejected at once, only one decision counts" with scenarios {
   with_server(() => {
-    lee = log_in("lee")
-    site = add_site(lee)
-    _ = created(site.ask(lee, "join", 1, 1))
+    office = new_office()
+    _ = created(office.ask(office.lee, "join", 1, 1))
     verbs = ["approve", "reject"]
-    statuses =
-      simulate(only: [], () => tasks.map_index(2, i => post_button(lee, verbs[i], 1).status()))
+    statuses = simulate(
+      only: [],
+      () => tasks.map_index(2, i => post_button(office.lee, verbs[i], 1).status()),
+    )
     expect statuses.sorted() == [303, 409]
-    expect lee.get("{site.desks}/ports/1").contains("Cabled to") == (statuses[0] == 303)
+    expect office.lee.get("{office.pp1}/ports/1").contains("Cabled to") == (statuses[0] == 303)
   })
 }
 
 test "whatever fails, an approval is saved whole or not at all" with scenarios {
   with_server(() => {
-    lee = log_in("lee")
-    site = add_site(lee)
-    _ = created(site.ask(lee, "join", 1, 1))
-    reply = simulate(() => lee.post("/requests/1/approve", "", :form))
+    office = new_office()
+    _ = created(office.ask(office.lee, "join", 1, 1))
+    reply = simulate(() => post_button(office.lee, "approve", 1))
 
-    is_applied = lee.get("/requests/1").contains("Approved and applied")
+    is_applied = office.lee.get("/requests/1").contains("Approved and applied")
     if reply.end is :status(303) { expect is_applied }
-    for panel in [site.desks, site.switch] {
-      page = lee.get("{panel}/ports/1")
+    for panel in [office.pp1, office.sw1] {
+      page = office.lee.get("{panel}/ports/1")
       expect page.contains("Cabled to") == is_applied and page.contains("claimed by") != is_applied
     }
   })
 }
 
 // Files this many requests, and returns the address of the queue's second page.
-fn file_many(lead: TestClient, count: Int) -> Text {
-  closet = created(lead.post("/closets", "name=North", :form))
-  desks = created(lead.post("{closet}/panels", "name=Desks&rows=2&columns=60", :form))
-  switch = created(lead.post("{closet}/panels", "name=Switch&rows=2&columns=60", :form))
-  site = Site { closet, desks, switch }
-  for n in 1..=count { _ = created(site.ask(lead, "join", n, n)) }
-  "/queue?from={next_cursor(lead.get("/queue").body)}"
+fn file_many(office: Office, count: Int) -> Text {
+  panels = ["A", "B"].map(it => add_panel(office.lee, office.idf, it, columns: 60))
+  for n in 1..=count {
+    _ = created(post_move(office.tam, "join", (panels[0], n), (panels[1], n)))
+  }
+
+  "/queue?from={next_cursor(office.lee.get("/queue").body)}"
 }
 
 fn next_cursor(page: Str) -> Str {
@@ -312,13 +283,13 @@ fn next_cursor(page: Str) -> Str {
 
 test "a long queue and history go on to a second page" with scenarios {
   with_server(() => {
-    lee = log_in("lee")
-    _ = file_many(lee, 101)
+    office = new_office()
+    _ = file_many(office, 101)
 
     for (path, last) in [("/queue", ">request 101<"), ("/history", ">request 1<")] {
-      first_page = lee.get(path).body
+      first_page = office.lee.get(path).body
       expect first_page.count(">request ") == 100 and not first_page.contains(last)
-      second_page = lee.get("{path}?from={next_cursor(first_page)}").body
+      second_page = office.lee.get("{path}?from={next_cursor(first_page)}").body
       expect second_page.count(">request ") == 1 and second_page.contains(last)
     }
   })
@@ -327,25 +298,24 @@ test "a long queue and history go on to a second page" with scenarios {
 test "the queue's second page doesn't say that the queue is empty when its own rows have gone"
     with scenarios {
   with_server(() => {
-    lee = log_in("lee")
-    second_page = file_many(lee, 101)
-    expect post_button(lee, "reject", 101).status() == 303
-    expect not lee.get(second_page).contains("No requests are waiting")
+    office = new_office()
+    second_page = file_many(office, 101)
+    expect post_button(office.lee, "reject", 101).status() == 303
+    expect not office.lee.get(second_page).contains("No requests are waiting")
   })
 }
 
 test "as the queue drains from either end, each of its pages says that it's empty only when it is"
     with scenarios {
   with_server(() => {
-    lee = log_in("lee")
-    second_page = file_many(lee, 102)
+    office = new_office()
+    second_page = file_many(office, 102)
     is_from_front = each(true, false)
     for decided in 1..=102 {
-      expect post_button(lee, "reject", if is_from_front { decided } else { 103 - decided })
-          .status()
-        == 303
+      number = if is_from_front { decided } else { 103 - decided }
+      _ = created(post_button(office.lee, "reject", number))
       for path in ["/queue", second_page[..]] {
-        expect lee.get(path).contains("No requests are waiting") == (decided == 102)
+        expect office.lee.get(path).contains("No requests are waiting") == (decided == 102)
       }
     }
   })
@@ -354,37 +324,35 @@ test "as the queue drains from either end, each of its pages says that it's empt
 test "each port is shaded, and its title names the far end" with scenarios {
   with_server(() => {
     lee = log_in("lee")
-    site = add_site(lee, "O%27Hare")
+    closet = add_closet(lee, "O'Hare")
+    desks = add_panel(lee, closet, "Desks", columns: 3)
+    switch = add_panel(lee, closet, "Switch", columns: 3)
     for n in [1, 2] {
-      _ = created(site.ask(lee, "join", n, n + 3))
-      expect post_button(lee, "approve", n).status() == 303
+      _ = created(post_move(lee, "join", (desks, n), (switch, n + 3)))
+      _ = created(post_button(lee, "approve", n))
     }
 
-    _ = created(site.ask(lee, "join", 2, 6))
-    desks = ports_on(lee.get(site.desks))[0]
-    expect desks.map(port => copy port.0) == ["cabled", "claimed", "free"]
-    expect desks[0].1 == "Port 1: cabled to O'Hare / Switch / port 4"
-    expect desks[1].1.starts_with(
-      "Port 2: cabled to O'Hare / Switch / port 5. Claimed by request 3"
-    )
-    expect desks[1].1.ends_with("to O'Hare / Switch / port 6")
+    _ = created(post_move(lee, "join", (desks, 2), (switch, 6)))
+    expect shades_of(lee, desks)[0] == ["cabled", "claimed", "free"]
+    expect shades_of(lee, switch)[1] == ["cabled", "cabled", "claimed"]
 
-    switch = ports_on(lee.get(site.switch))[1]
-    expect switch.map(port => copy port.0) == ["cabled", "cabled", "claimed"]
+    titles = ports_on(lee.get(desks))[0].map(port => copy port.1)
+    expect titles[0] == "Port 1: cabled to O'Hare / Switch / port 4"
+    expect titles[1].starts_with("Port 2: cabled to O'Hare / Switch / port 5. Claimed by request 3")
+    expect titles[1].ends_with("to O'Hare / Switch / port 6")
   })
 }
 
 test "an open page is told of each request that's filed or decided, and of nothing else"
     with scenarios {
   with_server(() => {
-    lee = log_in("lee")
-    site = add_site(lee)
-    for path in [site.desks[..], "/queue"] {
-      page = lee.get(path)
+    office = new_office()
+    for path in [office.pp1[..], "/queue"] {
+      page = office.lee.get(path)
       expect page.contains(`<div id="live">`) and page.contains(`<script src="/live.js">`)
     }
 
-    script = lee.get("/live.js")
+    script = office.lee.get("/live.js")
     expect script.contains(`new EventSource("/changes")`)
     expect anonymous().get("/changes").status() == 401
 
@@ -392,13 +360,13 @@ test "an open page is told of each request that's filed or decided, and of nothi
     [greeting] = changes.read_for(2s) else panic("a stream opens with one event")
     expect script.contains("addEventListener(\"{greeting.header("event")}\", refresh)")
     for (number, verb) in [(1, "approve"), (2, "reject")] {
-      _ = created(site.ask(lee, "join", number, number))
+      _ = created(office.ask(office.lee, "join", number, number))
       expect changes.read_for(2s).size == 1
-      expect post_button(lee, verb, number).status() == 303
+      expect post_button(office.lee, verb, number).status() == 303
       expect changes.read_for(2s).size == 1
     }
 
-    expect site.ask(lee, "join", 1, 1).status() == 409
+    expect office.ask(office.lee, "join", 1, 1).status() == 409
     expect changes.read_for(2s).is_empty()
   })
 }
@@ -406,25 +374,22 @@ test "an open page is told of each request that's filed or decided, and of nothi
 test "a closet's sheet lists each of its cables once, and none that's pending or pulled"
     with scenarios {
   with_server(() => {
-    lee = log_in("lee")
-    (north, south) = (add_site(lee), add_site(lee, "%3DSouth%2C+%22B%2F2%22"))
-    expect sheet_of(lee, north.closet).is_empty()
+    office = new_office()
+    south = add_closet(office.lee, `=South, "B/2"`)
+    switch = add_panel(office.lee, south, "Switch", columns: 3)
+    expect sheet_of(office.lee, office.idf).is_empty()
 
-    across = Site { ..north, switch: south.switch }
-    _ = created(north.ask(lee, "join", 5, 3))
-    _ = created(across.ask(lee, "join", 1, 4))
-    _ = created(north.ask(lee, "join", 2, 2))
-    for number in 1..=3 { expect post_button(lee, "approve", number).status() == 303 }
-    _ = created(north.ask(lee, "pull", 2, 2))
-    expect post_button(lee, "approve", 4).status() == 303
-    _ = created(north.ask(lee, "join", 6, 6))
+    office.approve(office.ask(office.lee, "join", 26, 3))
+    office.approve(post_move(office.lee, "join", (office.pp1, 1), (switch, 4)))
+    for action in ["join", "pull"] { office.approve(office.ask(office.lee, action, 2, 2)) }
+    _ = created(office.ask(office.lee, "join", 6, 6))
 
     // The ' keeps a spreadsheet from running the name as a formula.
-    expect sheet_of(lee, north.closet) == [
-      `North|Desks|1|1|1|'=South, "B/2"|Switch|4|2|1|2|'T-7`,
-      "North|Desks|5|2|2|North|Switch|3|1|3|1|'T-7",
+    expect sheet_of(office.lee, office.idf) == [
+      `'IDF-2|'PP-1|1|1|1|'=South, "B/2"|Switch|4|2|1|2|'T-7`,
+      "'IDF-2|'PP-1|26|2|2|'IDF-2|'SW1|3|1|3|1|'T-7",
     ]
-    expect sheet_of(lee, south.closet) == [`'=South, "B/2"|Switch|4|2|1|North|Desks|1|1|1|2|'T-7`]
+    expect sheet_of(office.lee, south) == [`'=South, "B/2"|Switch|4|2|1|'IDF-2|'PP-1|1|1|1|2|'T-7`]
   })
 }
 
@@ -432,10 +397,9 @@ test "a name or a ticket that a spreadsheet would take for a date or a time is m
     with scenarios {
   with_server(() => {
     lee = log_in("lee")
-    closet = created(lee.post("/closets", "name=2+P", :form))
-    panel = created(lee.post("{closet}/panels", "name=MAR12&rows=1&columns=2", :form))
-    to = "to_panel={panel.trim_prefix("/panels/")}&to_port=2"
-    _ = created(lee.post("{panel}/ports/1", "action=join&{to}&ticket=DEC-2041&reason=new", :form))
+    closet = add_closet(lee, "2 P")
+    panel = add_panel(lee, closet, "MAR12", rows: 1, columns: 2)
+    _ = created(post_move(lee, "join", (panel, 1), (panel, 2), "ticket=DEC-2041&reason=new"))
     expect post_button(lee, "approve", 1).status() == 303
     expect sheet_of(lee, closet) == ["'2 P|'MAR12|1|1|1|'2 P|'MAR12|2|1|2|1|'DEC-2041"]
   })
@@ -444,43 +408,29 @@ test "a name or a ticket that a spreadsheet would take for a date or a time is m
 test "the sheet leaves a ticket unmarked only if a spreadsheet would show it unchanged"
     with scenarios {
   with_server(() => {
-    lee = log_in("lee")
-    site = add_site(lee)
+    office = new_office()
     tickets = ["12345", "12345678901", "none", "123456789012", "007", "true"]
     for index, ticket in tickets {
-      _ = created(site.ask(lee, "join", index + 1, index + 1, "ticket={ticket}&reason=new"))
-      expect post_button(lee, "approve", index + 1).status() == 303
+      office.approve(
+        office.ask(office.lee, "join", index + 1, index + 1, "ticket={ticket}&reason=new")
+      )
     }
 
-    expect sheet_of(lee, site.closet).map(row => copy row.cut_last('|').1 else "")
+    expect sheet_of(office.lee, office.idf).map(row => copy row.cut_last('|').1 else "")
       == ["12345", "12345678901", "none", "'123456789012", "'007", "'true"]
   })
 }
 
 test "a technician files requests, and only a lead decides them" with scenarios {
   with_server(() => {
-    lee = log_in("lee")
-    (ann, site) = (add_person(lee, "ann"), add_site(lee))
-    page = ann.get(created(site.ask(ann, "join", 1, 1)))
-    expect page.contains("ann, 2027-03-01") and not page.contains("/approve")
-    expect post_button(ann, "approve", 1).status() == 403
-      and post_button(ann, "reject", 1).status() == 403
-    expect post_button(add_person(lee, "max", is_lead: true), "approve", 1).status() == 303
-    expect ann.get("/requests/1").contains("Decided by max")
+    office = new_office()
+    page = office.tam.get(created(office.ask(office.tam, "join", 1, 1)))
+    expect page.contains("tam, 2027-03-01") and not page.contains("/approve")
+    expect post_button(office.tam, "approve", 1).status() == 403
+    expect post_button(office.tam, "reject", 1).status() == 403
+    expect post_button(add_person(office.lee, "max", is_lead: true), "approve", 1).status() == 303
+    expect office.tam.get("/requests/1").contains("Decided by max")
   })
-}
-
-// Two leads, two technicians, and the closet IDF-2 with its panels PP-1 and SW1.
-data Crew { lee: TestClient, lou: TestClient, tam: TestClient, uma: TestClient, site: Site }
-
-fn add_crew() -> Crew {
-  lee = log_in("lee")
-  closet = created(lee.post("/closets", "name=IDF-2", :form))
-  desks = created(lee.post("{closet}/panels", "name=PP-1&rows=2&columns=24", :form))
-  switch = created(lee.post("{closet}/panels", "name=SW1&rows=2&columns=24", :form))
-  lou = add_person(lee, "lou", is_lead: true)
-  (tam, uma) = (add_person(lee, "tam"), add_person(lee, "uma"))
-  Crew { lee, lou, tam, uma, site: Site { closet, desks, switch } }
 }
 
 const new_desk = "ticket=INC0012345&reason=new+desk"
@@ -489,195 +439,186 @@ fn is_conflict(reply: Reply, words: Str) -> Bool { reply.status() == 409 and rep
 
 test "a join that's sent twice leads to its request both times" with scenarios {
   with_server(() => {
-    Crew { tam, uma, site, .. } = add_crew()
+    office = new_office()
     for _ in 1..=2 {
-      expect created(site.ask(tam, "join", 1, 5, new_desk)) == "/requests/1"
+      expect created(office.ask(office.tam, "join", 1, 5, new_desk)) == "/requests/1"
     }
 
-    expect tam.get("/history").body.count(">request ") == 1
+    expect office.tam.get("/history").body.count(">request ") == 1
 
     claimed = "Not filed. IDF-2 / PP-1 / port 1 is claimed by request 1."
-    expect is_conflict(site.ask(uma, "join", 1, 5, new_desk), claimed)
-    expect is_conflict(site.ask(tam, "join", 1, 5, "ticket=INC0012346&reason=new+desk"), claimed)
+    expect is_conflict(office.ask(office.uma, "join", 1, 5, new_desk), claimed)
+    expect is_conflict(
+      office.ask(office.tam, "join", 1, 5, "ticket=INC0012346&reason=new+desk"),
+      claimed,
+    )
   })
 }
 
 test "an approval or a pull that's sent twice leads to its request both times" with scenarios {
   with_server(() => {
-    Crew { lee, lou, tam, site, .. } = add_crew()
-    _ = created(site.ask(tam, "join", 1, 5, new_desk))
+    office = new_office()
+    _ = created(office.ask(office.tam, "join", 1, 5, new_desk))
     for _ in 1..=2 {
-      expect created(post_button(lee, "approve", 1)) == "/requests/1"
+      expect created(post_button(office.lee, "approve", 1)) == "/requests/1"
     }
 
-    expect cables_in(lee, "IDF-2") == ["PP-1 1 to SW1 5 by 1 INC0012345"]
-    expect post_button(lee, "reject", 1).status() == 409
-      and post_button(lou, "approve", 1).status() == 409
+    expect cables_in(office.lee, "IDF-2") == ["PP-1 1 to SW1 5 by 1 INC0012345"]
+    lou = add_person(office.lee, "lou", is_lead: true)
+    expect post_button(office.lee, "reject", 1).status() == 409
+    expect post_button(lou, "approve", 1).status() == 409
 
-    expect is_conflict(site.ask(tam, "join", 1, 5, new_desk), "Those ports are already joined.")
+    expect is_conflict(
+      office.ask(office.tam, "join", 1, 5, new_desk),
+      "Those ports are already joined.",
+    )
     for _ in 1..=2 {
-      expect created(site.ask(tam, "pull", 1, 5, new_desk)) == "/requests/2"
+      expect created(office.ask(office.tam, "pull", 1, 5, new_desk)) == "/requests/2"
     }
   })
 }
 
-// Has two cables swap their switch ports, by requests 3 and 4, and approves the first of those.
-// That changes the ports of request 4.
-fn Crew.begin_swap(self) {
-  for n in [1, 2] {
-    _ = created(@site.ask(@tam, "join", n, n))
-    _ = created(post_button(@lee, "approve", n))
-  }
-
-  for n in [1, 2] { _ = created(@site.ask(@tam, "join", n, 3 - n)) }
-  _ = created(post_button(@lee, "approve", 3))
-}
-
 test "an approval that rejected a request for its changed ports can be sent twice" with scenarios {
   with_server(() => {
-    crew = add_crew()
-    crew.begin_swap()
+    office = new_office()
+    office.begin_swap()
     for _ in 1..=2 {
-      expect created(post_button(crew.lee, "approve", 4)) == "/requests/4"
+      expect created(post_button(office.lee, "approve", 4)) == "/requests/4"
     }
 
-    expect crew.lee.get("/requests/4").contains("Rejected, because its ports changed")
-    expect post_button(crew.lee, "reject", 4).status() == 409
-    expect cables_in(crew.lee, "IDF-2") == ["PP-1 1 to SW1 2 by 3 T-7"]
+    expect office.lee.get("/requests/4").contains("Rejected, because its ports changed")
+    expect post_button(office.lee, "reject", 4).status() == 409
+    expect cables_in(office.lee, "IDF-2") == ["PP-1 1 to SW1 2 by 3 T-7"]
   })
 }
 
 test "a form is taken for a repeat only if the same person sends it with nothing changed"
     with scenarios {
   with_server(() => {
-    Crew { lee, tam, uma, site, .. } = add_crew()
+    office = new_office()
     (action, other_action) = each(("join", "pull"), ("pull", "join"))
-    if action == "pull" {
-      _ = created(site.ask(tam, "join", 1, 5))
-      _ = created(post_button(lee, "approve", 1))
-    }
+    if action == "pull" { office.approve(office.ask(office.tam, "join", 1, 5)) }
 
-    address = created(site.ask(tam, action, 1, 5, new_desk))
-    (page, history) = (tam.get(address).body, tam.get("/history").body)
+    address = created(office.ask(office.tam, action, 1, 5, new_desk))
+    (page, history) = (office.tam.get(address).body, office.tam.get("/history").body)
     wait(5m)
     for near_miss in [
-      site.ask(uma, action, 1, 5, new_desk),
-      site.ask(lee, action, 1, 5, new_desk),
-      site.ask(tam, other_action, 1, 5, new_desk),
-      site.ask(tam, action, 2, 5, new_desk),
-      site.ask(tam, action, 1, 6, new_desk),
-      Site { ..site, switch: site.desks }.ask(tam, action, 1, 5, new_desk),
-      Site { ..site, desks: site.switch, switch: site.desks }.ask(tam, action, 5, 1, new_desk),
-      site.ask(tam, action, 1, 5, "ticket=inc0012345&reason=new+desk"),
-      site.ask(tam, action, 1, 5, "ticket=INC0012345&reason=new+desks"),
+      office.ask(office.uma, action, 1, 5, new_desk),
+      office.ask(office.lee, action, 1, 5, new_desk),
+      office.ask(office.tam, other_action, 1, 5, new_desk),
+      office.ask(office.tam, action, 2, 5, new_desk),
+      office.ask(office.tam, action, 1, 6, new_desk),
+      post_move(office.tam, action, (office.pp1, 1), (office.pp1, 5), new_desk),
+      post_move(office.tam, action, (office.sw1, 5), (office.pp1, 1), new_desk),
+      office.ask(office.tam, action, 1, 5, "ticket=inc0012345&reason=new+desk"),
+      office.ask(office.tam, action, 1, 5, "ticket=INC0012345&reason=new+desks"),
     ] {
       expect is_conflict(near_miss, "is claimed by request")
     }
 
-    expect created(site.ask(tam, action, 1, 5, new_desk)) == address
-    expect tam.get(address).body == page and tam.get("/history").body == history
+    expect created(office.ask(office.tam, action, 1, 5, new_desk)) == address
+    expect office.tam.get(address).body == page and office.tam.get("/history").body == history
   })
 }
 
 test "when both halves of a double click arrive together, both lead to the one request"
     with scenarios {
   with_server(() => {
-    lee = log_in("lee")
-    site = add_site(lee)
+    office = new_office()
     verb = each("approve", "reject", "withdraw")
     replies = simulate(only: [], () => {
-      tasks.map_index(2, _ => site.ask(lee, "join", 1, 1))
-        + tasks.map_index(2, _ => post_button(lee, verb, 1))
+      tasks.map_index(2, _ => office.ask(office.lee, "join", 1, 1))
+        + tasks.map_index(2, _ => post_button(office.lee, verb, 1))
     })
 
     expect replies.all(it => created(it) == "/requests/1")
-    expect lee.get("/requests/2").status() == 404
+    expect office.lee.get("/requests/2").status() == 404
   })
 }
 
 test "only its filer withdraws a request, which frees its ports and leaves the rest of the queue"
     with scenarios {
   with_server(() => {
-    Crew { lee, tam, uma, site, .. } = add_crew()
-    _ = created(site.ask(tam, "join", 1, 5, new_desk))
-    _ = created(site.ask(uma, "join", 2, 6))
-    expect tam.get("/requests/1").contains("Withdraw")
-    for other in [copy uma, copy lee] {
+    office = new_office()
+    _ = created(office.ask(office.tam, "join", 1, 5, new_desk))
+    _ = created(office.ask(office.uma, "join", 2, 6))
+    expect office.tam.get("/requests/1").contains("Withdraw")
+    for other in [copy office.uma, copy office.lee] {
       expect not other.get("/requests/1").contains("Withdraw")
       refusal = post_button(other, "withdraw", 1)
       expect refusal.status() == 403 and refusal.contains("Only the person who filed")
     }
 
-    changes = uma.stream("/changes")
+    changes = office.uma.stream("/changes")
     expect changes.read_for(2s).size == 1
     for events in [1, 0] {
-      expect created(post_button(tam, "withdraw", 1)) == "/requests/1"
+      expect created(post_button(office.tam, "withdraw", 1)) == "/requests/1"
       expect changes.read_for(2s).size == events
     }
 
-    expect tam.get("/requests/1").contains("Withdrawn by tam")
-    expect ports_on(uma.get(site.desks))[0][..2].map(it => copy it.0) == ["free", "claimed"]
-    expect ports_on(uma.get(site.switch))[0][4..6].map(it => copy it.0) == ["free", "claimed"]
+    expect office.tam.get("/requests/1").contains("Withdrawn by tam")
+    expect shades_of(office.uma, office.pp1)[0][..2] == ["free", "claimed"]
+    expect shades_of(office.uma, office.sw1)[0][4..6] == ["free", "claimed"]
     for verb in ["approve", "reject"] {
-      expect is_conflict(post_button(lee, verb, 1), "was withdrawn")
+      expect is_conflict(post_button(office.lee, verb, 1), "was withdrawn")
     }
 
-    expect post_button(uma, "withdraw", 1).status() == 403
-      and post_button(lee, "withdraw", 1).status() == 403
+    expect post_button(office.uma, "withdraw", 1).status() == 403
+    expect post_button(office.lee, "withdraw", 1).status() == 403
 
-    _ = created(post_button(lee, "approve", 2))
-    expect lee.get("/requests/2").contains("Approved and applied")
-    expect cables_in(lee, "IDF-2") == ["PP-1 2 to SW1 6 by 2 T-7"]
+    _ = created(post_button(office.lee, "approve", 2))
+    expect office.lee.get("/requests/2").contains("Approved and applied")
+    expect cables_in(office.lee, "IDF-2") == ["PP-1 2 to SW1 6 by 2 T-7"]
   })
 }
 
 test "a withdrawn request can be filed again, and a decided one can't be withdrawn" with scenarios {
   with_server(() => {
-    Crew { lee, tam, uma, site, .. } = add_crew()
-    _ = created(site.ask(tam, "join", 1, 5, new_desk))
-    _ = created(post_button(tam, "withdraw", 1))
-    expect created(site.ask(tam, "join", 1, 5, new_desk)) == "/requests/2"
-    expect tam.get("/requests/1").contains("<dd>Withdrawn</dd>")
+    office = new_office()
+    _ = created(office.ask(office.tam, "join", 1, 5, new_desk))
+    _ = created(post_button(office.tam, "withdraw", 1))
+    expect created(office.ask(office.tam, "join", 1, 5, new_desk)) == "/requests/2"
+    expect office.tam.get("/requests/1").contains("<dd>Withdrawn</dd>")
 
-    _ = created(post_button(lee, each("approve", "reject"), 2))
-    expect is_conflict(post_button(tam, "withdraw", 2), "already been decided")
-    expect post_button(uma, "withdraw", 2).status() == 403
-      and post_button(tam, "withdraw", 3).status() == 404
+    _ = created(post_button(office.lee, each("approve", "reject"), 2))
+    expect is_conflict(post_button(office.tam, "withdraw", 2), "already been decided")
+    expect post_button(office.uma, "withdraw", 2).status() == 403
+    expect post_button(office.tam, "withdraw", 3).status() == 404
   })
 }
 
 test "a request whose ports have changed can be withdrawn" with scenarios {
   with_server(() => {
-    crew = add_crew()
-    crew.begin_swap()
-    expect created(post_button(crew.tam, "withdraw", 4)) == "/requests/4"
-    expect crew.tam.get("/requests/4").contains("<dd>Withdrawn</dd>")
-    expect cables_in(crew.lee, "IDF-2") == ["PP-1 1 to SW1 2 by 3 T-7"]
+    office = new_office()
+    office.begin_swap()
+    expect created(post_button(office.tam, "withdraw", 4)) == "/requests/4"
+    expect office.tam.get("/requests/4").contains("<dd>Withdrawn</dd>")
+    expect cables_in(office.lee, "IDF-2") == ["PP-1 1 to SW1 2 by 3 T-7"]
   })
 }
 
 test "a lead who closed their own request can press that button again, and no other"
     with scenarios {
   with_server(() => {
-    lee = log_in("lee")
-    _ = created(add_site(lee).ask(lee, "join", 1, 1))
+    office = new_office()
+    _ = created(office.ask(office.lee, "join", 1, 1))
     first = each("approve", "reject", "withdraw")
-    page = lee.get(created(post_button(lee, first, 1))).body
+    page = office.lee.get(created(post_button(office.lee, first, 1))).body
     wait(5m)
     for verb in ["approve", "reject", "withdraw"] {
-      expect post_button(lee, verb, 1).status() == if verb == first { 303 } else { 409 }
+      expect post_button(office.lee, verb, 1).status() == if verb == first { 303 } else { 409 }
     }
 
-    expect lee.get("/requests/1").body == page
+    expect office.lee.get("/requests/1").body == page
   })
 }
 
 test "when a request is withdrawn and decided at once, just one takes effect" with scenarios {
   with_server(() => {
-    Crew { lee, tam, site, .. } = add_crew()
-    _ = created(site.ask(tam, "join", 1, 5))
+    office = new_office()
+    _ = created(office.ask(office.tam, "join", 1, 5))
     (verb, outcome) = each(("approve", "Approved and applied"), ("reject", "Rejected"))
-    (people, verbs) = ([copy tam, copy lee], ["withdraw", verb])
+    (people, verbs) = ([copy office.tam, copy office.lee], ["withdraw", verb])
     statuses = simulate(
       only: [],
       () => tasks.map_index(2, i => post_button(people[i], verbs[i], 1).status()),
@@ -685,15 +626,16 @@ test "when a request is withdrawn and decided at once, just one takes effect" wi
     expect statuses.sorted() == [303, 409]
 
     status = if statuses[0] == 303 { "Withdrawn" } else { outcome }
-    expect lee.get("/requests/1").contains("<dd>{status}</dd>")
-    expect cables_in(lee, "IDF-2").size == if status == "Approved and applied" { 1 } else { 0 }
+    expect office.lee.get("/requests/1").contains("<dd>{status}</dd>")
+    expect cables_in(office.lee, "IDF-2").size
+      == if status == "Approved and applied" { 1 } else { 0 }
   })
 }
 
 test "another site's form can't approve or withdraw a request" with scenarios {
   with_server(() => {
-    lee = log_in("lee")
-    _ = created(add_site(lee).ask(lee, "join", 1, 1))
+    office = new_office()
+    _ = created(office.ask(office.lee, "join", 1, 1))
     var browser = anonymous().with_cookies()
     expect browser.post("/login", "name=lee&password=lee+password").status() == 200
     expect browser.post_cross_site("/requests/1/approve", "").status() == 403
@@ -752,13 +694,12 @@ test "one lead remains, even if two shut each other out at once" with scenarios 
 
 test "someone who is shut out hears no more on a page that they had open" with scenarios {
   with_server(() => {
-    lee = log_in("lee")
-    (ann, site) = (add_person(lee, "ann"), add_site(lee))
-    changes = ann.stream("/changes")
+    office = new_office()
+    changes = office.tam.stream("/changes")
     expect changes.read_for(2s).size == 1
 
-    _ = created(lee.post(access_address(lee, "ann"), "access=shut", :form))
-    _ = created(site.ask(lee, "join", 1, 1))
+    _ = created(office.lee.post(access_address(office.lee, "tam"), "access=shut", :form))
+    _ = created(office.ask(office.lee, "join", 1, 1))
     expect changes.wait_for_close(1m) is not none
     expect changes.read_for(2s).is_empty()
   })
@@ -774,19 +715,23 @@ test "an open page's stream ends shortly after signing out" with scenarios {
   })
 }
 
+// Returns the addresses of a new closet's two panels.
+fn add_small_closet(lead: TestClient, name: Str) -> (Text, Text) {
+  closet = add_closet(lead, name)
+  (add_panel(lead, closet, "Desks", columns: 3), add_panel(lead, closet, "Switch", columns: 3))
+}
+
 test "a stranger, or someone who is shut out, can't tell what the desk holds" with scenarios {
   two_worlds.run(with_server, worlds => {
-    lee = log_in("lee")
-    (ann, site) = (add_person(lee, "ann"), add_site(lee))
-    _ = created(lee.post(access_address(lee, "ann"), "access=shut", :form))
-    _ = worlds.secretly(owner: lee, outsiders: [ann, anonymous()], () => {
-      _ = add_site(lee, "South")
-      _ = created(site.ask(lee, "join", 1, 1))
-      expect post_button(lee, "approve", 1).status() == 303
-      site.ask(lee, "pull", 1, 1)
+    office = new_office()
+    _ = created(office.lee.post(access_address(office.lee, "tam"), "access=shut", :form))
+    _ = worlds.secretly(owner: office.lee, outsiders: [office.tam, anonymous()], () => {
+      _ = add_small_closet(office.lee, "South")
+      office.approve(office.ask(office.lee, "join", 1, 1))
+      office.ask(office.lee, "pull", 1, 1)
     })
 
-    worlds.also_get(["/requests/1", "/requests/2", "{site.desks}/ports/1"])
+    worlds.also_get(["/requests/1", "/requests/2", "{office.pp1}/ports/1"])
   })
 }
 
@@ -815,14 +760,13 @@ test "a password is never saved, logged or sent back" with scenarios {
 fn with_switches(scene: fn()) {
   with_server(() => {
     lee = log_in("lee")
-    closet = created(lee.post("/closets", "name=Core", :form))
-    for name in access_test.names {
-      _ = created(lee.post("{closet}/panels", "name={name}&rows=2&columns=4", :form))
-    }
+    closet = add_closet(lee, "Core")
+    for name in access_test.names { _ = add_panel(lee, closet, name, rows: 2, columns: 4) }
 
     // Each team's set-up has to send the same requests, so the first also finds two in the queue.
-    spare = add_site(lee, "Spare")
-    for n in [1, 2] { _ = created(spare.ask(lee, "join", n, n)) }
+    (desks, switch) = add_small_closet(lee, "Spare")
+    for n in [1, 2] { _ = created(post_move(lee, "join", (desks, n), (switch, n))) }
+
     scene()
   })
 }
@@ -835,16 +779,12 @@ fn in_core(client: TestClient, link: Str) -> Text {
   tab.client.path
 }
 
-fn close_from_page(client: TestClient, address: Str, verb: Str) {
-  shown = open_tab(client, address).page.one("input").attribute("value")
-  _ = created(client.post("{address}/{verb}", "shown={shown}", :form))
-}
-
 // Everyone at the desk shares all of its data, so a "customer" here is a lead and a technician. The
 // next two tests find each route by themselves.
 fn set_up_team(name: Str) -> Customer {
   lead = add_person(log_in("lee"), "{name}-lead", is_lead: true)
-  site = Site { ..add_site(lead, name), switch: in_core(lead, name) }
+  (desks, _) = add_small_closet(lead, name)
+  switch = in_core(lead, name)
   passwords = "current={name}+password&password={name}+password"
   technician = as_user(name).with_login(add_person(lead, name).post("/password", passwords, :form))
   leaver = add_person(lead, "{name}-leaver")
@@ -852,24 +792,35 @@ fn set_up_team(name: Str) -> Customer {
     _ = created(lead.post(access_address(lead, "{name}-leaver"), "access={access}", :form))
   }
 
-  _ = created(lead.post("{site.desks}/size", "rows=1&columns=4", :form))
+  _ = created(lead.post("{desks}/size", "rows=1&columns=4", :form))
 
   // The queue is shared, so whatever another team left in it has to be decided first.
   for link in lead.get("/queue").body.split_text("href='/requests/").list()[1..] {
     _ = created(lead.post("/requests/{link.cut('\'').0}/reject", "", :form))
   }
 
-  _ = created(lead.post("{created(site.ask(technician, "join", 1, 1))}/approve", "", :form))
-  _ = created(lead.post("{created(site.ask(technician, "pull", 1, 1))}/reject", "", :form))
-  _ = created(technician.post("{created(site.ask(technician, "join", 2, 2))}/withdraw", "", :form))
+  for (action, port, by, verb) in [
+    ("join", 1, copy lead, "approve"),
+    ("pull", 1, copy lead, "reject"),
+    ("join", 2, copy technician, "withdraw"),
+  ] {
+    address = created(post_move(technician, action, (desks, port), (switch, port)))
+    _ = created(by.post("{address}/{verb}", "", :form))
+  }
 
   // The search can't replay a page's fingerprint, so it needs those calls as well as these.
-  close_from_page(technician, created(site.ask(technician, "pull", 1, 1)), "withdraw")
-  close_from_page(lead, created(site.ask(technician, "join", 2, 2)), "reject")
-  close_from_page(lead, created(site.ask(technician, "join", 2, 2)), "approve")
+  for (action, port, by, verb) in [
+    ("pull", 1, copy technician, "withdraw"),
+    ("join", 2, copy lead, "reject"),
+    ("join", 2, copy lead, "approve"),
+  ] {
+    address = created(post_move(technician, action, (desks, port), (switch, port)))
+    shown = open_tab(by, address).page.one("input").attribute("value")
+    _ = created(by.post("{address}/{verb}", "shown={shown}", :form))
+  }
 
   // Approving a closed request again saves nothing, so the search needs one that's pending.
-  _ = created(site.ask(technician, "join", 3, 3))
+  _ = created(post_move(technician, "join", (desks, 3), (switch, 3)))
   list = "moves=join,{name},4-5,{name},6-7&ticket=T-8&reason=a"
   _ = created(technician.post(in_core(lead, "File several moves"), list, :form))
   Customer {

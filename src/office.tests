@@ -1,6 +1,8 @@
 // The desk that most scenes begin with.
 import server/scenarios { Reply, TestClient }
-import ./scenes { add_closet, add_panel, add_person, created, log_in }
+import ./scenes {
+  add_closet, add_panel, add_person, created, log_in, new_hire, post_button, post_move,
+}
 
 // lee is a lead, and tam and uma are technicians. The rest are addresses. The closet IDF-2 has the
 // panels PP-1, SW1 and SW2, and MDF has Core. Each has 2 rows and 24 columns, and no cables.
@@ -32,6 +34,18 @@ pub fn new_office() -> Office {
   }
 }
 
+// Asks to join a port of PP-1 to one of SW1, or to pull the cable between them.
+pub fn Office.ask(
+  self,
+  by: TestClient,
+  action: Str,
+  port: Int,
+  far_port: Int,
+  why: Str = new_hire,
+) -> Reply {
+  post_move(by, action, (@pp1, port), (@sw1, far_port), why)
+}
+
 // Posts IDF-2's form for several moves. " / " separates the lines here.
 pub fn Office.send(
   self,
@@ -45,4 +59,12 @@ pub fn Office.send(
 // Has lee approve the request that this reply has just filed.
 pub fn Office.approve(self, filing: Reply) {
   _ = created(@lee.post("{created(filing)}/approve", "", :form))
+}
+
+// Has tam's requests 3 and 4 swap two cables' switch ports, and approves the first of those. That
+// changes the ports of request 4.
+pub fn Office.begin_swap(self) {
+  for n in [1, 2] { @approve(@ask(@tam, "join", n, n)) }
+  for n in [1, 2] { _ = created(@ask(@tam, "join", n, 3 - n)) }
+  _ = created(post_button(@lee, "approve", 3))
 }

@@ -51,3 +51,20 @@ pub fn add_panel(
   form = "name={name.percent_encode()}&rows={rows}&columns={columns}"
   created(lead.post("{closet}/panels", form, :form))
 }
+
+// The address of a panel, and the number of one of its ports.
+type PortOn = (Text, Int)
+
+pub const new_hire = "ticket=T-7&reason=%3Cnew%3E+hire"
+
+// Posts the form on a port's page.
+pub fn post_move(
+  by: TestClient,
+  action: Str,
+  from: PortOn,
+  to: PortOn,
+  why: Str = new_hire,
+) -> Reply {
+  far_end = "to_panel={to.0.trim_prefix("/panels/")}&to_port={to.1}"
+  by.post("{from.0}/ports/{from.1}", "action={action}&{far_end}&{why}", :form)
+}
