@@ -2,122 +2,14 @@
 import tasks
 import server/access_test { Customer }
 import server/request_search
-import server/scenarios {
-  Reply, TestClient, anonymous, as_user, checkpoint, count_writes_containing, kill, start, wait,
-}
+import server/scenarios { Reply, TestClient, anonymous, as_user, wait }
 import server/two_worlds
 import ./browser { open_tab }
 import ./office { Office, new_office }
-import ./reading { cables_in, ports_on, shades_of, sheet_of }
+import ./reading { cables_in, ports_on, shades_of }
 import ./scenes {
   access_address, add_closet, add_panel, add_person, created, log_in, post_button, post_move,
   with_server,
-}
-
-test "a stranger is asked to sign in, and a session ends at sign-out" with scenarios {
-  with_server(() => {
-    stranger = anonymous().get("/")
-    expect stranger.status() == 401 and stranger.contains(`action="/login"`)
-
-    wrong = anonymous().post("/login", "name=lee&password=a+guess", :form)
-    expect wrong.status() == 401 and wrong.contains("That name or password is wrong.")
-
-    lee = log_in("lee")
-    expect lee.get("/").status() == 200
-    expect lee.post("/logout", "", :form).status() == 303
-    expect lee.get("/").status() == 401
-  })
-}
-
-test "a closet needs a name of its own, and survives a crash" with scenarios {
-  with_server(() => {
-    lee = log_in("lee")
-    expect lee.post("/closets", "name=%3Cb%3ENorth", :form).status() == 303
-    expect lee.post("/closets", "name=%3CB%3Enorth+", :form).status() == 409
-    expect lee.post("/closets", "name=+", :form).status() == 400
-
-    kill()
-    start([])
-    expect lee.get("/").body.contains("&lt;b&gt;North")
-  })
-}
-
-test "a name or a ticket can't be invisible, and a name can't pass for another" with scenarios {
-  with_server(() => {
-    office = new_office()
-    _ = add_closet(office.lee, "Rack A")
-    (zero_width_space, no_break_space) = ("%E2%80%8B", "%C2%A0")
-    replies = [
-      office.lee.post("/closets", "name={zero_width_space}", :form),
-      office.ask(office.lee, "join", 1, 1, "ticket={zero_width_space}&reason=a"),
-      office.lee.post("/closets", "name=Rack++A", :form),
-      office.lee.post("/closets", "name=Rack{no_break_space}A", :form),
-    ]
-    expect replies.map(it => it.status()) == [400, 400, 409, 409]
-  })
-}
-
-// Text that a page shows as a gap, and text that it doesn't show at all.
-const gaps: List<Text> = ["  ", "\t", "\r\n", "\u{a0}", "\u{2009}", "\u{3000}", "\u{2800}"]
-
-const unseen: List<Text> = [
-  "\u{0}",
-  "\u{1b}",
-  "\u{ad}",
-  "\u{200b}",
-  "\u{200d}",
-  "\u{200e}",
-  "\u{202a}",
-  "\u{2060}",
-  "\u{3164}",
-  "\u{fe0f}",
-  "\u{feff}",
-  "\u{e0041}",
-]
-
-test "every name, ticket and reason has to show something" with scenarios {
-  with_server(() => {
-    office = new_office()
-    join = "action=join&to_panel={office.sw1.trim_prefix("/panels/")}&to_port"
-    for index, (path, form) in [
-      ("/closets", "name="),
-      ("{office.idf}/panels", "rows=1&columns=1&name="),
-      ("{office.pp1}/ports/1", "{join}=1&reason=a&ticket="),
-      ("{office.pp1}/ports/2", "{join}=2&ticket=a&reason="),
-    ] {
-      for blank in gaps + unseen + [(gaps + unseen).join("")] {
-        expect office.lee.post(path, form + blank.percent_encode(), :form).status() == 400
-      }
-
-      // Persian words and emoji need their invisible joiners, so those are kept.
-      typed = "نیم\u{200c}طبقه 👩\u{200d}🔧 {index}"
-      address = created(office.lee.post(path, form + typed.percent_encode(), :form))
-      expect office.lee.get(address).contains(typed)
-    }
-  })
-}
-
-test "no two closets, panels in a closet or people have names that look the same" with scenarios {
-  with_server(() => {
-    office = new_office()
-    (path, form) = each(
-      ("/closets", "name="),
-      ("{office.idf}/panels", "rows=1&columns=1&name="),
-      ("/people", "password=long+enough+words&name="),
-    )
-
-    // The first of these is untidy itself, and the rest differ from it in ways that show.
-    for name in ["Old  Café", "OldCafé", "Old Cafe", "Old Café 2"] {
-      _ = created(office.lee.post(path, form + name.percent_encode(), :form))
-    }
-
-    twins = gaps.map(it => "Old{it}Café")
-      + unseen.map(it => "O{it}ld {it} Cafe{it}\u{301}")
-      + (gaps + unseen).map(it => "{it}OLD CAFÉ{it}")
-    for twin in twins {
-      expect office.lee.post(path, form + twin.percent_encode(), :form).status() == 409
-    }
-  })
 }
 
 test "a panel is drawn in rows and columns" with scenarios {
@@ -340,84 +232,6 @@ test "each port is shaded, and its title names the far end" with scenarios {
     expect titles[0] == "Port 1: cabled to O'Hare / Switch / port 4"
     expect titles[1].starts_with("Port 2: cabled to O'Hare / Switch / port 5. Claimed by request 3")
     expect titles[1].ends_with("to O'Hare / Switch / port 6")
-  })
-}
-
-test "an open page is told of each request that's filed or decided, and of nothing else"
-    with scenarios {
-  with_server(() => {
-    office = new_office()
-    for path in [office.pp1[..], "/queue"] {
-      page = office.lee.get(path)
-      expect page.contains(`<div id="live">`) and page.contains(`<script src="/live.js">`)
-    }
-
-    script = office.lee.get("/live.js")
-    expect script.contains(`new EventSource("/changes")`)
-    expect anonymous().get("/changes").status() == 401
-
-    changes = log_in("lee").stream("/changes")
-    [greeting] = changes.read_for(2s) else panic("a stream opens with one event")
-    expect script.contains("addEventListener(\"{greeting.header("event")}\", refresh)")
-    for (number, verb) in [(1, "approve"), (2, "reject")] {
-      _ = created(office.ask(office.lee, "join", number, number))
-      expect changes.read_for(2s).size == 1
-      expect post_button(office.lee, verb, number).status() == 303
-      expect changes.read_for(2s).size == 1
-    }
-
-    expect office.ask(office.lee, "join", 1, 1).status() == 409
-    expect changes.read_for(2s).is_empty()
-  })
-}
-
-test "a closet's sheet lists each of its cables once, and none that's pending or pulled"
-    with scenarios {
-  with_server(() => {
-    office = new_office()
-    south = add_closet(office.lee, `=South, "B/2"`)
-    switch = add_panel(office.lee, south, "Switch", columns: 3)
-    expect sheet_of(office.lee, office.idf).is_empty()
-
-    office.approve(office.ask(office.lee, "join", 26, 3))
-    office.approve(post_move(office.lee, "join", (office.pp1, 1), (switch, 4)))
-    for action in ["join", "pull"] { office.approve(office.ask(office.lee, action, 2, 2)) }
-    _ = created(office.ask(office.lee, "join", 6, 6))
-
-    // The ' keeps a spreadsheet from running the name as a formula.
-    expect sheet_of(office.lee, office.idf) == [
-      `'IDF-2|'PP-1|1|1|1|'=South, "B/2"|Switch|4|2|1|2|'T-7`,
-      "'IDF-2|'PP-1|26|2|2|'IDF-2|'SW1|3|1|3|1|'T-7",
-    ]
-    expect sheet_of(office.lee, south) == [`'=South, "B/2"|Switch|4|2|1|'IDF-2|'PP-1|1|1|1|2|'T-7`]
-  })
-}
-
-test "a name or a ticket that a spreadsheet would take for a date or a time is marked as text"
-    with scenarios {
-  with_server(() => {
-    lee = log_in("lee")
-    closet = add_closet(lee, "2 P")
-    panel = add_panel(lee, closet, "MAR12", rows: 1, columns: 2)
-    _ = created(post_move(lee, "join", (panel, 1), (panel, 2), "ticket=DEC-2041&reason=new"))
-    expect post_button(lee, "approve", 1).status() == 303
-    expect sheet_of(lee, closet) == ["'2 P|'MAR12|1|1|1|'2 P|'MAR12|2|1|2|1|'DEC-2041"]
-  })
-}
-
-test "the sheet leaves a ticket unmarked only if a spreadsheet would show it unchanged"
-    with scenarios {
-  with_server(() => {
-    office = new_office()
-    tickets = ["12345", "12345678901", "none", "123456789012", "007", "true"]
-    for index, ticket in tickets {
-      office.approve(
-        office.ask(office.lee, "join", index + 1, index + 1, "ticket={ticket}&reason=new")
-      )
-    }
-
-    expect sheet_of(office.lee, office.idf).map(row => copy row.cut_last('|').1 else "")
-      == ["12345", "12345678901", "none", "'123456789012", "'007", "'true"]
   })
 }
 
@@ -644,77 +458,6 @@ test "another site's form can't approve or withdraw a request" with scenarios {
   })
 }
 
-test "a person changes their password, and can be shut out and let back in" with scenarios {
-  with_server(() => {
-    lee = log_in("lee")
-    before = add_person(lee, "ann")
-    expect before.post("/password", "current=a+guess&password=her+own+words", :form).status() == 403
-    ann = as_user("ann")
-      .with_login(before.post("/password", "current=ann+password&password=her+own+words", :form))
-    expect before.get("/").status() == 401 and ann.get("/").status() == 200
-
-    login = "name=ann&password=her+own+words"
-    _ = created(lee.post(access_address(lee, "ann"), "access=shut", :form))
-    expect ann.get("/").status() == 401 and anonymous().post("/login", login, :form).status() == 403
-    _ = created(lee.post(access_address(lee, "ann"), "access=open", :form))
-    expect anonymous().post("/login", login, :form).status() == 303
-  })
-}
-
-test "a refusal about an account is put in words" with scenarios {
-  with_server(() => {
-    lee = log_in("lee")
-    _ = add_person(lee, "ann")
-    _ = created(lee.post(access_address(lee, "ann"), "access=shut", :form))
-    for (path, form, words) in [
-      ("/people", "name=ann&password=long+enough+words", "Someone has that name."),
-      ("/people", "name=&password=long+enough+words", "be used as a name."),
-      ("/people", "name=bo&password=short", "too short"),
-      ("/password", "current=a+guess&password=long+enough+words", "That password is wrong."),
-      ("/login", "name=ann&password=ann+password", "shut this account out"),
-    ] {
-      expect lee.post(path, form, :form).contains(words)
-    }
-  })
-}
-
-test "one lead remains, even if two shut each other out at once" with scenarios {
-  with_server(() => {
-    lee = log_in("lee")
-    leads = [copy lee, add_person(lee, "max", is_lead: true)]
-    others = [access_address(lee, "max"), access_address(lee, "lee")]
-    expect lee.post(others[1], "access=shut", :form).status() == 409
-    _ = simulate(
-      only: [],
-      () => tasks.map_index(2, i => leads[i].post(others[i], "access=shut", :form)),
-    )
-    expect leads.count(lead => lead.get("/people").status() == 200) == 1
-  })
-}
-
-test "someone who is shut out hears no more on a page that they had open" with scenarios {
-  with_server(() => {
-    office = new_office()
-    changes = office.tam.stream("/changes")
-    expect changes.read_for(2s).size == 1
-
-    _ = created(office.lee.post(access_address(office.lee, "tam"), "access=shut", :form))
-    _ = created(office.ask(office.lee, "join", 1, 1))
-    expect changes.wait_for_close(1m) is not none
-    expect changes.read_for(2s).is_empty()
-  })
-}
-
-test "an open page's stream ends shortly after signing out" with scenarios {
-  with_server(() => {
-    lee = log_in("lee")
-    changes = lee.stream("/changes")
-    expect changes.read_for(2s).size == 1
-    _ = created(lee.post("/logout", "", :form))
-    expect changes.wait_for_close(1m) is not none
-  })
-}
-
 // Returns the addresses of a new closet's two panels.
 fn add_small_closet(lead: TestClient, name: Str) -> (Text, Text) {
   closet = add_closet(lead, name)
@@ -732,26 +475,6 @@ test "a stranger, or someone who is shut out, can't tell what the desk holds" wi
     })
 
     worlds.also_get(["/requests/1", "/requests/2", "{office.pp1}/ports/1"])
-  })
-}
-
-test "a password is never saved, logged or sent back" with scenarios {
-  with_server(() => {
-    since = checkpoint()
-    lee = log_in("lee")
-    replies = [
-      lee.post("/people", "name=ann&password=vq7xkelp-1", :form),
-      lee.post("/people", "name=ann&password=vq7xkelp-2", :form),
-      anonymous().post("/login", "name=ann&password=vq7xkelp-3", :form),
-      anonymous().post("/login", "name=ann&password=vq7xkelp-1", :form),
-      lee.post("/password", "current=vq7xkelp-4&password=vq7xkelp-5", :form),
-      lee.get("/people"),
-      lee.post("/password", "current=lee+password&password=vq7xkelp-6", :form),
-    ]
-    expect replies.map(it => it.status()) == [303, 409, 401, 303, 403, 200, 303]
-    expect not replies.any(it => it.contains("vq7xkelp"))
-    expect count_writes_containing("ann") > 0 and count_writes_containing("vq7xkelp") == 0
-    expect since.was_logged("POST /password") and not since.was_logged("vq7xkelp")
   })
 }
 

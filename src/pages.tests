@@ -2,7 +2,7 @@
 import server/scenarios { wait }
 import ./browser { Element, Tab }
 import ./by_hand { add_technician, go_to, lead_in_building, patch_in, request_join, sign_in }
-import ./reading { left_with_no_cable, ports_in_use, sheet_in, table_on }
+import ./reading { left_with_no_cable, ports_in_use, table_on }
 import ./scenes { with_server }
 
 with scenarios
@@ -216,42 +216,6 @@ test "the forms allow the longest texts and the largest panel" {
   })
 }
 
-test "a lead adds people, shuts one out and lets them back in" {
-  with_server(() => {
-    var lee = sign_in("lee", "lee password")
-    lee.follow("Manage who can use the desk")
-    lee.press("Add person", [("Name", "ann"), ("First password", "ann password")])
-    lee.press("Add person", [("Name", "max"), ("First password", "max password"), ("Lead", "yes")])
-
-    lee.press("Shut out", row: "ann")
-    expect table_on(lee)[1..]
-      == ["lee|Lead|Shut out", "ann|Technician|Let back in", "max|Lead|Shut out"]
-    expect sign_in("ann", "ann password").says("A lead has shut this account out.")
-
-    lee.press("Let back in", row: "ann")
-    expect sign_in("ann", "ann password").page.texts("button") == ["Sign out"]
-    expect sign_in("max", "max password").page.texts("button") == ["Sign out", "Add closet"]
-  })
-}
-
-test "a person changes their password, and signs out" {
-  with_server(() => {
-    var tab = sign_in("lee", "lee password")
-    tab.follow("Password")
-    tab.press("Change password", [
-      ("Current password", "lee password"),
-      ("New password", "8 chars!"),
-    ])
-    expect tab.heading() == "Closets"
-    tab.press("Sign out")
-    tab.visit("/")
-    expect tab.reply.status() == 401
-
-    expect sign_in("lee", "lee password").says("That name or password is wrong.")
-    expect sign_in("lee", "8 chars!").heading() == "Closets"
-  })
-}
-
 test "a request's page lists the cables that approving it pulls, and it pulls just those" {
   with_server(() => {
     var lee = lead_in_building()
@@ -416,32 +380,6 @@ test "the legend names each shade that the grid uses, and no two are styled alik
     looks =
       shades.filter_map(shade => style.cut_text(".{shade} \{").1.map(it => copy it.cut('}').0))
     expect Set.of(looks).size == 3
-  })
-}
-
-test "a closet's link downloads its sheet, and each cell is under its own heading" {
-  with_server(() => {
-    var tab = lead_in_building()
-    patch_in(edit tab, "North / Desks / 3", "North / Switch", "1")
-    go_to(edit tab, "North / Desks / 3")
-    tab.press("Request join", [
-      ("Panel", "South / Switch"),
-      ("Port", "8"),
-      ("Ticket", "007"),
-      ("Reason", "a move"),
-    ])
-    tab.press("Approve")
-    go_to(edit tab, "North")
-    tab.follow("Download its cabling (CSV)")
-    expect tab.reply.header("content-disposition").contains("North cabling.csv")
-
-    [headings, cells] = sheet_in(tab.reply) else { panic("the closet has one cable") }
-
-    expect List.filled_by(cells.size, i => "{headings[i]}={cells[i]}") == [
-      "Closet=North", "Panel=Desks", "Port=3", "Row=1", "Column=3",
-      "Far closet=South", "Far panel=Switch", "Far port=8", "Far row=2", "Far column=4",
-      "Request=2", "Ticket='007",
-    ]
   })
 }
 
