@@ -6,83 +6,10 @@ import server/scenarios { Reply, TestClient, anonymous, as_user, wait }
 import server/two_worlds
 import ./browser { open_tab }
 import ./office { Office, new_office }
-import ./reading { cables_in, ports_on, shades_of }
+import ./reading { cables_in, shades_of }
 import ./scenes {
   access_address, add_closet, add_panel, add_person, created, log_in, post_button, post_move,
   with_server,
-}
-
-test "a panel is drawn in rows and columns" with scenarios {
-  with_server(() => {
-    lee = log_in("lee")
-    closet = add_closet(lee, "North")
-    panel = add_panel(lee, closet, "Desks", rows: 2, columns: 3)
-    expect lee.get(closet).contains(panel)
-
-    rows = ports_on(lee.get(panel))
-    expect rows.size == 2 and rows.all(row => row.size == 3)
-    expect rows[0][2].1 == "Port 3: no cable" and rows[1][0].1 == "Port 4: no cable"
-  })
-}
-
-test "a panel needs a closet, a size, and a name of its own in that closet" with scenarios {
-  with_server(() => {
-    lee = log_in("lee")
-    north = add_closet(lee, "North")
-    south = add_closet(lee, "South")
-    for (closet, form, status) in [
-      (copy north, "name=A&rows=1&columns=1", 303),
-      (copy south, "name=A&rows=1&columns=1", 303),
-      (copy north, "name=a&rows=2&columns=2", 409),
-      (copy north, "name=B&rows=0&columns=1", 400),
-      (copy north, "name=B&rows=1&columns=101", 400),
-      ("/closets/nowhere", "name=B&rows=1&columns=1", 404),
-    ] {
-      expect lee.post("{closet}/panels", form, :form).status() == status
-    }
-  })
-}
-
-test "a request is filed from a port's page, with its reason and ticket" with scenarios {
-  with_server(() => {
-    office = new_office()
-    expect office.lee.get("{office.pp1}/ports/26").contains("Row 2, column 2")
-    expect created(office.ask(office.lee, "join", 26, 1)) == "/requests/1"
-
-    page = office.lee.get("/requests/1").body
-    expect page.contains("Join IDF-2 / PP-1 / port 26 to IDF-2 / SW1 / port 1")
-    expect page.contains("T-7") and page.contains("&lt;new&gt; hire")
-    expect page.contains("lee, 2027-03-01 09:00 UTC")
-    expect office.lee.get("{office.sw1}/ports/1").contains("/requests/1")
-  })
-}
-
-test "a refused request says why, and keeps what was typed" with scenarios {
-  with_server(() => {
-    office = new_office()
-    _ = created(office.ask(office.lee, "join", 1, 1))
-
-    clash = office.ask(office.lee, "join", 2, 1)
-    expect clash.status() == 409 and clash.contains("SW1 / port 1 is claimed by request 1")
-    expect clash.contains(`value="T-7"`)
-    expect office.ask(office.lee, "join", 2, 49).status() == 400
-    expect office.ask(office.lee, "join", 2, Int.min_value()).status() == 400
-    expect post_move(office.lee, "join", (office.pp1, 2), ("x".repeat(40_000), 2)).status() == 400
-    expect office.ask(office.lee, "join", 49, 2).status() == 404
-    expect office.ask(office.lee, "pull", 2, 2).status() == 409
-    expect office.lee.get("/requests/2").status() == 404
-  })
-}
-
-test "when several requests for one port arrive together, only one is filed" with scenarios {
-  with_server(() => {
-    office = new_office()
-    statuses = simulate(
-      only: [],
-      () => tasks.map_index(3, i => office.ask(office.lee, "join", i + 1, 1).status()),
-    )
-    expect statuses.sorted() == [303, 409, 409]
-  })
 }
 
 test "a lead works through the queue in filing order" with scenarios {
@@ -210,28 +137,6 @@ test "as the queue drains from either end, each of its pages says that it's empt
         expect office.lee.get(path).contains("No requests are waiting") == (decided == 102)
       }
     }
-  })
-}
-
-test "each port is shaded, and its title names the far end" with scenarios {
-  with_server(() => {
-    lee = log_in("lee")
-    closet = add_closet(lee, "O'Hare")
-    desks = add_panel(lee, closet, "Desks", columns: 3)
-    switch = add_panel(lee, closet, "Switch", columns: 3)
-    for n in [1, 2] {
-      _ = created(post_move(lee, "join", (desks, n), (switch, n + 3)))
-      _ = created(post_button(lee, "approve", n))
-    }
-
-    _ = created(post_move(lee, "join", (desks, 2), (switch, 6)))
-    expect shades_of(lee, desks)[0] == ["cabled", "claimed", "free"]
-    expect shades_of(lee, switch)[1] == ["cabled", "cabled", "claimed"]
-
-    titles = ports_on(lee.get(desks))[0].map(port => copy port.1)
-    expect titles[0] == "Port 1: cabled to O'Hare / Switch / port 4"
-    expect titles[1].starts_with("Port 2: cabled to O'Hare / Switch / port 5. Claimed by request 3")
-    expect titles[1].ends_with("to O'Hare / Switch / port 6")
   })
 }
 

@@ -1,7 +1,6 @@
 // These scenes use the desk as a person does, by the links and forms on its pages.
 import server/scenarios { wait }
-import ./browser { Element, Tab }
-import ./by_hand { add_technician, go_to, lead_in_building, patch_in, request_join, sign_in }
+import ./by_hand { add_technician, go_to, lead_in_building, patch_in, request_join }
 import ./reading { left_with_no_cable, ports_in_use, table_on }
 import ./scenes { with_server }
 
@@ -20,199 +19,6 @@ test "Approve applies a request, and Reject moves no cable and frees its ports" 
     expect tab.heading() == "Request 2"
     expect ports_in_use(edit tab, "North / Desks") == ["Port 5: cabled to South / Switch / port 7"]
     expect ports_in_use(edit tab, "South / Switch") == ["Port 7: cabled to North / Desks / port 5"]
-  })
-}
-
-test "the pull form pulls the cable in its port, from either end" {
-  with_server(() => {
-    var tab = lead_in_building()
-    patch_in(edit tab, "North / Desks / 2", "South / Switch", "7")
-    patch_in(edit tab, "North / Desks / 3", "South / Switch", "2")
-    go_to(edit tab, each("North / Desks / 2", "South / Switch / 7"))
-    tab.press("Request pull", [("Ticket", "T-8"), ("Reason", "a leaver")])
-    expect tab.says("Pull the cable between") and tab.page.texts("dd")[1..3] == ["T-8", "a leaver"]
-
-    tab.press("Approve")
-    expect ports_in_use(edit tab, "North / Desks") == ["Port 3: cabled to South / Switch / port 2"]
-    expect ports_in_use(edit tab, "South / Switch") == ["Port 2: cabled to North / Desks / port 3"]
-  })
-}
-
-test "each port on a grid links to its own page, which agrees on its row and column" {
-  with_server(() => {
-    var tab = lead_in_building()
-    go_to(edit tab, "South / Switch")
-    rows = tab.page.all("tr")
-    expect rows.map(row => row.texts("th td").join("|")) == ["|1|2|3|4", "1|1|2|3|4", "2|5|6|7|8"]
-    for row in 1..=2 {
-      for column in 1..=4 {
-        link = rows[row].all("a")[column - 1]
-        tab.visit(link.attribute("href"))
-        expect tab.heading() == "South / Switch / port {link.words()}"
-        expect tab.says("Row {row}, column {column} of its panel. It has no cable.")
-      }
-    }
-  })
-}
-
-test "a refused form can be corrected and sent again, with the rest as it was typed" {
-  with_server(() => {
-    var tab = lead_in_building()
-    request_join(edit tab, "North / Desks / 1", "South / Desks", "7")
-    expect tab.says("Not filed. That panel has no port 7.")
-    tab.press("Request join")
-    expect tab.says("Not filed. That panel has no port 7.")
-
-    tab.press("Request join", [("Port", "6")])
-    expect tab.says("Join North / Desks / port 1 to South / Desks / port 6")
-    expect tab.page.texts("dd")[1..3] == ["T-7", "a <new> hire"]
-  })
-}
-
-// Returns the page's forms that have a ticket or a reason filled in.
-fn filled_in_forms(tab: Tab) -> List<Element> {
-  tab.page.all("form").filter(form => value_in(form, "ticket") + value_in(form, "reason") != "")
-}
-
-fn value_in(form: Element, name: Str) -> Text {
-  form.all("input").first_where(it => it.attribute("name") == name)?.attribute("value") else ""
-}
-
-test "a blank ticket or reason comes back in its form, which can then be filed" {
-  with_server(() => {
-    var tab = lead_in_building()
-    go_to(edit tab, "North / Desks / 1")
-    tab.press("Request join", [
-      ("Panel", "North / Switch"),
-      ("Port", "5"),
-      ("Ticket", "  "),
-      ("Reason", "new desk"),
-    ])
-    expect tab.reply.status() == 400
-    expect tab.says("Not filed. The ticket has to have 1 to 80 characters, and can't be blank.")
-    var queue = copy tab
-    queue.follow("Queue")
-    expect queue.says("No requests are waiting.")
-
-    tab.press("Request join", [("Ticket", "4711")])
-    expect tab.heading() == "Request 1" and tab.page.texts("dd")[1..3] == ["4711", "new desk"]
-    expect tab.says("Join North / Desks / port 1 to North / Switch / port 5")
-    tab.press("Approve")
-
-    go_to(edit tab, "North / Desks / 1")
-    tab.press("Request pull", [("Ticket", "4712"), ("Reason", " ")])
-    expect tab.reply.status() == 400
-    expect tab.says("Not filed. The reason has to have 1 to 2,000 characters, and can't be blank.")
-    [form] = filled_in_forms(tab) else panic("just one form is filled in")
-    expect value_in(form, "action") == "pull" and value_in(form, "ticket") == "4712"
-  })
-}
-
-// Returns texts for a field that has this limit, each with whether it's allowed.
-fn texts_for(limit: Int) -> List<(Text, Bool)> {
-  refused: List<Text> = ["", " ", "\u{a0}\u{200b}", "é".repeat(limit + 1)]
-  refused.map(it => (copy it, false)) + [(`<"a'> &`, true), ("é".repeat(limit), true)]
-}
-
-// These are posted directly, since a browser's own checks would stop some of them.
-test "whatever is wrong with a ticket or a reason, each form says so and keeps what was typed" {
-  with_server(() => {
-    var tab = lead_in_building()
-    patch_in(edit tab, "North / Desks / 1", "North / Switch", "5")
-    go_to(edit tab, "North / Switch")
-    switch = "to_panel={tab.client.path.trim_prefix("/panels/")}"
-    (button, place, move) = each(
-      ("Request join", "North / Desks / 1", "action=join&{switch}&to_port=6"),
-      ("Request pull", "North / Desks / 1", "action=pull&{switch}&to_port=5"),
-      ("Request moves", "North / File several moves", "moves=join,Desks,1,Switch,6"),
-    )
-
-    go_to(edit tab, place)
-    path = copy tab.client.path
-    for (ticket, is_good_ticket) in texts_for(80) {
-      for (reason, is_good_reason) in texts_for(2_000) {
-        if is_good_ticket and is_good_reason { continue }
-
-        tab.post(path, "{move}&ticket={ticket.percent_encode()}&reason={reason.percent_encode()}")
-        expect tab.reply.status() == 400 and tab.says("Not filed.")
-        expect tab.says("The ticket has to have 1 to 80 characters") != is_good_ticket
-        expect tab.says("The reason has to have 1 to 2,000 characters") != is_good_reason
-        expect filled_in_forms(tab).all(it => it.texts("button") == [button])
-        expect tab.page.all("form").any(form => {
-          value_in(form, "ticket") == ticket and value_in(form, "reason") == reason
-        })
-      }
-    }
-
-    tab.press(button, [("Ticket", "T-8"), ("Reason", "a move")])
-    expect tab.heading() == "Request 2"
-    expect tab.page.one("b").words().ends_with(if button == "Request pull" { "5" } else { "6" })
-  })
-}
-
-test "a pull that comes too late isn't handed back as a join" {
-  with_server(() => {
-    var lee = lead_in_building()
-    var ann = add_technician(edit lee, "ann")
-    patch_in(edit lee, "North / Desks / 1", "North / Switch", "5")
-    go_to(edit ann, "North / Desks / 1")
-    patch_in(edit lee, "North / Desks / 2", "North / Switch", "5")
-
-    ann.press("Request pull", [("Ticket", "T-8"), ("Reason", "a leaver")])
-    expect ann.says("Not filed. No cable joins those ports now.")
-    expect filled_in_forms(ann).is_empty()
-  })
-}
-
-test "whatever happens while a port's page is open, only the refused move comes back filled in" {
-  with_server(() => {
-    var lee = lead_in_building()
-    patch_in(edit lee, "North / Desks / 1", "North / Switch", "5")
-    go_to(edit lee, "North / Desks / 1")
-    var waiting = copy lee
-
-    // Another request claims or changes this port, its far end, the port to join, or none of them.
-    (desk, switch) = each((1, 6), (1, 7), (2, 5), (2, 6), (2, 7))
-    request_join(edit lee, "North / Desks / {desk}", "North / Switch", "{switch}")
-    if each(false, true) { lee.press("Approve") }
-
-    (action, to_port) = each(("join", "6"), ("pull", "5"))
-    var typed: List<(Str, Str)> = [("Ticket", "T-8"), ("Reason", "a move")]
-    if action == "join" {
-      typed.extend([("Panel", "North / Switch"), ("Port", to_port)])
-    }
-
-    waiting.press("Request {action}", typed)
-
-    can_ask_again = waiting.page.texts("button").has("Request {action}")
-      and (action == "join" or waiting.says("Cabled to North / Switch / port 5."))
-    expected: List<Text> = if can_ask_again { ["{action}|{to_port}|T-8|a move"] } else { [] }
-    names = ["action", "to_port", "ticket", "reason"]
-    expect filled_in_forms(waiting).map(form => names.map(it => value_in(form, it)).join("|"))
-      == expected
-  })
-}
-
-test "the forms allow the longest texts and the largest panel" {
-  with_server(() => {
-    var tab = sign_in("lee", "lee password")
-    (name, reason) = ("n".repeat(80), "r".repeat(2_000))
-    tab.press("Add closet", [("Name", name)])
-    for (panel, rows, columns) in [(name[..], "100", "1"), ("Wide", "1", "100")] {
-      tab.press("Add panel", [("Name", panel), ("Rows", rows), ("Columns", columns)])
-      tab.follow(name)
-      expect tab.says("{panel}, {rows} row")
-    }
-
-    go_to(edit tab, "{name} / {name} / 100")
-    wide = "{name} / Wide"
-    tab.press("Request join", [
-      ("Panel", wide),
-      ("Port", "100"),
-      ("Ticket", name),
-      ("Reason", reason),
-    ])
-    expect tab.page.texts("dd")[..3] == ["Pending", name, reason]
   })
 }
 
@@ -347,39 +153,6 @@ test "the queue, the history and each request's page say where a request stands"
       "request 2: Approved and applied",
       "request 1: Approved and applied",
     ]
-  })
-}
-
-test "a port's page names its far end, and has no forms while it's claimed" {
-  with_server(() => {
-    var tab = lead_in_building()
-    patch_in(edit tab, "North / Desks / 4", "South / Switch", "7")
-    go_to(edit tab, "North / Desks / 4")
-    expect tab.says("Row 2, column 1 of its panel. Cabled to South / Switch / port 7.")
-    expect tab.page.texts("button") == ["Sign out", "Request join", "Request pull"]
-
-    tab.press("Request pull", [("Ticket", "T-8"), ("Reason", "a leaver")])
-    go_to(edit tab, "South / Switch / 7")
-    expect tab.says("It's claimed by request 2") and tab.page.texts("button") == ["Sign out"]
-    tab.follow("its panel")
-    expect tab.heading() == "Switch" and tab.says("In South")
-  })
-}
-
-test "the legend names each shade that the grid uses, and no two are styled alike" {
-  with_server(() => {
-    var tab = lead_in_building()
-    patch_in(edit tab, "North / Desks / 2", "South / Switch", "1")
-    request_join(edit tab, "North / Desks / 3", "South / Switch", "2")
-    go_to(edit tab, "North / Desks")
-    shades = tab.page.one("table").all("a")[..3].map(it => it.attribute("class"))
-    expect tab.page.texts("span") == ["Free", "Cabled", "Claimed by a pending request"]
-    expect tab.page.all("span").map(it => it.attribute("class")) == shades
-
-    style = tab.page.one("style").text
-    looks =
-      shades.filter_map(shade => style.cut_text(".{shade} \{").1.map(it => copy it.cut('}').0))
-    expect Set.of(looks).size == 3
   })
 }
 

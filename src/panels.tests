@@ -1,13 +1,100 @@
-// Scenes about correcting a panel's size.
+// Adding a panel, drawing its grid, and correcting its size.
 import tasks
 import server/scenarios { Reply, TestClient, anonymous, kill, start }
 import ./browser { open_tab }
-import ./by_hand { request_join }
+import ./by_hand { go_to, lead_in_building, patch_in, request_join }
 import ./office { new_office }
 import ./reading { left_with_no_cable, ports_on, shades_of, sheet_of }
-import ./scenes { created, post_button, with_server }
+import ./scenes { add_closet, add_panel, created, log_in, post_button, post_move, with_server }
 
 with scenarios
+
+test "a panel needs a closet, a size, and a name of its own in that closet" {
+  with_server(() => {
+    lee = log_in("lee")
+    north = add_closet(lee, "North")
+    south = add_closet(lee, "South")
+    for (closet, form, status) in [
+      (copy north, "name=A&rows=1&columns=1", 303),
+      (copy south, "name=A&rows=1&columns=1", 303),
+      (copy north, "name=a&rows=2&columns=2", 409),
+      (copy north, "name=B&rows=0&columns=1", 400),
+      (copy north, "name=B&rows=1&columns=101", 400),
+      ("/closets/nowhere", "name=B&rows=1&columns=1", 404),
+    ] {
+      expect lee.post("{closet}/panels", form, :form).status() == status
+    }
+  })
+}
+
+test "a panel is drawn in rows and columns" {
+  with_server(() => {
+    lee = log_in("lee")
+    closet = add_closet(lee, "North")
+    panel = add_panel(lee, closet, "Desks", rows: 2, columns: 3)
+    expect lee.get(closet).contains(panel)
+
+    rows = ports_on(lee.get(panel))
+    expect rows.size == 2 and rows.all(row => row.size == 3)
+    expect rows[0][2].1 == "Port 3: no cable" and rows[1][0].1 == "Port 4: no cable"
+  })
+}
+
+test "each port on a grid links to its own page, which agrees on its row and column" {
+  with_server(() => {
+    var tab = lead_in_building()
+    go_to(edit tab, "South / Switch")
+    rows = tab.page.all("tr")
+    expect rows.map(row => row.texts("th td").join("|")) == ["|1|2|3|4", "1|1|2|3|4", "2|5|6|7|8"]
+    for row in 1..=2 {
+      for column in 1..=4 {
+        link = rows[row].all("a")[column - 1]
+        tab.visit(link.attribute("href"))
+        expect tab.heading() == "South / Switch / port {link.words()}"
+        expect tab.says("Row {row}, column {column} of its panel. It has no cable.")
+      }
+    }
+  })
+}
+
+test "each port is shaded, and its title names the far end" {
+  with_server(() => {
+    lee = log_in("lee")
+    closet = add_closet(lee, "O'Hare")
+    desks = add_panel(lee, closet, "Desks", columns: 3)
+    switch = add_panel(lee, closet, "Switch", columns: 3)
+    for n in [1, 2] {
+      _ = created(post_move(lee, "join", (desks, n), (switch, n + 3)))
+      _ = created(post_button(lee, "approve", n))
+    }
+
+    _ = created(post_move(lee, "join", (desks, 2), (switch, 6)))
+    expect shades_of(lee, desks)[0] == ["cabled", "claimed", "free"]
+    expect shades_of(lee, switch)[1] == ["cabled", "cabled", "claimed"]
+
+    titles = ports_on(lee.get(desks))[0].map(port => copy port.1)
+    expect titles[0] == "Port 1: cabled to O'Hare / Switch / port 4"
+    expect titles[1].starts_with("Port 2: cabled to O'Hare / Switch / port 5. Claimed by request 3")
+    expect titles[1].ends_with("to O'Hare / Switch / port 6")
+  })
+}
+
+test "the legend names each shade that the grid uses, and no two are styled alike" {
+  with_server(() => {
+    var tab = lead_in_building()
+    patch_in(edit tab, "North / Desks / 2", "South / Switch", "1")
+    request_join(edit tab, "North / Desks / 3", "South / Switch", "2")
+    go_to(edit tab, "North / Desks")
+    shades = tab.page.one("table").all("a")[..3].map(it => it.attribute("class"))
+    expect tab.page.texts("span") == ["Free", "Cabled", "Claimed by a pending request"]
+    expect tab.page.all("span").map(it => it.attribute("class")) == shades
+
+    style = tab.page.one("style").text
+    looks =
+      shades.filter_map(shade => style.cut_text(".{shade} \{").1.map(it => copy it.cut('}').0))
+    expect Set.of(looks).size == 3
+  })
+}
 
 fn send_size(lead: TestClient, panel: Str, rows: Int, columns: Int) -> Reply {
   lead.post("{panel}/size", "rows={rows}&columns={columns}", :form)

@@ -2,7 +2,7 @@
 import csv
 import html
 import server/scenarios { Reply, TestClient, start }
-import ./browser { Tab, open_tab }
+import ./browser { Element, Tab, open_tab }
 import ./by_hand { go_to }
 
 // Returns the class and the title of each port on a panel's page, row by row.
@@ -73,4 +73,13 @@ pub fn shades_of(client: TestClient, panel: Str) -> List<List<Text>> {
 pub fn requests_at(client: TestClient, path: Str) -> List<Text> {
   rows = open_tab(client, path).page.all("tr").filter(it => it.all("th").is_empty())
   rows.map(row => row.texts("td")[..2].join(": "))
+}
+
+// Returns the page's forms that have a ticket or a reason filled in.
+pub fn filled_in_forms(tab: Tab) -> List<Element> {
+  tab.page.all("form").filter(form => value_in(form, "ticket") + value_in(form, "reason") != "")
+}
+
+pub fn value_in(form: Element, name: Str) -> Text {
+  form.all("input").first_where(it => it.attribute("name") == name)?.attribute("value") else ""
 }
