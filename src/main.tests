@@ -2,59 +2,14 @@
 import tasks
 import server/access_test { Customer }
 import server/request_search
-import server/scenarios { Reply, TestClient, anonymous, as_user, wait }
+import server/scenarios { TestClient, anonymous, as_user }
 import server/two_worlds
 import ./browser { open_tab }
-import ./office { Office, new_office }
-import ./reading { cables_in, shades_of }
+import ./office { new_office }
+import ./reading { cables_in, is_conflict, shades_of }
 import ./scenes {
-  access_address, add_closet, add_panel, add_person, created, log_in, post_button, post_move,
-  with_server,
-}
-
-test "a lead works through the queue in filing order" with scenarios {
-  with_server(() => {
-    office = new_office()
-    for n in 1..=3 { _ = created(office.ask(office.lee, "join", n, n)) }
-    expect office.lee.get("/requests/2").contains("<button disabled")
-    expect post_button(office.lee, "approve", 2).status() == 409
-    expect post_button(office.lee, "reject", 2).status() == 303
-    expect post_button(office.lee, "approve", 1).status() == 303
-    expect post_button(office.lee, "approve", 1).status() == 303
-    expect post_button(office.lee, "approve", 4).status() == 404
-    expect post_button(office.lee, "reject", 1).status() == 409
-    expect post_button(office.lee, "approve", 2).status() == 409
-
-    expect office.lee.get("/requests/1").contains("Approved and applied")
-    expect office.lee.get("{office.pp1}/ports/1").contains("IDF-2 / SW1 / port 1")
-    expect office.lee.get("{office.pp1}/ports/2").contains("It has no cable.")
-    queue = office.lee.get("/queue")
-    expect queue.contains("/requests/3")
-      and not queue.contains("/requests/1")
-      and not queue.contains("/requests/2")
-
-    _ = created(office.ask(office.lee, "pull", 1, 1))
-    expect post_button(office.lee, "approve", 3).status() == 303
-    expect post_button(office.lee, "approve", 4).status() == 303
-    expect office.lee.get("{office.sw1}/ports/1").contains("It has no cable.")
-  })
-}
-
-test "the pages warn of a request whose ports have changed, and approving it rejects it"
-    with scenarios {
-  with_server(() => {
-    office = new_office()
-    office.approve(office.ask(office.lee, "join", 1, 1))
-    _ = created(office.ask(office.lee, "join", 1, 2))
-    _ = created(office.ask(office.lee, "join", 2, 1))
-    expect post_button(office.lee, "approve", 2).status() == 303
-
-    expect office.lee.get("/queue").contains("its ports have changed")
-    expect office.lee.get("/requests/3").contains("approving it will reject it")
-    expect post_button(office.lee, "approve", 3).status() == 303
-    expect office.lee.get("/history").contains("Rejected, because its ports changed")
-    expect office.lee.get("{office.pp1}/ports/2").contains("It has no cable.")
-  })
+  access_address, add_closet, add_panel, add_person, created, log_in, new_desk, post_button,
+  post_move, with_server,
 }
 
 test "when a request is approved and rejected at once, only one decision counts" with scenarios {
@@ -86,60 +41,6 @@ test "whatever fails, an approval is saved whole or not at all" with scenarios {
   })
 }
 
-// Files this many requests, and returns the address of the queue's second page.
-fn file_many(office: Office, count: Int) -> Text {
-  panels = ["A", "B"].map(it => add_panel(office.lee, office.idf, it, columns: 60))
-  for n in 1..=count {
-    _ = created(post_move(office.tam, "join", (panels[0], n), (panels[1], n)))
-  }
-
-  "/queue?from={next_cursor(office.lee.get("/queue").body)}"
-}
-
-fn next_cursor(page: Str) -> Str {
-  (page.cut_text("?from=").1 else panic("there's no link")).cut('\'').0
-}
-
-test "a long queue and history go on to a second page" with scenarios {
-  with_server(() => {
-    office = new_office()
-    _ = file_many(office, 101)
-
-    for (path, last) in [("/queue", ">request 101<"), ("/history", ">request 1<")] {
-      first_page = office.lee.get(path).body
-      expect first_page.count(">request ") == 100 and not first_page.contains(last)
-      second_page = office.lee.get("{path}?from={next_cursor(first_page)}").body
-      expect second_page.count(">request ") == 1 and second_page.contains(last)
-    }
-  })
-}
-
-test "the queue's second page doesn't say that the queue is empty when its own rows have gone"
-    with scenarios {
-  with_server(() => {
-    office = new_office()
-    second_page = file_many(office, 101)
-    expect post_button(office.lee, "reject", 101).status() == 303
-    expect not office.lee.get(second_page).contains("No requests are waiting")
-  })
-}
-
-test "as the queue drains from either end, each of its pages says that it's empty only when it is"
-    with scenarios {
-  with_server(() => {
-    office = new_office()
-    second_page = file_many(office, 102)
-    is_from_front = each(true, false)
-    for decided in 1..=102 {
-      number = if is_from_front { decided } else { 103 - decided }
-      _ = created(post_button(office.lee, "reject", number))
-      for path in ["/queue", second_page[..]] {
-        expect office.lee.get(path).contains("No requests are waiting") == (decided == 102)
-      }
-    }
-  })
-}
-
 test "a technician files requests, and only a lead decides them" with scenarios {
   with_server(() => {
     office = new_office()
@@ -149,109 +50,6 @@ test "a technician files requests, and only a lead decides them" with scenarios 
     expect post_button(office.tam, "reject", 1).status() == 403
     expect post_button(add_person(office.lee, "max", is_lead: true), "approve", 1).status() == 303
     expect office.tam.get("/requests/1").contains("Decided by max")
-  })
-}
-
-const new_desk = "ticket=INC0012345&reason=new+desk"
-
-fn is_conflict(reply: Reply, words: Str) -> Bool { reply.status() == 409 and reply.contains(words) }
-
-test "a join that's sent twice leads to its request both times" with scenarios {
-  with_server(() => {
-    office = new_office()
-    for _ in 1..=2 {
-      expect created(office.ask(office.tam, "join", 1, 5, new_desk)) == "/requests/1"
-    }
-
-    expect office.tam.get("/history").body.count(">request ") == 1
-
-    claimed = "Not filed. IDF-2 / PP-1 / port 1 is claimed by request 1."
-    expect is_conflict(office.ask(office.uma, "join", 1, 5, new_desk), claimed)
-    expect is_conflict(
-      office.ask(office.tam, "join", 1, 5, "ticket=INC0012346&reason=new+desk"),
-      claimed,
-    )
-  })
-}
-
-test "an approval or a pull that's sent twice leads to its request both times" with scenarios {
-  with_server(() => {
-    office = new_office()
-    _ = created(office.ask(office.tam, "join", 1, 5, new_desk))
-    for _ in 1..=2 {
-      expect created(post_button(office.lee, "approve", 1)) == "/requests/1"
-    }
-
-    expect cables_in(office.lee, "IDF-2") == ["PP-1 1 to SW1 5 by 1 INC0012345"]
-    lou = add_person(office.lee, "lou", is_lead: true)
-    expect post_button(office.lee, "reject", 1).status() == 409
-    expect post_button(lou, "approve", 1).status() == 409
-
-    expect is_conflict(
-      office.ask(office.tam, "join", 1, 5, new_desk),
-      "Those ports are already joined.",
-    )
-    for _ in 1..=2 {
-      expect created(office.ask(office.tam, "pull", 1, 5, new_desk)) == "/requests/2"
-    }
-  })
-}
-
-test "an approval that rejected a request for its changed ports can be sent twice" with scenarios {
-  with_server(() => {
-    office = new_office()
-    office.begin_swap()
-    for _ in 1..=2 {
-      expect created(post_button(office.lee, "approve", 4)) == "/requests/4"
-    }
-
-    expect office.lee.get("/requests/4").contains("Rejected, because its ports changed")
-    expect post_button(office.lee, "reject", 4).status() == 409
-    expect cables_in(office.lee, "IDF-2") == ["PP-1 1 to SW1 2 by 3 T-7"]
-  })
-}
-
-test "a form is taken for a repeat only if the same person sends it with nothing changed"
-    with scenarios {
-  with_server(() => {
-    office = new_office()
-    (action, other_action) = each(("join", "pull"), ("pull", "join"))
-    if action == "pull" { office.approve(office.ask(office.tam, "join", 1, 5)) }
-
-    address = created(office.ask(office.tam, action, 1, 5, new_desk))
-    (page, history) = (office.tam.get(address).body, office.tam.get("/history").body)
-    wait(5m)
-    for near_miss in [
-      office.ask(office.uma, action, 1, 5, new_desk),
-      office.ask(office.lee, action, 1, 5, new_desk),
-      office.ask(office.tam, other_action, 1, 5, new_desk),
-      office.ask(office.tam, action, 2, 5, new_desk),
-      office.ask(office.tam, action, 1, 6, new_desk),
-      post_move(office.tam, action, (office.pp1, 1), (office.pp1, 5), new_desk),
-      post_move(office.tam, action, (office.sw1, 5), (office.pp1, 1), new_desk),
-      office.ask(office.tam, action, 1, 5, "ticket=inc0012345&reason=new+desk"),
-      office.ask(office.tam, action, 1, 5, "ticket=INC0012345&reason=new+desks"),
-    ] {
-      expect is_conflict(near_miss, "is claimed by request")
-    }
-
-    expect created(office.ask(office.tam, action, 1, 5, new_desk)) == address
-    expect office.tam.get(address).body == page and office.tam.get("/history").body == history
-  })
-}
-
-test "when both halves of a double click arrive together, both lead to the one request"
-    with scenarios {
-  with_server(() => {
-    office = new_office()
-    verb = each("approve", "reject", "withdraw")
-    replies = simulate(only: [], () => {
-      tasks.map_index(2, _ => office.ask(office.lee, "join", 1, 1))
-        + tasks.map_index(2, _ => post_button(office.lee, verb, 1))
-    })
-
-    expect replies.all(it => created(it) == "/requests/1")
-    expect office.lee.get("/requests/2").status() == 404
   })
 }
 
@@ -313,22 +111,6 @@ test "a request whose ports have changed can be withdrawn" with scenarios {
     expect created(post_button(office.tam, "withdraw", 4)) == "/requests/4"
     expect office.tam.get("/requests/4").contains("<dd>Withdrawn</dd>")
     expect cables_in(office.lee, "IDF-2") == ["PP-1 1 to SW1 2 by 3 T-7"]
-  })
-}
-
-test "a lead who closed their own request can press that button again, and no other"
-    with scenarios {
-  with_server(() => {
-    office = new_office()
-    _ = created(office.ask(office.lee, "join", 1, 1))
-    first = each("approve", "reject", "withdraw")
-    page = office.lee.get(created(post_button(office.lee, first, 1))).body
-    wait(5m)
-    for verb in ["approve", "reject", "withdraw"] {
-      expect post_button(office.lee, verb, 1).status() == if verb == first { 303 } else { 409 }
-    }
-
-    expect office.lee.get("/requests/1").body == page
   })
 }
 

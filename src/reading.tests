@@ -83,3 +83,7 @@ pub fn filled_in_forms(tab: Tab) -> List<Element> {
 pub fn value_in(form: Element, name: Str) -> Text {
   form.all("input").first_where(it => it.attribute("name") == name)?.attribute("value") else ""
 }
+
+pub fn is_conflict(reply: Reply, words: Str) -> Bool {
+  reply.status() == 409 and reply.contains(words)
+}

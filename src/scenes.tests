@@ -55,6 +55,7 @@ pub fn add_panel(
 // The address of a panel, and the number of one of its ports.
 type PortOn = (Text, Int)
 
+pub const new_desk = "ticket=INC0012345&reason=new+desk"
 pub const new_hire = "ticket=T-7&reason=%3Cnew%3E+hire"
 
 // Posts the form on a port's page.
