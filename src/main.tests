@@ -1,147 +1,67 @@
-// These tests run the real server on a simulated network, disk and clock.
-import tasks
+// Tests of the whole server, which go through every page or route. Each subject's own tests are
+// beside its module.
 import server/access_test { Customer }
 import server/request_search
 import server/scenarios { TestClient, anonymous, as_user }
 import server/two_worlds
 import ./browser { open_tab }
+import ./by_hand { add_technician, go_to, lead_in_building, patch_in }
 import ./office { new_office }
-import ./reading { cables_in, is_conflict, shades_of }
 import ./scenes {
-  access_address, add_closet, add_panel, add_person, created, log_in, new_desk, post_button,
-  post_move, with_server,
+  access_address, add_closet, add_panel, add_person, created, log_in, post_move, with_server,
 }
 
-test "when a request is approved and rejected at once, only one decision counts" with scenarios {
-  with_server(() => {
-    office = new_office()
-    _ = created(office.ask(office.lee, "join", 1, 1))
-    verbs = ["approve", "reject"]
-    statuses = simulate(
-      only: [],
-      () => tasks.map_index(2, i => post_button(office.lee, verbs[i], 1).status()),
-    )
-    expect statuses.sorted() == [303, 409]
-    expect office.lee.get("{office.pp1}/ports/1").contains("Cabled to") == (statuses[0] == 303)
-  })
+with scenarios
+
+// The heading of the page that a link should lead to, or none if its words don't say.
+table heading_for(link: Str) -> Str? {
+  "its panel"                   => none
+  "Manage who can use the desk" => "People"
+  else                          => link
 }
 
-test "whatever fails, an approval is saved whole or not at all" with scenarios {
+test "every link that a person can reach leads to what it names, and no name is taken for markup" {
   with_server(() => {
-    office = new_office()
-    _ = created(office.ask(office.lee, "join", 1, 1))
-    reply = simulate(() => post_button(office.lee, "approve", 1))
+    var lee = lead_in_building()
+    odd = `<i>'"&amp;`
+    ann = add_technician(edit lee, "ann")
+    lee.follow("Closets")
+    lee.press("Add closet", [("Name", odd)])
+    lee.press("Add panel", [("Name", odd), ("Rows", "1"), ("Columns", "2")])
+    patch_in(edit lee, "{odd} / {odd} / 2", "North / Switch", "5")
+    go_to(edit lee, "South / Desks / 4")
+    lee.press("Request join", [
+      ("Panel", "{odd} / {odd}"),
+      ("Port", "2"),
+      ("Ticket", odd),
+      ("Reason", odd),
+    ])
 
-    is_applied = office.lee.get("/requests/1").contains("Approved and applied")
-    if reply.end is :status(303) { expect is_applied }
-    for panel in [office.pp1, office.sw1] {
-      page = office.lee.get("{panel}/ports/1")
-      expect page.contains("Cabled to") == is_applied and page.contains("claimed by") != is_applied
-    }
-  })
-}
+    is_lead = each(true, false)
+    var tab = if is_lead { lee } else { ann }
+    var paths: List<Text> = ["/"], done = 0
+    while done < paths.size {
+      tab.visit(paths[done])
+      done += 1
+      expect tab.page.all("i").is_empty()
+      for link in copy tab.page.all("a") {
+        (path, words) = (link.attribute("href"), link.words())
+        tab.visit(path)
+        expect tab.reply.status() == 200
+        if path.ends_with(".csv") { continue }
 
-test "a technician files requests, and only a lead decides them" with scenarios {
-  with_server(() => {
-    office = new_office()
-    page = office.tam.get(created(office.ask(office.tam, "join", 1, 1)))
-    expect page.contains("tam, 2027-03-01") and not page.contains("/approve")
-    expect post_button(office.tam, "approve", 1).status() == 403
-    expect post_button(office.tam, "reject", 1).status() == 403
-    expect post_button(add_person(office.lee, "max", is_lead: true), "approve", 1).status() == 303
-    expect office.tam.get("/requests/1").contains("Decided by max")
-  })
-}
-
-test "only its filer withdraws a request, which frees its ports and leaves the rest of the queue"
-    with scenarios {
-  with_server(() => {
-    office = new_office()
-    _ = created(office.ask(office.tam, "join", 1, 5, new_desk))
-    _ = created(office.ask(office.uma, "join", 2, 6))
-    expect office.tam.get("/requests/1").contains("Withdraw")
-    for other in [copy office.uma, copy office.lee] {
-      expect not other.get("/requests/1").contains("Withdraw")
-      refusal = post_button(other, "withdraw", 1)
-      expect refusal.status() == 403 and refusal.contains("Only the person who filed")
+        paths.push_unique(path)
+        if words.to_int() is some(number) {
+          expect tab.heading().ends_with(" / port {number}")
+        } else if heading_for(words) is some(heading) {
+          expect tab.heading().equals_no_case_ascii(heading)
+        }
+      }
     }
 
-    changes = office.uma.stream("/changes")
-    expect changes.read_for(2s).size == 1
-    for events in [1, 0] {
-      expect created(post_button(office.tam, "withdraw", 1)) == "/requests/1"
-      expect changes.read_for(2s).size == events
-    }
-
-    expect office.tam.get("/requests/1").contains("Withdrawn by tam")
-    expect shades_of(office.uma, office.pp1)[0][..2] == ["free", "claimed"]
-    expect shades_of(office.uma, office.sw1)[0][4..6] == ["free", "claimed"]
-    for verb in ["approve", "reject"] {
-      expect is_conflict(post_button(office.lee, verb, 1), "was withdrawn")
-    }
-
-    expect post_button(office.uma, "withdraw", 1).status() == 403
-    expect post_button(office.lee, "withdraw", 1).status() == 403
-
-    _ = created(post_button(office.lee, "approve", 2))
-    expect office.lee.get("/requests/2").contains("Approved and applied")
-    expect cables_in(office.lee, "IDF-2") == ["PP-1 2 to SW1 6 by 2 T-7"]
-  })
-}
-
-test "a withdrawn request can be filed again, and a decided one can't be withdrawn" with scenarios {
-  with_server(() => {
-    office = new_office()
-    _ = created(office.ask(office.tam, "join", 1, 5, new_desk))
-    _ = created(post_button(office.tam, "withdraw", 1))
-    expect created(office.ask(office.tam, "join", 1, 5, new_desk)) == "/requests/2"
-    expect office.tam.get("/requests/1").contains("<dd>Withdrawn</dd>")
-
-    _ = created(post_button(office.lee, each("approve", "reject"), 2))
-    expect is_conflict(post_button(office.tam, "withdraw", 2), "already been decided")
-    expect post_button(office.uma, "withdraw", 2).status() == 403
-    expect post_button(office.tam, "withdraw", 3).status() == 404
-  })
-}
-
-test "a request whose ports have changed can be withdrawn" with scenarios {
-  with_server(() => {
-    office = new_office()
-    office.begin_swap()
-    expect created(post_button(office.tam, "withdraw", 4)) == "/requests/4"
-    expect office.tam.get("/requests/4").contains("<dd>Withdrawn</dd>")
-    expect cables_in(office.lee, "IDF-2") == ["PP-1 1 to SW1 2 by 3 T-7"]
-  })
-}
-
-test "when a request is withdrawn and decided at once, just one takes effect" with scenarios {
-  with_server(() => {
-    office = new_office()
-    _ = created(office.ask(office.tam, "join", 1, 5))
-    (verb, outcome) = each(("approve", "Approved and applied"), ("reject", "Rejected"))
-    (people, verbs) = ([copy office.tam, copy office.lee], ["withdraw", verb])
-    statuses = simulate(
-      only: [],
-      () => tasks.map_index(2, i => post_button(people[i], verbs[i], 1).status()),
-    )
-    expect statuses.sorted() == [303, 409]
-
-    status = if statuses[0] == 303 { "Withdrawn" } else { outcome }
-    expect office.lee.get("/requests/1").contains("<dd>{status}</dd>")
-    expect cables_in(office.lee, "IDF-2").size
-      == if status == "Approved and applied" { 1 } else { 0 }
-  })
-}
-
-test "another site's form can't approve or withdraw a request" with scenarios {
-  with_server(() => {
-    office = new_office()
-    _ = created(office.ask(office.lee, "join", 1, 1))
-    var browser = anonymous().with_cookies()
-    expect browser.post("/login", "name=lee&password=lee+password").status() == 200
-    expect browser.post_cross_site("/requests/1/approve", "").status() == 403
-    expect browser.post_cross_site("/requests/1/withdraw", "").status() == 403
-    expect browser.post("/requests/1/approve", "").contains("Approved and applied")
+    // 4 from the menu, 3 closets and their forms, 5 panels, 30 ports and 2 requests, and a lead's
+    // list of people.
+    expect paths.size == if is_lead { 48 } else { 47 }
   })
 }
 
@@ -151,7 +71,7 @@ fn add_small_closet(lead: TestClient, name: Str) -> (Text, Text) {
   (add_panel(lead, closet, "Desks", columns: 3), add_panel(lead, closet, "Switch", columns: 3))
 }
 
-test "a stranger, or someone who is shut out, can't tell what the desk holds" with scenarios {
+test "a stranger, or someone who is shut out, can't tell what the desk holds" {
   two_worlds.run(with_server, worlds => {
     office = new_office()
     _ = created(office.lee.post(access_address(office.lee, "tam"), "access=shut", :form))
@@ -246,11 +166,11 @@ fn set_up_team(name: Str) -> Customer {
   }
 }
 
-test "each route refuses those who may not use it" with scenarios {
+test "each route refuses those who may not use it" {
   set_time_limit(5m)
   access_test.run(with_switches, set_up_team, [:shared("/*")])
 }
 
-test "no sequence of requests breaks a rule" (seed: request_search.Seed) with scenarios {
+test "no sequence of requests breaks a rule" (seed: request_search.Seed) {
   request_search.run(with_switches, seed, set_up_team)
 }
