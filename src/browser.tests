@@ -7,7 +7,7 @@ import server/scenarios { BrowserClient, Reply, TestClient }
 pub data Element { tag: html.Tag, text: Text = "", own_text: Text = "", inside: List<Element> = [] }
 
 // Every element has to be closed, as those on the desk's pages are.
-fn parse(source: Str) -> Element {
+pub fn parse(source: Str) -> Element {
   var open: List<Element> = [Element { tag: html.Tag { name: "" } }]
   for token in html.tokens(source) {
     match token {

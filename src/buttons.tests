@@ -6,7 +6,7 @@ import server/scenarios {
 import ./browser { Tab }
 import ./by_hand { add_technician, lead_in_building, patch_in, request_join }
 import ./office { new_office }
-import ./reading { cables_in, is_conflict, ports_in_use, shades_of }
+import ./reading { cables_in, is_conflict, ports_in_use, refusal_in, shades_of }
 import ./scenes { add_person, created, log_in, new_desk, post_button, with_server }
 
 with scenarios
@@ -274,5 +274,19 @@ test "a call with no fields acts on the number, whatever its content type" {
     (body, kind) = each(("", BodyType.form), ("", BodyType.json), (`{}`, BodyType.json))
     expect log_in("lee").post(address, body, kind).status() == 303
     expect not record_of(lee).contains("Pending")
+  })
+}
+
+test "a button checks the caller's role, then the page, and then who filed the request" {
+  with_server(() => {
+    office = new_office()
+    _ = created(office.ask(office.tam, "join", 1, 1))
+    approval = office.tam.post("/requests/1/approve", "shown=x", :form)
+    expect approval.status() == 403 and refusal_in(approval) == ["this isn't allowed"]
+
+    expect post_button(office.lee, "withdraw", 1).status() == 403
+    withdrawal = office.lee.post("/requests/1/withdraw", "shown=x", :form)
+    expect is_conflict(withdrawal, "That page is out of date")
+    expect office.lee.get("/requests/1").contains("<dd>Pending</dd>")
   })
 }

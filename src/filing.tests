@@ -1,10 +1,11 @@
 // A port's page, and the requests that are filed from it.
 import tasks
 import server/scenarios
+import ./browser { open_tab }
 import ./by_hand { add_technician, go_to, lead_in_building, patch_in, request_join }
 import ./office { new_office }
 import ./reading { filled_in_forms, ports_in_use, value_in }
-import ./scenes { created, post_move, with_server }
+import ./scenes { add_closet, add_panel, created, log_in, post_move, with_server }
 
 with scenarios
 
@@ -165,5 +166,20 @@ test "when several requests for one port arrive together, only one is filed" {
       () => tasks.map_index(3, i => office.ask(office.lee, "join", i + 1, 1).status()),
     )
     expect statuses.sorted() == [303, 409, 409]
+  })
+}
+
+test "the form to join offers the port's own closet first, and everything else by name" {
+  with_server(() => {
+    lee = log_in("lee")
+    closets = ["MDF", "IDF-2", "basement"].map(it => add_closet(lee, it))
+    for (closet, name) in [(1, "SW1"), (1, "pp-1"), (0, "Core"), (2, "B1")] {
+      _ = add_panel(lee, closets[closet], name)
+    }
+
+    var tab = open_tab(lee, "/")
+    go_to(edit tab, "MDF / Core / 1")
+    expect tab.page.all("optgroup").map(it => it.attribute("label")) == ["MDF", "basement", "IDF-2"]
+    expect tab.page.texts("option") == ["Choose a panel", "Core", "B1", "pp-1", "SW1"]
   })
 }

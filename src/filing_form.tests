@@ -1,8 +1,10 @@
 // What the two filing forms have in common.
 import server/scenarios
+import ./browser { parse }
 import ./by_hand { go_to, lead_in_building, patch_in, sign_in }
-import ./reading { filled_in_forms, value_in }
-import ./scenes { with_server }
+import ./office { new_office }
+import ./reading { filled_in_forms, refusal_in, requests_at, value_in }
+import ./scenes { created, post_move, with_server }
 
 with scenarios
 
@@ -68,5 +70,95 @@ test "the forms allow the longest texts and the largest panel" {
       ("Reason", reason),
     ])
     expect tab.page.texts("dd")[..3] == ["Pending", name, reason]
+  })
+}
+
+const about_ticket = "The ticket has to have 1 to 80 characters, and can't be blank."
+const about_reason = "The reason has to have 1 to 2,000 characters, and can't be blank."
+
+test "a faulty move gets the same status from both forms, and a list also names its ports" {
+  with_server(() => {
+    office = new_office()
+    office.approve(office.ask(office.tam, "join", 1, 1))
+    (action, port, far_panel, far_port, status, on_its_page, in_a_list) = each(
+      (
+        "join",
+        1,
+        "SW1",
+        1,
+        409,
+        "Those ports are already joined.",
+        "IDF-2 / PP-1 / port 1 and IDF-2 / SW1 / port 1 are already joined.",
+      ),
+      (
+        "pull",
+        2,
+        "SW1",
+        2,
+        409,
+        "No cable joins those ports now.",
+        "No cable joins IDF-2 / PP-1 / port 2 and IDF-2 / SW1 / port 2.",
+      ),
+      ("join", 2, "SW1", 49, 400, "That panel has no port 49.", "SW1 has no port 49."),
+      (
+        "join",
+        2,
+        "PP-1",
+        2,
+        400,
+        "A cable joins two different ports.",
+        "A cable joins two different ports.",
+      ),
+    )
+
+    far = if far_panel == "SW1" { office.sw1 } else { office.pp1 }
+    single = post_move(office.tam, action, (office.pp1, port), (far, far_port))
+    expect single.status() == status and refusal_in(single) == ["Not filed. {on_its_page}"]
+
+    list = office.send(office.tam, "{action}, PP-1, {port}, {far_panel}, {far_port}")
+    expect list.status() == status and refusal_in(list) == ["Not filed.", "Line 1: {in_a_list}"]
+    expect requests_at(office.tam, "/history").size == 1
+  })
+}
+
+test "a port's page judges the move only once the texts are allowed, and a list judges it anyway" {
+  with_server(() => {
+    office = new_office()
+    _ = created(office.ask(office.tam, "join", 1, 1))
+    blank = "ticket=+&reason=+"
+
+    single = office.ask(office.lee, "join", 1, 2, blank)
+    expect single.status() == 400
+    expect refusal_in(single) == ["Not filed. {about_ticket} {about_reason}"]
+    page = parse(single.body).one("main")
+    expect page.words().contains("It's claimed by request 1") and page.all("form").is_empty()
+
+    list = office.send(office.lee, "join, PP-1, 1, SW1, 2", blank)
+    expect list.status() == 400
+    expect refusal_in(list) == [
+      "Not filed.",
+      about_ticket,
+      about_reason,
+      "Line 1: IDF-2 / PP-1 / port 1 is claimed by request 1.",
+    ]
+    expect office.ask(office.lee, "join", 49, 2, blank).status() == 404
+  })
+}
+
+test "each form is read up to its largest size, and gets 413 with one byte more" {
+  with_server(() => {
+    office = new_office()
+    switch = office.sw1.trim_prefix("/panels/")
+    (path, move, largest) = each(
+      ("{office.pp1}/ports/1", "action=join&to_panel={switch}&to_port=1", 65_536),
+      ("{office.idf}/moves", "moves=join,PP-1,1,SW1,1", 2_097_152),
+    )
+
+    fields = "{move}&ticket=T-7&reason="
+    body = fields + "r".repeat(largest - fields.size)
+    reply = office.tam.post(path, body, :form)
+    expect reply.status() == 400 and reply.body.contains(about_reason)
+    expect office.tam.post(path, body + "r", :form).status() == 413
+    expect requests_at(office.tam, "/queue").is_empty()
   })
 }

@@ -1,8 +1,8 @@
-// Tests of the whole server, which go through every page or route. Each subject's own tests are
-// beside its module.
+// Tests of the whole server: how it starts, and what holds of every page or route. Each subject's
+// own tests are beside its module.
 import server/access_test { Customer }
 import server/request_search
-import server/scenarios { TestClient, anonymous, as_user }
+import server/scenarios { TestClient, anonymous, as_user, start }
 import server/two_worlds
 import ./browser { open_tab }
 import ./by_hand { add_technician, go_to, lead_in_building, patch_in }
@@ -12,6 +12,19 @@ import ./scenes {
 }
 
 with scenarios
+
+test "LEAD_NAME resets no password and promotes nobody, and anyone may check the desk's health" {
+  with_server(() => {
+    _ = add_person(log_in("lee"), "tam")
+    start(["LEAD_PASSWORD=another password"])
+    expect anonymous().post("/login", "name=lee&password=another+password", :form).status() == 401
+    expect anonymous().post("/login", "name=lee&password=lee+password", :form).status() == 303
+
+    start(["LEAD_NAME=tam"])
+    expect log_in("tam").get("/people").status() == 403
+    expect anonymous().get("/healthz").status() == 200
+  })
+}
 
 // The heading of the page that a link should lead to, or none if its words don't say.
 table heading_for(link: Str) -> Str? {

@@ -2,9 +2,9 @@
 import tasks
 import server/scenarios { Reply, TestClient, anonymous, kill, start }
 import ./browser { open_tab }
-import ./by_hand { go_to, lead_in_building, patch_in, request_join }
+import ./by_hand { go_to, lead_in_building, patch_in, request_join, sign_in }
 import ./office { new_office }
-import ./reading { left_with_no_cable, ports_on, shades_of, sheet_of }
+import ./reading { left_with_no_cable, ports_on, refusal_in, shades_of, sheet_of }
 import ./scenes { add_closet, add_panel, created, log_in, post_button, post_move, with_server }
 
 with scenarios
@@ -340,5 +340,22 @@ test "whatever fails, a correction is saved whole or not at all" {
     reply = simulate(() => send_size(office.lee, office.sw1, 4, 12))
     size = size_of(office.lee, office.sw1)
     expect size == "4 by 12" or (size == "2 by 24" and reply.end is not :status(303))
+  })
+}
+
+test "a technician, or another site's form, is told who may correct a size" {
+  with_server(() => {
+    office = new_office()
+    (path, size) = ("{office.pp1}/size", "rows=4&columns=24")
+    var lee = sign_in("lee", "lee password")
+    for reply in [office.tam.post(path, size, :form), lee.client.post_cross_site(path, size)] {
+      expect reply.status() == 403
+      expect refusal_in(reply)
+        == ["Only a lead can correct a panel's size, and only from the desk's own page."]
+    }
+
+    expect size_of(office.lee, office.pp1) == "2 by 24"
+    other = office.tam.post("/closets", "name=North", :form)
+    expect other.status() == 403 and refusal_in(other) == ["this isn't allowed"]
   })
 }

@@ -1,5 +1,6 @@
 // Queue and History.
 import server/scenarios
+import ./browser { open_tab }
 import ./by_hand { lead_in_building, patch_in, request_join }
 import ./office { Office, new_office }
 import ./reading { table_on }
@@ -127,5 +128,21 @@ test "as the queue drains from either end, each of its pages says that it's empt
         expect office.lee.get(path).contains("No requests are waiting") == (decided == 102)
       }
     }
+  })
+}
+
+test "each listing links to its second page, and only the queue's is kept up to date" {
+  with_server(() => {
+    office = new_office()
+    _ = file_many(office, 101)
+    var queue = open_tab(office.lee, "/queue"), history = open_tab(office.lee, "/history")
+    _ = created(post_button(office.lee, "reject", 101))
+
+    queue.follow("Later requests")
+    expect queue.says("There are no later requests, but some are waiting earlier in the queue.")
+    expect queue.page.one("script").attribute("src") == "/live.js"
+
+    history.follow("Earlier requests")
+    expect history.page.texts("td")[0] == "request 1" and history.page.all("script").is_empty()
   })
 }

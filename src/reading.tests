@@ -2,7 +2,7 @@
 import csv
 import html
 import server/scenarios { Reply, TestClient, start }
-import ./browser { Element, Tab, open_tab }
+import ./browser { Element, Tab, open_tab, parse }
 import ./by_hand { go_to }
 
 // Returns the class and the title of each port on a panel's page, row by row.
@@ -86,4 +86,10 @@ pub fn value_in(form: Element, name: Str) -> Text {
 
 pub fn is_conflict(reply: Reply, words: Str) -> Bool {
   reply.status() == 409 and reply.contains(words)
+}
+
+// Returns a refused form's warning, and then each fault that's listed under it.
+pub fn refusal_in(reply: Reply) -> List<Text> {
+  parts = parse(reply.body).all("p li")
+  parts.filter(it => it.tag.name == "li" or it.has("role")).map(it => it.words())
 }
