@@ -1,81 +1,57 @@
 #!/usr/bin/env python3
 """Backs up and restores the built server, by running the commands that README.md gives."""
-import csv
 import os
 import shutil
 import subprocess
 from pathlib import Path
 
-from driver import PASSWORD, Browser, sign_in, start
-from steps import NUMBERED, Desk, archives, back_up_unchecked, begin, follow, link_to_disk, running, stop
+from driver import Browser, running, sign_in
+from steps import NUMBERED, Desk, archives, back_up_unchecked, begin, follow, link_to_disk, replaced
 
 
-def fill_desk():
-    """Makes one cable and one pending request, and returns the closet's address."""
-    lee = Browser(sign_in("lee"))
-    closet = lee.post("/closets", name="IDF-2").headers["location"]
-    desks, switch = (
-        lee.post(f"{closet}/panels", name=name, rows=2, columns=24).headers["location"]
-        for name in ("PP-1", "SW1")
-    )
-    lee.post("/people", name="tam", password=PASSWORD)
+def check_desk(desk):
+    """Checks for the cable and the pending request that were backed up, and returns tam's browser."""
     tam = Browser(sign_in("tam"))
-    for port in (1, 2):
-        to = {"to_panel": switch.split("/")[-1], "to_port": port + 4}
-        tam.post(f"{desks}/ports/{port}", action="join", ticket="12345", reason="new desk", **to)
-    lee.post("/requests/1/approve")
-    return closet
-
-
-def check_desk(closet):
-    tam = Browser(sign_in("tam"))
-    [cable] = csv.DictReader(tam.get(f"{closet}/cabling.csv").splitlines())
-    ends = [cable[key] for key in ("Panel", "Port", "Far panel", "Far port")]
-    assert ends == ["'PP-1", "1", "'SW1", "5"], cable
+    assert tam.sheet(desk.closet, "Panel", "Port", "Far panel", "Far port") == [["'PP-1", "1", "'SW1", "5"]]
     assert "<dd>Pending</dd>" in tam.get("/requests/2")
     return tam
 
 
 def back_up_and_restore(folder):
-    server = start()
-    try:
-        stop(server)
-        assert follow("To back up")
-        server = start(DATA_THERE="1")
-        closet = fill_desk()
-        stop(server)
-        assert follow("To back up")
+    with running(is_new=True):
+        pass  # The oldest archive is of an empty desk.
+    assert follow("To back up")
+    desk = Desk()
+    with running():
+        for port in (1, 2):
+            desk.file(port, port + 4)
+        desk.browser("lee").post("/requests/1/approve")
+    assert follow("To back up")
 
-        print("Without its data the desk refuses to start, and a backup fails and spoils no other.")
-        shutil.rmtree(folder)
-        settings = {**os.environ, "DATA_THERE": "1"}
-        refusal = subprocess.run([os.environ["PROGRAM"]], env=settings, capture_output=True, timeout=30)
-        assert refusal.returncode == 2 and b"DATA_THERE" in refusal.stderr, refusal
-        assert not follow("To back up")
+    print("Without its data the desk refuses to start, and a backup fails and spoils no other.")
+    shutil.rmtree(folder)
+    settings = {**os.environ, "DATA_THERE": "1"}
+    refusal = subprocess.run([os.environ["PROGRAM"]], env=settings, capture_output=True, timeout=30)
+    assert refusal.returncode == 2 and b"DATA_THERE" in refusal.stderr, refusal
+    assert not follow("To back up")
 
-        print("The newest backup brings back the cable, the request and the accounts.")
-        assert follow("To restore")
-        assert folder.stat().st_mode & 0o077 == 0 and Path("backups").stat().st_mode & 0o077 == 0
-        server = start(DATA_THERE="1")
-        check_desk(closet).post("/requests/2/withdraw")
-        stop(server)
+    print("The newest backup brings back the cable, the request and the accounts.")
+    assert follow("To restore")
+    assert folder.stat().st_mode & 0o077 == 0 and Path("backups").stat().st_mode & 0o077 == 0
+    with running():
+        check_desk(desk).post("/requests/2/withdraw")
 
-        print("Restoring over newer data goes back to the backup, and keeps what it replaced.")
-        assert follow("To restore")
-        [replaced] = Path("backups").glob("replaced-*")
-        server = start(DATA=str(replaced), DATA_THERE="1")
+    print("Restoring over newer data goes back to the backup, and keeps what it replaced.")
+    assert follow("To restore")
+    with running(DATA=replaced()):
         assert "Withdrawn by tam" in Browser(sign_in("tam")).get("/requests/2")
-        stop(server)
 
-        print("An archive that was cut short is refused, and the data stays.")
-        newest = max(Path("backups").glob("desk-*"))
-        newest.write_bytes(newest.read_bytes()[:-100])
-        assert not follow("To restore")
-        server = start(DATA_THERE="1")
-        check_desk(closet)
-    finally:
-        server.kill()
-        server.wait()
+    print("An archive that was cut short is refused, and the data stays.")
+    newest = archives()[-1]
+    newest.write_bytes(newest.read_bytes()[:-100])
+    assert not follow("To restore")
+    with running():
+        check_desk(desk)
 
 
 begin("The data is in its usual folder.")

@@ -9,7 +9,8 @@ import shutil
 from itertools import product
 from pathlib import Path
 
-from steps import NUMBERED, Desk, back_up_unchecked, begin, follow, link_to_disk, running
+from driver import running
+from steps import NUMBERED, Desk, back_up_unchecked, begin, follow, link_to_disk
 
 SOUND = ("plain", "linked", "linked by a relative path")
 SPOILED = ("linked to a lost file", "linked to an empty file", "missing", "empty", "a folder")

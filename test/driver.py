@@ -1,21 +1,49 @@
-"""Starts the built server and sends it requests, for the scripts in this folder."""
+"""Runs the built server and sends it requests, for the scripts in this folder."""
+import csv
 import http.client
+import io
 import os
+import re
 import subprocess
 import time
+from contextlib import contextmanager
+from pathlib import Path
 from urllib.parse import urlencode
 
 PASSWORD = "a long password"
 
 
-def start(**extra):
-    settings = {**os.environ, "LEAD_NAME": "lee", "LEAD_PASSWORD": PASSWORD, **extra}
+@contextmanager
+def serving(command, settings=None, then_kill=False):
+    """Runs a command that starts the server, for as long as the block does, and yields its port.
+
+    The server then has to stop cleanly, unless it's to be killed as in a crash.
+    """
     with open("server.log", "ab") as log:
-        server = subprocess.Popen(
-            [os.environ["PROGRAM"]], env=settings, stdout=subprocess.PIPE, stderr=log
-        )
-    assert server.stdout.readline().startswith(b"ready"), open("server.log").read()[-2000:]
-    return server
+        server = subprocess.Popen(command, env={**os.environ, **(settings or {})}, stdout=subprocess.PIPE, stderr=log)
+    try:
+        ready = server.stdout.readline().decode()
+        assert ready.startswith("ready"), Path("server.log").read_text()[-2000:]
+        yield int(ready.split()[1])
+        if not then_kill:
+            server.terminate()
+            assert server.wait(15) == 0
+    finally:
+        server.kill()
+        server.wait()
+
+
+def running(is_new=False, then_kill=False, **settings):
+    """Serves a desk whose lead is lee. Its data has to be there already, unless it's new."""
+    usual = {"LEAD_NAME": "lee", "LEAD_PASSWORD": PASSWORD, "DATA_THERE": "0" if is_new else "1"}
+    return serving([os.environ["PROGRAM"]], {**usual, **settings}, then_kill)
+
+
+def timed(what, send):
+    began = time.monotonic()
+    reply = send()
+    print(f"{what}: {time.monotonic() - began:.2f} s")
+    return reply
 
 
 class Browser:
@@ -30,10 +58,7 @@ class Browser:
         return reply
 
     def get(self, path):
-        began = time.monotonic()
-        body = self.open(path).read()
-        print(f"GET {path}: {len(body):,} bytes in {time.monotonic() - began:.2f} s")
-        return body.decode("utf-8-sig")
+        return timed(f"GET {path}", lambda: self.open(path).read()).decode("utf-8-sig")
 
     def post(self, path, status=303, **form):
         headers = {**self.headers, "content-type": "application/x-www-form-urlencoded"}
@@ -43,7 +68,30 @@ class Browser:
         assert reply.status == status, (path, reply.status)
         return reply
 
+    def create(self, path, **form):
+        """Posts a form, and returns the address that it leads to."""
+        return self.post(path, **form).headers["location"]
 
-def sign_in(name):
+    def press(self, page, button, status=303):
+        """Posts what a button on this page would, with its form's hidden fields."""
+        [form] = [form for form in re.findall(r"<form.*?</form>", page, re.S) if f">{button}</button>" in form]
+        action = re.search(f'formaction="([^"]+)">{button}<', form) or re.search(r"action=.([^'\"]+)", form)
+        fields = re.findall(r"<input type=.hidden. name=.(\w+). value=.([^'\"]*)", form)
+        return self.post(action[1], status, **dict(fields))
+
+    def sheet(self, closet, *headings):
+        """Returns the cells under these headings, for each cable on a closet's sheet."""
+        cables = csv.DictReader(io.StringIO(self.get(f"{closet}/cabling.csv")))
+        return [[cable[heading] for heading in headings] for cable in cables]
+
+
+def join_form(far_panel, far_port, ticket="4711", reason="new desk"):
+    """Returns the fields of a port's form, given the address of the panel to join it to."""
+    to = {"to_panel": far_panel.split("/")[-1], "to_port": far_port}
+    return {"action": "join", "ticket": ticket, "reason": reason, **to}
+
+
+def sign_in(name, address=None):
     """Returns the session's cookie."""
-    return Browser().post("/login", name=name, password=PASSWORD).headers["set-cookie"].split(";")[0]
+    reply = Browser(address=address).post("/login", name=name, password=PASSWORD)
+    return reply.headers["set-cookie"].split(";")[0]

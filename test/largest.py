@@ -4,11 +4,9 @@
 It joins every port of one 100 by 100 panel to another's, kills the server, and reads it all back.
 Along the way, it sends forms twice and withdraws requests while the queue is at its longest.
 """
-import csv
-import io
 from concurrent.futures import ThreadPoolExecutor
 
-from driver import Browser, sign_in, start
+from driver import Browser, join_form, running, sign_in
 
 PORTS = 100 * 100
 TECHNICIANS = 8
@@ -19,20 +17,17 @@ def wait_for_change(stream):
         assert line, "the stream ended"
 
 
-server = start()
-try:
+with running(is_new=True, then_kill=True):
     cookie = sign_in("lee")
     lee = Browser(cookie)
-    closet = lee.post("/closets", name="🚪" * 80).headers["location"]
+    closet = lee.create("/closets", name="🚪" * 80)
     desks, switch = (
-        lee.post(f"{closet}/panels", name=letter + "🔌" * 79, rows=100, columns=100).headers["location"]
+        lee.create(f"{closet}/panels", name=letter + "🔌" * 79, rows=100, columns=100)
         for letter in "AB"
     )
 
     def file_request(browser, port, reason="a new floor"):
-        to = {"to_panel": switch.split("/")[-1], "to_port": PORTS + 1 - port}
-        form = {"action": "join", "ticket": "T" * 80, "reason": reason, **to}
-        return browser.post(f"{desks}/ports/{port}", **form).headers["location"]
+        return browser.create(f"{desks}/ports/{port}", **join_form(switch, PORTS + 1 - port, "T" * 80, reason))
 
     changes = Browser(cookie).open("/changes")
     wait_for_change(changes)
@@ -51,7 +46,7 @@ try:
     assert file_request(lee, 1, reason="🧵" * 2000) == "/requests/1"
     withdrawn = [file_request(lee, port) for port in range(2, PORTS + 1, 10)]
     for address in withdrawn * 2:
-        assert lee.post(f"{address}/withdraw").headers["location"] == address
+        assert lee.create(f"{address}/withdraw") == address
     assert lee.get(desks).count("Claimed by request") == PORTS - len(withdrawn)
     for port in range(2, PORTS + 1, 10):
         file_request(lee, port)
@@ -63,17 +58,9 @@ try:
             lee.post(f"/requests/{number}/approve")
     lee.post("/requests/1/approve")
 
-    server.kill()
-    server.wait()
-    server = start()
+with running():
     lee = Browser(cookie)
     assert lee.get(switch).count(": cabled to") == PORTS
     assert "No requests are waiting" in lee.get("/queue")
-    cables = csv.DictReader(io.StringIO(lee.get(f"{closet}/cabling.csv")))
-    found = [[int(cable[key]) for key in ("Port", "Row", "Column", "Far port")] for cable in cables]
+    found = [[int(cell) for cell in cable] for cable in lee.sheet(closet, "Port", "Row", "Column", "Far port")]
     assert found == [[i + 1, i // 100 + 1, i % 100 + 1, PORTS - i] for i in range(PORTS)]
-
-    server.terminate()
-    assert server.wait(15) == 0
-finally:
-    server.kill()

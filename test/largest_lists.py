@@ -5,12 +5,8 @@ It fills a page of the queue with requests of 500 moves each, approves them, mov
 each cut off two ports, and kills the server. Then it sends the largest faulty forms, and empties a
 panel and corrects its size from the largest to the smallest and back.
 """
-import csv
-import io
-import re
-import time
 
-from driver import Browser, sign_in, start
+from driver import Browser, join_form, running, sign_in, timed
 
 PORTS = 100 * 100
 MOVES = 500
@@ -19,19 +15,11 @@ CLOSET = "🚪" * 80
 PANELS = [letter + "🔌" * 79 for letter in "ABCDEFGHIJ"]
 
 
-def timed(what, send):
-    began = time.monotonic()
-    reply = send()
-    print(f"{what}: {time.monotonic() - began:.2f} s")
-    return reply
-
-
-server = start()
-try:
+with running(is_new=True, then_kill=True):
     cookie = sign_in("lee")
     lee = Browser(cookie)
-    closet = lee.post("/closets", name=CLOSET).headers["location"]
-    grids = [lee.post(f"{closet}/panels", name=name, rows=100, columns=100).headers["location"] for name in PANELS]
+    closet = lee.create("/closets", name=CLOSET)
+    grids = [lee.create(f"{closet}/panels", name=name, rows=100, columns=100) for name in PANELS]
 
     def send(moves, status=303):
         return lee.post(f"{closet}/moves", status, moves=moves, ticket="🎫" * 80, reason="🧵" * 2000)
@@ -50,16 +38,13 @@ try:
         assert timed("the longest list", lambda: send(longest)).headers["location"] == "/requests/101"
     page = lee.get("/requests/101")
     assert page.split("Left with no cable")[1].count("<li>") == 2 * MOVES
-    shown = re.search(r"name='shown' value='(\w+)'", page)[1]
-    timed("approving it", lambda: lee.post("/requests/101/approve", shown=shown))
+    timed("approving it", lambda: lee.press(page, "Approve"))
 
-    server.kill()
-    server.wait()
-    server = start()
+with running():
     lee = Browser(cookie)
-    cables = list(csv.DictReader(io.StringIO(lee.get(f"{closet}/cabling.csv"))))
+    cables = lee.sheet(closet, "Request")
     assert len(cables) == 5 * PORTS - MOVES
-    assert sum(cable["Request"] == "101" for cable in cables) == MOVES
+    assert cables.count(["101"]) == MOVES
 
     assert timed("500 conflicts", lambda: send(longest, 409)).text.count("are already joined") == MOVES
 
@@ -78,7 +63,7 @@ try:
 
     timed("one long line", lambda: send("." * (FORM_BYTES - 25_000), 400))
 
-    form = {"action": "join", "to_panel": grids[9].split("/")[-1], "to_port": 2, "ticket": "T", "reason": "r" * 65_000}
+    form = join_form(grids[9], 2, "T", "r" * 65_000)
     assert form["reason"] in timed("a port's largest form", lambda: lee.post(f"{grids[8]}/ports/1", 400, **form)).text
 
     for low in range(1, PORTS, MOVES):
@@ -91,8 +76,3 @@ try:
     assert f"{grids[8]}/ports/" not in lee.get(last)
     timed("adding them back", lambda: lee.post(f"{grids[8]}/size", rows=100, columns=100))
     assert lee.get(grids[8]).count("<a class='free'") == PORTS
-
-    server.terminate()
-    assert server.wait(15) == 0
-finally:
-    server.kill()

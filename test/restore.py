@@ -2,11 +2,11 @@
 """Checks where README.md's steps to restore put the data, and what the restored desk allows."""
 import os
 import re
-import subprocess
+from contextlib import ExitStack
 from pathlib import Path
 
-from driver import PASSWORD, Browser
-from steps import Desk, begin, follow, replaced, running, section, stop
+from driver import Browser, running, serving, sign_in
+from steps import Desk, begin, follow, replaced, section
 
 for setting in ("data", "data/"):
     begin(f"With DATA={setting}, a restore leaves a linked folder on its disk.")
@@ -23,12 +23,8 @@ for setting in ("data", "data/"):
     assert desk.cables_once_started(DATA=replaced()) == [1, 2]
 
 
-def log_in(name, address):
-    return Browser(address=address).post("/login", name=name, password=PASSWORD).headers["set-cookie"].split(";")[0]
-
-
 def shut_out_max(address):
-    lee = Browser(log_in("lee", address), address)
+    lee = Browser(sign_in("lee", address), address)
     lee.post(re.search(r'<td>max</td>.*?action="([^"]+)', lee.get("/people"), re.S)[1], access="shut")
 
 
@@ -42,16 +38,14 @@ def status_for(cookie, address):
     return browser.connection.getresponse().status
 
 
-def start_as_in(step):
+def start_as_in(step, servers):
     """Runs the step's command, with a free port for the one it names, and returns where it listens."""
     command = re.search(r"`([^`]*) tmp/main`", step)[1]
     command = re.sub(r"PORT=\d+", f"PORT={int(os.environ['PORT']) + 1}", command)
-    with open("start.log", "w") as log:
-        server = subprocess.Popen(["sh", "-c", f'exec env {command} "$PROGRAM"'], stdout=subprocess.PIPE, stderr=log)
-    ready = server.stdout.readline().decode()
-    assert ready.startswith("ready"), Path("start.log").read_text()
-    host = re.search(r"listening on (?:http://)?([\d.]+)", Path("start.log").read_text())[1]
-    return server, f"{host}:{ready.split()[1]}"
+    Path("server.log").unlink()
+    port = servers.enter_context(serving(["sh", "-c", f'exec env {command} "$PROGRAM"']))
+    host = re.search(r"listening on (?:http://)?([\d.]+)", Path("server.log").read_text())[1]
+    return f"{host}:{port}"
 
 
 def restore_without_max(settings):
@@ -59,35 +53,31 @@ def restore_without_max(settings):
     os.environ.update(settings)
     usual = f"{settings.get('HOST', '127.0.0.1')}:{os.environ['PORT']}"
     with running():
-        cookie = log_in("max", usual)
+        cookie = sign_in("max", usual)
         assert status_for(cookie, usual) == 200
     assert follow("To back up")
     with running():
         shut_out_max(usual)
 
     assert follow("To restore")
-    server, is_shut_out = None, False
-    try:
+    is_shut_out = False
+    with ExitStack() as servers:
         for step in re.split(r"^\d\. ", section("To restore"), flags=re.M)[3:]:
             if "Stop the desk" in step:
-                stop(server)
+                servers.close()
             if " tmp/main`" in step:
-                server, address = start_as_in(step)
+                address = start_as_in(step, servers)
                 assert is_shut_out or address == f"127.0.0.1:{int(os.environ['PORT']) + 1}", step
             assert status_for(cookie, usual) in (None, 401), step
             if "Shut out" in step:
                 # The lead's browser is on plain HTTP there, so it can't rely on a secure cookie.
-                assert not log_in("lee", address).startswith("__Host-")
+                assert not sign_in("lee", address).startswith("__Host-")
                 shut_out_max(address)
                 is_shut_out = True
 
         assert status_for(cookie, usual) == 401
-        assert status_for(log_in("lee", usual), usual) == 200
-        assert status_for(log_in("tam", usual), usual) == 403
-    finally:
-        if server:
-            server.kill()
-            server.wait()
+        assert status_for(sign_in("lee", usual), usual) == 200
+        assert status_for(sign_in("tam", usual), usual) == 403
 
 
 # Until max is shut out, the desk may listen only on this machine, at a port that no proxy knows of.
@@ -102,18 +92,6 @@ for settings in (
         del os.environ[setting]
 
 
-def form_on(page, button):
-    """Returns where a button on a page posts, and the fields that it sends."""
-    [form] = [form for form in re.findall(r"<form.*?</form>", page, re.S) if f">{button}</button>" in form]
-    action = re.search(f'formaction="([^"]+)">{button}<', form) or re.search(r"action=.([^'\"]+)", form)
-    return action[1], dict(re.findall(r"<input type=.hidden. name=.(\w+). value=.([^'\"]*)", form))
-
-
-def press(browser, page, button, status=303):
-    action, fields = form_on(page, button)
-    return browser.post(action, status, **fields)
-
-
 for ports in ((2, 9), (1, 1)):
     begin(f"After a restore, old pages don't act on a new request that joins {ports}.")
     desk = Desk()
@@ -124,16 +102,16 @@ for ports in ((2, 9), (1, 1)):
     assert follow("To restore")
     with running():
         lee, tam = desk.browser("lee"), desk.browser("tam")
-        press(lee, lees, "Approve", 404)
+        lee.press(lees, "Approve", 404)
         assert desk.file(*ports) == "/requests/1"
         for browser, page, button in ((lee, lees, "Approve"), (lee, lees, "Reject"), (tam, tams, "Withdraw")):
-            assert "page is out of date" in press(browser, page, button, 409).text
+            assert "page is out of date" in browser.press(page, button, 409).text
         page = lee.get("/requests/1")
         assert "<dd>Pending</dd>" in page and desk.cables() == []
         for _ in range(2):
-            press(lee, page, "Approve")
+            lee.press(page, "Approve")
         assert desk.cables() == [ports[0]]
-        press(lee, lees, "Approve", 409)
+        lee.press(lees, "Approve", 409)
 
 begin("A page still works after a restore that keeps its request, and so does a call with no fields.")
 desk = Desk()
@@ -144,7 +122,7 @@ with running():
 assert follow("To back up") and desk.cables_once_started() == [] and follow("To restore")
 with running():
     lee = desk.browser("lee")
-    press(lee, page, "Approve")
+    lee.press(page, "Approve")
     assert desk.cables() == [1]
     lee.post("/requests/2/approve")
     assert desk.cables() == [1, 2]

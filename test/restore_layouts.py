@@ -9,7 +9,8 @@ import shutil
 from itertools import count, product
 from pathlib import Path
 
-from steps import NUMBERED, Desk, archives, begin, follow, link_to_disk, replaced, running
+from driver import running
+from steps import NUMBERED, Desk, archives, begin, follow, link_to_disk, replaced
 
 begin("A desk that's backed up with one cable, and then gets a second.")
 desk = Desk(cables=1)

@@ -1,13 +1,11 @@
 """Follows README.md's steps to back up and restore, and sets up desks to try them on."""
-import csv
 import os
 import subprocess
 import tempfile
 import time
-from contextlib import contextmanager
 from pathlib import Path
 
-from driver import PASSWORD, Browser, sign_in, start
+from driver import PASSWORD, Browser, join_form, running, sign_in
 
 README = (Path(__file__).resolve().parent.parent / "README.md").read_text()
 TOP = Path.cwd()
@@ -66,32 +64,16 @@ def begin(title):
         os.environ.pop(setting, None)
 
 
-def stop(server):
-    server.terminate()
-    assert server.wait(15) == 0
-
-
-@contextmanager
-def running(**settings):
-    server = start(**{"DATA_THERE": "1", **settings})
-    try:
-        yield
-        stop(server)
-    finally:
-        server.kill()
-        server.wait()
-
-
 class Desk:
     """A new desk with the leads lee and max, the technician tam, and the panels PP-1 and SW1."""
 
     def __init__(self, cables=0):
-        with running(DATA_THERE="0"):
+        with running(is_new=True):
             self.cookies = {"lee": sign_in("lee")}
             lee = self.browser("lee")
-            self.closet = lee.post("/closets", name="IDF-2").headers["location"]
+            self.closet = lee.create("/closets", name="IDF-2")
             self.desks, self.switch = (
-                lee.post(f"{self.closet}/panels", name=name, rows=2, columns=24).headers["location"]
+                lee.create(f"{self.closet}/panels", name=name, rows=2, columns=24)
                 for name in ("PP-1", "SW1")
             )
             for name, is_lead in (("max", "true"), ("tam", "false")):
@@ -105,17 +87,14 @@ class Desk:
 
     def file(self, port, far_port):
         """Has tam ask to join a port of PP-1 to one of SW1, and returns the request's address."""
-        to = {"to_panel": self.switch.split("/")[-1], "to_port": far_port}
-        form = {"action": "join", "ticket": "4711", "reason": "new desk", **to}
-        return self.browser("tam").post(f"{self.desks}/ports/{port}", **form).headers["location"]
+        return self.browser("tam").create(f"{self.desks}/ports/{port}", **join_form(self.switch, far_port))
 
     def record(self, port):
         self.browser("lee").post(f"{self.file(port, port)}/approve")
 
     def cables(self):
         """Returns the port of PP-1 that each cable on the sheet is in."""
-        sheet = self.browser("lee").open(f"{self.closet}/cabling.csv").read().decode("utf-8-sig")
-        return [int(cable["Port"]) for cable in csv.DictReader(sheet.splitlines())]
+        return [int(port) for [port] in self.browser("lee").sheet(self.closet, "Port")]
 
     def cables_once_started(self, **settings):
         with running(**settings):
