@@ -12,6 +12,20 @@ from pathlib import Path
 from driver import running
 from steps import NUMBERED, Desk, archives, begin, follow, link_to_disk, replaced
 
+for setting in ("data", "data/"):
+    begin(f"With DATA={setting}, a restore leaves a linked folder on its disk.")
+    os.environ["DATA"] = setting
+    os.mkdir("disk")
+    os.symlink("disk", "data")
+    desk = Desk(cables=1)
+    assert follow("To back up")
+    with running():
+        desk.record(2)
+    assert follow("To restore")
+    assert Path("data").is_symlink() and os.readlink("data") == "disk"
+    assert desk.cables_once_started(DATA="disk") == [1]
+    assert desk.cables_once_started(DATA=replaced()) == [1, 2]
+
 begin("A desk that's backed up with one cable, and then gets a second.")
 desk = Desk(cables=1)
 os.remove("data/state.end")  # as after a kill, so that the newer data has a file that this lacks

@@ -1,12 +1,13 @@
 #!/usr/bin/env python3
-"""Runs the built server at its largest sizes, on real sockets and files.
+"""Runs the built server on the most requests from ports' pages, on real sockets and files.
 
 It joins every port of one 100 by 100 panel to another's, kills the server, and reads it all back.
 Along the way, it sends forms twice and withdraws requests while the queue is at its longest.
+Last, it sends a port's largest form.
 """
 from concurrent.futures import ThreadPoolExecutor
 
-from driver import Browser, join_form, running, sign_in
+from driver import Browser, join_form, running, sign_in, timed
 
 PORTS = 100 * 100
 TECHNICIANS = 8
@@ -64,3 +65,6 @@ with running():
     assert "No requests are waiting" in lee.get("/queue")
     found = [[int(cell) for cell in cable] for cable in lee.sheet(closet, "Port", "Row", "Column", "Far port")]
     assert found == [[i + 1, i // 100 + 1, i % 100 + 1, PORTS - i] for i in range(PORTS)]
+
+    form = join_form(switch, 2, "T", "r" * 65_000)
+    assert form["reason"] in timed("a port's largest form", lambda: lee.post(f"{desks}/ports/1", 400, **form)).text
