@@ -53,6 +53,10 @@ pub fn PatchRequest.is_pending(self) -> Bool { @status is :pending }
 
 // A restore lets a number be used again, and this tells apart the requests that have had it. It
 // covers all that was filed, including the millisecond, and stays the same once the request closes.
+//
+// Careful: it hashes the record's printed form. Renaming, adding or reordering a field here or in
+// any record inside, or a change to how Stet prints them, would put every open page out of date.
+// test/upgrade.py presses a button on an older build's page, and fails if that happens.
 pub fn PatchRequest.fingerprint(self) -> Text {
   as_filed = PatchRequest { ..self, status: :pending, decided: none }
   codec.hex(sha256.sha256("{as_filed}"))

@@ -13,6 +13,10 @@ def unpack(archive):
     subprocess.run(["tar", "-xzf", Path(__file__).parent / "old" / archive, "--no-same-owner"], check=True)
 
 
+def link_to(name, page):
+    return re.search(f"href='([^']+)'>{name}<", page)[1]
+
+
 # Here tam's request 1 is pending, and joins port 1 of PP-1 to port 5 of SW1.
 unpack("before-withdrawals.tar.gz")
 with running(then_kill=True):
@@ -34,7 +38,7 @@ unpack("before-several-moves.tar.gz")
 with running(then_kill=True):
     cookie = sign_in("lee")
     lee = Browser(cookie)
-    closet = re.search(r"href=.(/closets/[^'\"]+).>IDF-2", lee.get("/"))[1]
+    closet = link_to("IDF-2", lee.get("/"))
     page = lee.get("/requests/1")
     assert "<dd>Approved and applied</dd>" in page and "Decided by lee" in page
     page = lee.get("/requests/2")
@@ -56,8 +60,8 @@ unpack("before-corrections.tar.gz")
 with running(then_kill=True):
     cookie = sign_in("lee")
     lee = Browser(cookie)
-    closet = re.search(r"href=.(/closets/[^'\"]+).>IDF-2", lee.get("/"))[1]
-    panel = re.search(r"href=.(/panels/[^'\"]+).>PP-1", lee.get(closet))[1]
+    closet = link_to("IDF-2", lee.get("/"))
+    panel = link_to("PP-1", lee.get(closet))
     assert "port 48, which has a cable" in lee.post(f"{panel}/size", 409, rows=1, columns=47).text
     assert lee.create(f"{panel}/size", rows=100, columns=100) == panel
 
@@ -66,3 +70,12 @@ with running():
     cables = lee.sheet(closet, "Panel", "Port", "Row", "Column", "Far panel", "Far port")
     assert cables == [["'PP-1", "48", "1", "48", "'SW1", "1"]], cables
     assert "Row 100, column 100 of" in lee.get(f"{panel}/ports/10000")
+
+# Here tam's request 1 is pending, and is the list "join, PP-1, 1-2, SW1, 1-2". The archive also has
+# its page, as lee opened it on that build.
+unpack("with-an-open-page.tar.gz")
+with running():
+    lee = Browser(sign_in("lee"))
+    closet = link_to("IDF-2", lee.get("/"))
+    lee.press(Path("request-1.html").read_text(), "Approve")
+    assert lee.sheet(closet, "Port", "Far port") == [["1", "1"], ["2", "2"]]
