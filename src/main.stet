@@ -13,6 +13,7 @@ import server/members
 import server/saved_state
 import ./accounts
 import ./audit
+import ./buttons
 import ./closets
 import ./filing
 import ./layout
@@ -21,6 +22,7 @@ import ./live
 import ./panels
 import ./people
 import ./queue
+import ./request_page
 import ./state { database, lead_role }
 
 fn add_routes(edit router: http.Router<Text>) {
@@ -31,6 +33,8 @@ fn add_routes(edit router: http.Router<Text>) {
   filing.add_routes(edit router)
   list_filing.add_routes(edit router)
   queue.add_routes(edit router)
+  request_page.add_routes(edit router)
+  buttons.add_routes(edit router)
   live.add_routes(edit router)
   audit.add_routes(edit router)
   router.health("/healthz", () => true)
