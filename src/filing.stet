@@ -4,33 +4,16 @@ import markup
 import server/http { Request, Response, SignedIn }
 import server/verbs { Verbs }
 import ./accounts
-import ./desk { CannotFile }
+import ./desk
+import ./filing_form
 import ./layout
-import ./looks
-import ./patch { Action, Move, Port, Reason, Ticket }
+import ./patch { Action, Move, Port }
 import ./state { State, database }
 import ./wording { port_link, port_name, request_link }
 
 pub fn add_routes(edit router: http.Router<Text>) {
   router.read("GET /panels/:id/ports/:number", show)
   router.write("POST /panels/:id/ports/:number", file)
-}
-
-pub type NewReason = Reason where looks.shows_something(it), "can't be blank"
-pub type NewTicket = Ticket where looks.shows_something(it), "can't be blank"
-
-// Returns a sentence for each of these that isn't allowed.
-pub fn text_faults(ticket: Str, reason: Str) -> List<Html> {
-  var faults = List<Html>()
-  if NewTicket.of(ticket) is none {
-    faults.push("The ticket has to have 1 to 80 characters, and can't be blank.")
-  }
-
-  if NewReason.of(reason) is none {
-    faults.push("The reason has to have 1 to 2,000 characters, and can't be blank.")
-  }
-
-  faults
 }
 
 // The reason and the ticket are plain texts, so that a bad one doesn't lose what was typed.
@@ -49,8 +32,9 @@ fn show(_: SignedIn<Text>, request: Request, id: Str, number: Int) -> Response {
 }
 
 fn file(caller: SignedIn<Text>, request: Request, id: Str, number: Int, form: Filing) -> Response {
-  (some(reason), some(ticket)) = (NewReason.of(form.reason), NewTicket.of(form.ticket)) else {
-    why = text_faults(form.ticket, form.reason).map<Html>(fault => " {fault}")
+  texts = filing_form.check_texts(form.ticket, form.reason)
+  (some(reason), some(ticket)) = (texts.reason, texts.ticket) else {
+    why = texts.faults().map<Html>(fault => " {fault}")
     return database.read(request, state => {
       from = existing_port(state, id, number)
       port_page(state, from, 400, layout.warning("Not filed.{why}"), form)
@@ -62,7 +46,7 @@ fn file(caller: SignedIn<Text>, request: Request, id: Str, number: Int, form: Fi
     move = Move { action: form.action, from, to: form.to() }
     filed = desk.file(edit state, [move], reason, ticket, accounts.stamp(tx)) catch refusal {
       status: u16 = if refusal.is_conflict() { 409 } else { 400 }
-      why = explain(state, refusal)
+      why = filing_form.explain_on_port_page(state, move, refusal)
       return port_page(state, from, status, layout.warning("Not filed. {why}"), form)
     }
 
@@ -74,17 +58,6 @@ fn existing_port(state: State, panel_id: Str, number: Int) -> Port {
   port = Port { panel: panel_id, number }
   if not state.has_port(port) { fail error.not_found() }
   port
-}
-
-fn explain(state: State, refusal: CannotFile) -> Text {
-  match refusal {
-    :no_such_port(port) => "That panel has no port {port.number}."
-    :same_port => "A cable joins two different ports."
-    :named_twice(port) => "{port_name(state, port)} is named twice."
-    :claimed(port, by) => "{port_name(state, port)} is claimed by request {by}."
-    :already_joined => "Those ports are already joined."
-    :no_such_cable => "No cable joins those ports now."
-  }
 }
 
 // `refused` is a form that was just refused, which is shown again so that it needn't be retyped.
@@ -131,7 +104,7 @@ fn join_form(state: State, port: Port, refused: Filing?) -> Html {
         </select>
       </label>
       <label>Port <input name="to_port" type="number" min="1" value="{to_port}" required></label>
-      {reason_fields(refused?.ticket else "", refused?.reason else "")}
+      {filing_form.text_fields(refused?.ticket else "", refused?.reason else "")}
       <button>Request join</button>
     </form>
     """
@@ -160,15 +133,8 @@ fn pull_form(port: Port, far_end: Port, refused: Filing?) -> Html {
       <input type="hidden" name="action" value="pull">
       <input type="hidden" name="to_panel" value="{far_end.panel}">
       <input type="hidden" name="to_port" value="{far_end.number}">
-      {reason_fields(refused?.ticket else "", refused?.reason else "")}
+      {filing_form.text_fields(refused?.ticket else "", refused?.reason else "")}
       <button>Request pull</button>
     </form>
-    """
-}
-
-pub fn reason_fields(ticket: Str, reason: Str) -> Html {
-  """
-    <label>Ticket <input name="ticket" maxlength="80" value="{ticket}" required></label>
-    <label>Reason <input name="reason" maxlength="2000" size="40" value="{reason}" required></label>
     """
 }

@@ -5,7 +5,7 @@ import server/http { Request, Response, SignedIn }
 import server/verbs { Verbs }
 import ./accounts
 import ./desk
-import ./filing { NewReason, NewTicket }
+import ./filing_form { Texts }
 import ./layout
 import ./move_list { MoveList }
 import ./patch { Moves, max_moves }
@@ -35,27 +35,34 @@ fn file(caller: SignedIn<Text>, request: Request, id: Str, form: ListFiling) -> 
     move_list.read(state, id, form.moves)
   })
 
+  texts = filing_form.check_texts(form.ticket, form.reason)
   if list.unreadable.is_empty()
       and Moves.of(list.moves) is some(moves)
-      and NewReason.of(form.reason) is some(reason)
-      and NewTicket.of(form.ticket) is some(ticket) {
+      and texts.reason is some(reason)
+      and texts.ticket is some(ticket) {
     return database.write(request, caller, (state, tx) => {
       filed = desk.file(edit state, moves, reason, ticket, accounts.stamp(tx)) catch _ {
-        return refusal(state, id, form, list)
+        return refusal(state, id, form, list, texts)
       }
 
       http.redirect("/requests/{filed}")
     })
   }
 
-  database.read(request, state => refusal(state, id, form, list))
+  database.read(request, state => refusal(state, id, form, list, texts))
 }
 
-fn refusal(state: State, closet_id: Str, form: ListFiling, list: MoveList) -> Response {
+fn refusal(
+  state: State,
+  closet_id: Str,
+  form: ListFiling,
+  list: MoveList,
+  texts: Texts,
+) -> Response {
   faults = list.faults(state)
   var items = List<Html>()
   if list.moves.is_empty() and faults.is_empty() { items.push("<li>List at least one move.</li>") }
-  for fault in filing.text_faults(form.ticket, form.reason) { items.push("<li>{fault}</li>") }
+  for fault in texts.faults() { items.push("<li>{fault}</li>") }
 
   status: u16 = if items.is_empty() and faults.all(it => it.is_conflict) { 409 } else { 400 }
   for fault in faults { items.push("<li>Line {fault.line}: {fault.why}</li>") }
@@ -73,7 +80,7 @@ fn form_page(state: State, id: Str, form: ListFiling, status: u16, notice: Html)
     <form method="post" action="/closets/{id}/moves">
       <label class="wide">Moves <textarea name="moves" rows="12" wrap="off" spellcheck="false" required>
     {form.moves}</textarea></label>
-      {filing.reason_fields(form.ticket, form.reason)}
+      {filing_form.text_fields(form.ticket, form.reason)}
       <button>Request moves</button>
     </form>
     """

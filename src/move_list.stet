@@ -1,11 +1,11 @@
 // Reads a typed list of moves, and says which of its lines are faulty.
 import csv
 import unicode
-import ./desk { CannotFile }
+import ./desk
+import ./filing_form
 import ./looks
 import ./patch { Action, Move, Port, max_moves }
 import ./state { State }
-import ./wording { port_name }
 
 // A conflict is a line that's well formed, but can't be filed as the cabling and claims now stand.
 pub data Fault { line: Int, why: Text, is_conflict: Bool = false }
@@ -137,7 +137,7 @@ pub fn MoveList.faults(self, state: State) -> List<Fault> {
     refusal = desk.why_not(state, @moves, at) else continue
     faults.push(Fault {
       line: @line_of[at],
-      why: explain(state, move, refusal),
+      why: filing_form.explain_in_list(state, move, refusal),
       is_conflict: refusal.is_conflict(),
     })
   }
@@ -145,16 +145,4 @@ pub fn MoveList.faults(self, state: State) -> List<Fault> {
   faults.sort_by(it => (it.line, it.is_conflict))
   faults.dedup_by(it => it.line)
   faults
-}
-
-fn explain(state: State, move: Move, refusal: CannotFile) -> Text {
-  (from, to) = (port_name(state, move.from), port_name(state, move.to))
-  match refusal {
-    :no_such_port(port) => "{state.panel_of(port).name} has no port {port.number}."
-    :same_port => "A cable joins two different ports."
-    :named_twice(port) => "{port_name(state, port)} is named twice."
-    :claimed(port, by) => "{port_name(state, port)} is claimed by request {by}."
-    :already_joined => "{from} and {to} are already joined."
-    :no_such_cable => "No cable joins {from} and {to}."
-  }
 }

@@ -26,11 +26,14 @@ pub const max_moves = 500
 pub type Moves = List<Move> where 1 <= it.size <= max_moves
 pub type FiledMoves = List<FiledMove> where 1 <= it.size <= max_moves
 
+pub const max_reason_chars = 2_000
+pub const max_ticket_chars = 80
+
 pub type Reason = Text
-  where 1 <= unicode.trim(it).size and it.char_count() <= 2_000, "must be 1 to 2,000 characters"
+  where 1 <= unicode.trim(it).size and it.char_count() <= max_reason_chars, "is blank or too long"
 
 pub type Ticket = Text
-  where 1 <= unicode.trim(it).size and it.char_count() <= 80, "must be 1 to 80 characters"
+  where 1 <= unicode.trim(it).size and it.char_count() <= max_ticket_chars, "is blank or too long"
 
 // Who did something, by name, and when.
 pub data Stamp { by: Text, at: Moment }
