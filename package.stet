@@ -4,7 +4,7 @@ stet 55 sha384:26ddffcae810c9e652173bd82c143449b901fbec22662ef3d37be99e9c436ea6b
 limits src/main.stet
   may listen on ($HOST or 127.0.0.1):($PORT or 8080)
   may read $BACKUP_SENT
-  // `including` lets an operator link a subfolder to another disk, which they name in MORE_DATA.
+  // `including` lets an operator link the data's files into another folder, named in MORE_DATA.
   may edit ($DATA or data) including $MORE_DATA
   nobody may use saved_state.Tx.skip_proof
   // A request knows its filer by name, so a name must never pass from one person to another.

@@ -1,7 +1,7 @@
 // What all of the pages share.
 import error
 import markup
-import server/http { Request, Response }
+import server/http { Response }
 import server/page
 
 const style: Html = embed "style.html"
@@ -40,8 +40,8 @@ pub fn sign_in_page(status: u16, notice: Html) -> Response {
   )
 }
 
-// Makes the response for every failure, including the library's own.
-pub fn error_page(request: Request, failure: error.Error) -> Response {
+// The page for a failure. `if_forbidden` is what its route has to say about a 403, if anything.
+pub fn error_page(failure: error.Error, if_forbidden: Str?) -> Response {
   if failure.server_kind() is :bad_password and failure.status == 401 {
     return sign_in_page(401, warning("That name or password is wrong."))
   }
@@ -55,7 +55,7 @@ pub fn error_page(request: Request, failure: error.Error) -> Response {
       """
         <main>
           <h1>That didn't work</h1>
-          {warning("{explain(request, failure)}")}
+          {warning("{explain(failure, if_forbidden)}")}
           <p><a href="/">Back to the desk</a></p>
         </main>
         """,
@@ -63,16 +63,14 @@ pub fn error_page(request: Request, failure: error.Error) -> Response {
   )
 }
 
-// The library gives some of its refusals about accounts only a code. It also doesn't say why it
-// turns away a technician, or another site's form.
-fn explain(request: Request, failure: error.Error) -> Text {
+// The library gives some of its refusals about accounts only a code.
+fn explain(failure: error.Error, if_forbidden: Str?) -> Text {
   match failure.server_kind() {
     :name_taken => "Someone has that name."
     :bad_name | :name_size => "That can't be used as a name."
     :bad_password if failure.status == 403 => "That password is wrong."
     :shut_out => "A lead has shut this account out."
-    _ if failure.status == 403 and request.path.ends_with("/size") =>
-      "Only a lead can correct a panel's size, and only from the desk's own page."
+    _ if failure.status == 403 and if_forbidden is some(words) => words
     else => failure.public_message()
   }
 }

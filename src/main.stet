@@ -1,9 +1,10 @@
 // The Patch Request Desk, where technicians file patch moves and a lead approves them.
 //
-// NOTES.md lists the rules that must always hold. Those about stored data are enforced in
-// `State.rules`, in state.stet, whichever route makes the change. grid.stet proves the other.
+// NOTES.md lists the rules that must always hold, and "The code" in README.md says where each is
+// kept.
 
 import cores
+import error
 import settings
 import system
 import server/auth
@@ -44,6 +45,11 @@ fn sign_in(request: http.SignInRequest) -> auth.SignIn<Text> {
   members.identify_caller(request, database.members())
 }
 
+// Makes the response for every failure, including the library's own.
+fn error_page(request: http.Request, failure: error.Error) -> http.Response {
+  layout.error_page(failure, panels.why_forbidden(request))
+}
+
 fn main() {
   system.private_file_modes()  // so that this machine's other users can't read what it saves
   host = settings.host("HOST") else "127.0.0.1"
@@ -60,15 +66,7 @@ fn main() {
   with saved_state.Store = database.open(options) {
     members.add_admin_from_env("LEAD_NAME", "LEAD_PASSWORD", database, lead_role)
     cores.each(config.core_count(port), _ => {
-      http.serve(
-        host,
-        port,
-        http_config,
-        sign_in,
-        layout.error_page,
-        add_routes,
-        store: database.upkeep(),
-      )
+      http.serve(host, port, http_config, sign_in, error_page, add_routes, store: database.upkeep())
     })
   }
 }

@@ -121,6 +121,13 @@ fn correct_size(lead: Staff<Text>, request: Request, id: Str, form: NewSize) -> 
   })
 }
 
+// The library turns away a technician, or another site's form, before `correct_size` runs, and
+// doesn't say why. So main.stet asks here for the words.
+pub fn why_forbidden(request: Request) -> Str? {
+  if not request.path.ends_with("/size") { return none }
+  "Only a lead can correct a panel's size, and only from the desk's own page."
+}
+
 fn explain(refusal: CannotResize) -> error.Error {
   match refusal {
     :no_such_panel => error.not_found()
