@@ -50,8 +50,8 @@ fn cabling(state: State, closet_id: Str) -> csv.Writer {
       far_ends_listed.add(far_end)
 
       number = socket.changed_by else panic("every cable comes from a request")
-      filed = state.requests.get(number) else panic("a request is never removed")
-      sheet.write_row(cells(state, port) + cells(state, far_end) + ["{number}", filed.ticket])
+      request = state.requests.get(number) else panic("a request is never removed")
+      sheet.write_row(cells(state, port) + cells(state, far_end) + ["{number}", request.ticket])
     }
   }
 

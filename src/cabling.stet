@@ -24,14 +24,14 @@ fn unplug_all(edit state: State, moves: [FiledMove], request_number: Int) {
   claim writes_only_as(old state, state, request_number)
   claim if cables_are_sound(old state) { has_unplugged(old state, state, moves, request_number) }
 
-  for at, filed in moves {
+  for at, recorded in moves {
     invariant writes_only_as(old state, state, request_number)
     invariant if cables_are_sound(old state) {
       has_unplugged(old state, state, moves[..at], request_number)
     }
 
-    unplug(edit state, filed.move.from, request_number)
-    unplug(edit state, filed.move.to, request_number)
+    unplug(edit state, recorded.move.from, request_number)
+    unplug(edit state, recorded.move.to, request_number)
   }
 }
 
@@ -59,13 +59,13 @@ fn make_joins(edit state: State, moves: [FiledMove], request_number: Int) {
     has_joined(old state, state, moves, moves.size, request_number)
   }
 
-  for at, filed in moves {
+  for at, recorded in moves {
     // No later join undoes an earlier one, since they share no port.
     invariant if names_no_port_twice(moves) {
       has_joined(old state, state, moves, at, request_number)
     }
 
-    Move { action, from, to } = filed.move
+    Move { action, from, to } = recorded.move
     if action is :join {
       state.sockets.put(from, Socket { far_end: to, changed_by: request_number })
       state.sockets.put(to, Socket { far_end: from, changed_by: request_number })
@@ -81,16 +81,17 @@ spec fn has_joined(
   count: Int,
   number: Int,
 ) -> Bool {
-  (every at, filed in moves {
-    if at < count and filed.move.action is :join {
-      socket_at(after, filed.move.from) == Socket { far_end: filed.move.to, changed_by: number }
-        and socket_at(after, filed.move.to)
-          == Socket { far_end: filed.move.from, changed_by: number }
+  (every at, recorded in moves {
+    if at < count and recorded.move.action is :join {
+      socket_at(after, recorded.move.from)
+          == Socket { far_end: recorded.move.to, changed_by: number }
+        and socket_at(after, recorded.move.to)
+          == Socket { far_end: recorded.move.from, changed_by: number }
     }
   })
     and every port: Port {
-      socket_at(after, port) == socket_at(before, port) or any at, filed in moves {
-        at < count and filed.move.action is :join and has_end(filed.move, port)
+      socket_at(after, port) == socket_at(before, port) or any at, recorded in moves {
+        at < count and recorded.move.action is :join and has_end(recorded.move, port)
       }
     }
 }

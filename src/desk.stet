@@ -65,7 +65,7 @@ fn already_filed(state: State, moves: Moves, reason: Str, ticket: Str, by: Str) 
 
 // Puts a request at the back of the queue, and returns its number. One that's sent again while it's
 // pending keeps its number and its place.
-pub fn file(edit state: State, moves: Moves, reason: Reason, ticket: Ticket, filed: Stamp) -> Int {
+pub fn file(edit state: State, moves: Moves, reason: Reason, ticket: Ticket, stamp: Stamp) -> Int {
   claim if is_sound(old state) { is_sound(state) }
 
   // It's refused only if one of its moves is faulty, and then none of them is filed.
@@ -75,7 +75,7 @@ pub fn file(edit state: State, moves: Moves, reason: Reason, ticket: Ticket, fil
 
   claim if is_sound(old state) {
     every number: Int {
-      if is_waiting(old state, number, moves, reason, ticket, filed.by) {
+      if is_waiting(old state, number, moves, reason, ticket, stamp.by) {
         succeeds and result == number and identical(state, old state)
       }
     }
@@ -83,37 +83,37 @@ pub fn file(edit state: State, moves: Moves, reason: Reason, ticket: Ticket, fil
 
   // A repeat changes nothing, and anything else is filed only if none of its moves is faulty. These
   // also settle what a second call would do, for repeats.stet.
-  spec repeated = already_filed(old state, moves, reason, ticket, filed.by)
+  spec repeated = already_filed(old state, moves, reason, ticket, stamp.by)
   claim if repeated is some(found) { succeeds and result == found and identical(state, old state) }
   claim if repeated is none and succeeds {
     every at in 0..moves.size { not is_faulty(old state, moves, at) }
   }
 
   claim every number: Int {
-    if is_waiting(old state, number, moves, reason, ticket, filed.by)
+    if is_waiting(old state, number, moves, reason, ticket, stamp.by)
         and is_only_claim(old state, number, moves[0].from) {
       repeated == number
     }
   }
 
   claim if repeated is none and succeeds {
-    is_waiting(state, result, moves, reason, ticket, filed.by)
+    is_waiting(state, result, moves, reason, ticket, stamp.by)
       and is_only_claim(state, result, moves[0].from)
   }
 
-  claim if succeeds and not is_waiting(old state, result, moves, reason, ticket, filed.by) {
+  claim if succeeds and not is_waiting(old state, result, moves, reason, ticket, stamp.by) {
     (old state).requests.row(result) is none
       and state.requests.row(result) is some(saved)
       and has_moves(saved, moves)
       and saved.reason == reason
       and saved.ticket == ticket
-      and saved.filed == filed
+      and saved.filed == stamp
       and saved.status is :pending
       and is_current(state, result)
       and state.requests.differs_only_at((old state).requests, result)
   }
 
-  if already_filed(state, moves, reason, ticket, filed.by) is some(earlier) { return earlier }
+  if already_filed(state, moves, reason, ticket, stamp.by) is some(earlier) { return earlier }
   for at in 0..moves.size {
     if why_not(state, moves, at) is some(refusal) { fail refusal }
   }
@@ -123,7 +123,13 @@ pub fn file(edit state: State, moves: Moves, reason: Reason, ticket: Ticket, fil
     FiledMove { move, from_was: state.socket(move.from), to_was: state.socket(move.to) }
   })
 
-  state.requests.insert(number, PatchRequest { moves: Frozen.of(recorded), reason, ticket, filed })
+  state.requests.insert(number, PatchRequest {
+    moves: Frozen.of(recorded),
+    reason,
+    ticket,
+    filed: stamp,
+  })
+
   number
 }
 

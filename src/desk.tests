@@ -114,7 +114,7 @@ type Model {
   cables: List<(Slot, Slot)> = [],
   queue: List<Waiting> = [],
   closed: List<Closed> = [],
-  filed: Int = 0,
+  count: Int = 0,
   missing: List<Slot> = [],
 }
 
@@ -142,9 +142,9 @@ fn Model.file(edit self, by: Person, wishes: [Wish]) -> Int? {
   if named.any(it => @missing.has(it)) { return none }
   if Set.of(named).size < named.size or named.any(it => @claim_on(it) is not none) { return none }
   if wishes.any(it => it.is_join == (@far_end(it.a) == some(it.b))) { return none }
-  @filed += 1
-  @queue.push(Waiting { number: @filed, by, wishes })
-  @filed
+  @count += 1
+  @queue.push(Waiting { number: @count, by, wishes })
+  @count
 }
 
 // Returns false if it's refused.
@@ -303,7 +303,7 @@ test "the desk agrees with a plain version" (steps: List<(Person, Step)>) {
     saved_state.run_rules(before, state, edit tx)
     expect tx.broken_rule is none
 
-    expect state.requests.size() == model.filed
+    expect state.requests.size() == model.count
     for closed in model.closed {
       request = state.requests.get(closed.number) else panic("a request is never removed")
       expect request.status == closed.status and request.decided == stamp_of(closed.by)

@@ -31,12 +31,12 @@ pub fn change_by(name: Str, role: Int) -> Tx {
 pub fn desk_port(number: Int) -> Port { Port { panel: "desks", number } }
 pub fn switch_port(number: Int) -> Port { Port { panel: "switch", number } }
 
-pub fn ask(edit state: State, action: Action, from: Port, to: Port, filed: Stamp = stamp) -> Int {
-  ask_all(edit state, [Move { action, from, to }], filed)
+pub fn ask(edit state: State, action: Action, from: Port, to: Port, signed: Stamp = stamp) -> Int {
+  ask_all(edit state, [Move { action, from, to }], signed)
 }
 
-pub fn ask_all(edit state: State, moves: Moves, filed: Stamp = stamp) -> Int {
-  desk.file(edit state, moves, "a desk move", "T-1", filed)
+pub fn ask_all(edit state: State, moves: Moves, signed: Stamp = stamp) -> Int {
+  desk.file(edit state, moves, "a desk move", "T-1", signed)
 }
 
 // These move a cable between a desk port and a switch port.

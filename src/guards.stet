@@ -42,9 +42,9 @@ pub fn check_change(before: State, after: State, edit tx: Tx) {
   caller = tx.members.get(tx.user_id)?.name
   only_closed = requests.all_changes(before.requests, (_, was, now) => match (was, now) {
     (_, none) => false
-    (none, some(filed)) => filed.is_pending() and filed.decided is none
-    (some(filed), some(closed)) => is_closing(filed, closed)
-      and if closed.status is :withdrawn { caller == filed.filed.by } else { is_lead }
+    (none, some(request)) => request.is_pending() and request.decided is none
+    (some(request), some(closed)) => is_closing(request, closed)
+      and if closed.status is :withdrawn { caller == request.filed.by } else { is_lead }
   })
 
   kept_only_closed = tx.keeps_rule(
@@ -62,7 +62,7 @@ pub fn check_change(before: State, after: State, edit tx: Tx) {
 
   // Whether its ports have changed is judged against this record.
   as_they_are = requests.all_changes(before.requests, (_, was, now) => {
-    not (was is none and now is some(filed) and after.ports_changed_since(filed))
+    not (was is none and now is some(request) and after.ports_changed_since(request))
   })
 
   kept_as_they_are = tx.keeps_rule("a new request records its ports as they are", as_they_are)
@@ -70,15 +70,15 @@ pub fn check_change(before: State, after: State, edit tx: Tx) {
 
   possible = requests.all_changes(before.requests, (_, was, now) => {
     not (was is none
-      and now is some(filed)
-      and filed.moves.any(it => not can_be_made(after, it.move)))
+      and now is some(request)
+      and request.moves.any(it => not can_be_made(after, it.move)))
   })
 
   kept_possible = tx.keeps_rule("a new request's moves can be made", possible)
   proved require kept_possible
 
   named_once = requests.all_changes(before.requests, (_, was, now) => {
-    not (was is none and now is some(filed) and repeats_a_port(filed.moves))
+    not (was is none and now is some(request) and repeats_a_port(request.moves))
   })
 
   kept_named_once = tx.keeps_rule("a new request names no port twice", named_once)

@@ -41,11 +41,11 @@ fn file(caller: SignedIn<Text>, request: Request, id: Str, form: ListFiling) -> 
       and texts.reason is some(reason)
       and texts.ticket is some(ticket) {
     return database.write(request, caller, (state, tx) => {
-      filed = desk.file(edit state, moves, reason, ticket, accounts.stamp(tx)) catch _ {
+      number = desk.file(edit state, moves, reason, ticket, accounts.stamp(tx)) catch _ {
         return refusal(state, id, form, list, texts)
       }
 
-      http.redirect("/requests/{filed}")
+      http.redirect("/requests/{number}")
     })
   }
 

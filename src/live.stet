@@ -33,7 +33,7 @@ fn watch(caller: SignedIn<Text>, edit out: http.Stream, request: Request) {
 // This rises by one as a request is filed, and by one more as it's decided or withdrawn. It also
 // rises as a panel is resized.
 fn revision(state: State) -> Int {
-  filed = state.requests.size()
-  closed = filed - state.requests.count_by(it => it.status, "pending")
-  filed + closed + state.resizes
+  total = state.requests.size()
+  closed = total - state.requests.count_by(it => it.status, "pending")
+  total + closed + state.resizes
 }

@@ -41,8 +41,9 @@ pub data Stamp { by: Text, at: Moment }
 // A request is `outdated` if a lead approved it, but it was rejected because its ports had changed.
 pub type Status = pending | applied | rejected | outdated | withdrawn
 
-// `decided` says who closed it, which is its filer if it was withdrawn. A grid or a sheet reads a
-// request once for each of its ports, so `moves` is frozen to save copying it each time.
+// `filed` says who filed it, and `decided` who closed it, which is its filer if it was withdrawn. A
+// grid or a sheet reads a request once for each of its ports, so `moves` is frozen to save copying
+// it each time.
 pub data PatchRequest {
   moves: Frozen<FiledMoves>,
   reason: Reason,
@@ -79,13 +80,13 @@ pub fn PatchRequest.left_with_no_cable(self) -> List<Port> {
   }
 
   var ports = List<Port>()
-  for at, filed in @moves {
+  for at, recorded in @moves {
     invariant every port: Port {
       ports.has(port) == (is_far_end(@moves[..at], port) and not is_joined(@moves, port))
     }
 
-    if filed.from_was.far_end is some(far) and not @joins(far) { ports.push(far) }
-    if filed.to_was.far_end is some(far) and not @joins(far) { ports.push(far) }
+    if recorded.from_was.far_end is some(far) and not @joins(far) { ports.push(far) }
+    if recorded.to_was.far_end is some(far) and not @joins(far) { ports.push(far) }
   }
 
   ports

@@ -1,9 +1,9 @@
 import ./desk
 import ./fixtures { building, join, stamp }
 
-fn fingerprint_of(moves: Moves, reason: Reason, ticket: Ticket, filed: Stamp) -> Text {
+fn fingerprint_of(moves: Moves, reason: Reason, ticket: Ticket, signed: Stamp) -> Text {
   var state = building()
-  number = desk.file(edit state, moves, reason, ticket, filed)
+  number = desk.file(edit state, moves, reason, ticket, signed)
   state.requests.get(number)?.fingerprint() else panic("it was just filed")
 }
 

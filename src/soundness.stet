@@ -19,17 +19,19 @@ pub spec fn has_status(state: State, number: Int, status: Status) -> Bool {
 pub spec fn has_end(move: Move, port: Port) -> Bool { move.from == port or move.to == port }
 
 pub spec fn is_named(moves: [FiledMove], port: Port) -> Bool {
-  any filed in moves { has_end(filed.move, port) }
+  any recorded in moves { has_end(recorded.move, port) }
 }
 
 pub spec fn is_joined(moves: [FiledMove], port: Port) -> Bool {
-  any filed in moves { filed.move.action is :join and has_end(filed.move, port) }
+  any recorded in moves {
+    recorded.move.action is :join and has_end(recorded.move, port)
+  }
 }
 
 // Whether one of these moves' ports was cabled to this port when they were filed.
 pub spec fn is_far_end(moves: [FiledMove], port: Port) -> Bool {
-  any filed in moves {
-    filed.from_was.far_end == some(port) or filed.to_was.far_end == some(port)
+  any recorded in moves {
+    recorded.from_was.far_end == some(port) or recorded.to_was.far_end == some(port)
   }
 }
 
@@ -97,9 +99,9 @@ pub spec fn names_no_port_twice(moves: [FiledMove]) -> Bool {
 
 // Whether this request's ports are as they were when it was filed.
 pub spec fn is_current(state: State, number: Int) -> Bool {
-  state.requests.row(number) is some(request) and every filed in request.moves {
-    socket_at(state, filed.move.from) == filed.from_was
-      and socket_at(state, filed.move.to) == filed.to_was
+  state.requests.row(number) is some(request) and every recorded in request.moves {
+    socket_at(state, recorded.move.from) == recorded.from_was
+      and socket_at(state, recorded.move.to) == recorded.to_was
   }
 }
 
@@ -132,10 +134,10 @@ pub spec fn requests_are_sound(state: State) -> Bool {
     if state.requests.row(number) is some(request) {
       number <= state.requests.size()
         and names_no_port_twice(request.moves)
-        and every filed in request.moves {
-          filed.move.from != filed.move.to
+        and every recorded in request.moves {
+          recorded.move.from != recorded.move.to
             and if request.status is :pending {
-              exists(state, filed.move.from) and exists(state, filed.move.to)
+              exists(state, recorded.move.from) and exists(state, recorded.move.to)
             }
         }
     }
@@ -146,8 +148,8 @@ pub spec fn requests_are_sound(state: State) -> Bool {
 pub spec fn requests_ask_for_a_change(state: State) -> Bool {
   every number: Int {
     if state.requests.row(number) is some(request) {
-      every filed in request.moves {
-        (filed.move.action is :pull) == (filed.from_was.far_end == some(filed.move.to))
+      every recorded in request.moves {
+        (recorded.move.action is :pull) == (recorded.from_was.far_end == some(recorded.move.to))
       }
     }
   }
@@ -157,8 +159,8 @@ pub spec fn requests_ask_for_a_change(state: State) -> Bool {
 pub spec fn records_are_past(state: State) -> Bool {
   (every port: Port { is_past(state, socket_at(state, port)) }) and every number: Int {
     if state.requests.row(number) is some(request) {
-      every filed in request.moves {
-        is_past(state, filed.from_was) and is_past(state, filed.to_was)
+      every recorded in request.moves {
+        is_past(state, recorded.from_was) and is_past(state, recorded.to_was)
       }
     }
   }
@@ -267,7 +269,7 @@ pub spec fn resizes_harmlessly(before: State, after: State) -> Bool {
 // Every one of the request's moves is made. Any other port keeps the cable that it had, if any,
 // unless that led to one of the request's ports, and then it has none.
 pub spec fn is_carried_out(before: State, after: State, moves: [FiledMove]) -> Bool {
-  (every filed in moves { is_made(after, filed.move) }) and every port: Port {
+  (every recorded in moves { is_made(after, recorded.move) }) and every port: Port {
     if not is_named(moves, port) {
       was = far_end(before, port)
       far_end(after, port) == if was is some(far) and is_named(moves, far) { none } else { was }
@@ -346,8 +348,8 @@ pub spec fn pulls_no_cable_unawares(before: State, after: State) -> Bool {
       socket_at(after, port).changed_by is some(number)
         and is_newly(before, after, number, :applied)
         and before.requests.row(number) is some(request)
-        and any filed in request.moves {
-          lists_cable(filed, port, far) or lists_cable(filed, far, port)
+        and any recorded in request.moves {
+          lists_cable(recorded, port, far) or lists_cable(recorded, far, port)
         }
     }
   }
@@ -360,19 +362,19 @@ pub proof fn pulled_cables_are_listed(state: State, number: Int) {
       and state.requests.row(number) is some(request) {
     every port: Port {
       if is_pulled(state, request.moves, port) and far_end(state, port) is some(far) {
-        any filed in request.moves {
-          lists_cable(filed, port, far) or lists_cable(filed, far, port)
+        any recorded in request.moves {
+          lists_cable(recorded, port, far) or lists_cable(recorded, far, port)
         }
       }
     }
   }
 }
 
-spec fn lists_cable(filed: FiledMove, near: Port, far: Port) -> Bool {
-  match filed.move.action {
-    :pull => near == filed.move.from and far == filed.move.to
-    :join => (near == filed.move.from and filed.from_was.far_end == some(far))
-      or (near == filed.move.to and filed.to_was.far_end == some(far))
+spec fn lists_cable(recorded: FiledMove, near: Port, far: Port) -> Bool {
+  match recorded.move.action {
+    :pull => near == recorded.move.from and far == recorded.move.to
+    :join => (near == recorded.move.from and recorded.from_was.far_end == some(far))
+      or (near == recorded.move.to and recorded.to_was.far_end == some(far))
   }
 }
 

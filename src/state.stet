@@ -55,13 +55,13 @@ pub RequestIndexes is store.Indexes<Int, PatchRequest> {
 
     @status.add(request.status.name)
     if request.is_pending() {
-      for at, filed in request.moves {
+      for at, recorded in request.moves {
         invariant every port: Port {
           @claimed.has(port) == ((old @claimed).has(port) or is_named(request.moves[..at], port))
         }
 
-        @claimed.add_unique(filed.move.from)
-        @claimed.add_unique(filed.move.to)
+        @claimed.add_unique(recorded.move.from)
+        @claimed.add_unique(recorded.move.to)
       }
     }
   }
