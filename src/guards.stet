@@ -1,5 +1,10 @@
 // The rules that each change has to pass before it's saved. They read only the rows that changed.
 // Each is also proved of every route, so none of them turns a fair request into a server error.
+// Those under `is_sound` are proved only of data that was sound to begin with, as `State.rules`
+// proves that it is.
+//
+// The rules are numbered as in NOTES.md. Rule 1 is kept by the unique index `claimed`, in
+// state.stet, and "The code" in README.md says where the others that aren't here are kept.
 import server/saved_state { Tx }
 import ./grid { Grid }
 import ./patch { FiledMove, Move, PatchRequest, Port }
@@ -8,14 +13,29 @@ import ./state { Panel, State, lead_role }
 
 pub fn check_change(before: State, after: State, edit tx: Tx) {
   // A new table won't compile until it's listed here.
-  State { closets, panels, sockets, requests, resizes: _ } = after
-  is_lead = tx.role >= lead_role
+  State { closets: _, panels: _, sockets: _, requests: _, resizes: _ } = after
 
-  only_added = closets.all_changes(before.closets, (_, was, _) => was is none and is_lead)
+  check_closets(before, after, edit tx)
+  check_panels(before, after, edit tx)
+  check_who_closes(before, after, edit tx)
+  check_new_requests(before, after, edit tx)
+  check_approvals(before, after, edit tx)
+  check_cabling(before, after, edit tx)
+  check_applied_requests(before, after, edit tx)
+}
+
+// Panels rely on this, since their closets have to go on existing.
+fn check_closets(before: State, after: State, edit tx: Tx) {
+  is_lead = tx.role >= lead_role
+  only_added = after.closets.all_changes(before.closets, (_, was, _) => was is none and is_lead)
   kept_only_added = tx.keeps_rule("closets are only ever added, and by a lead", only_added)
   proved require kept_only_added
+}
 
-  only_resized = panels.all_changes(before.panels, (_, was, now) => match (was, now) {
+// Rule 12: only a lead corrects a size, and that removes no port that's in use.
+fn check_panels(before: State, after: State, edit tx: Tx) {
+  is_lead = tx.role >= lead_role
+  only_resized = after.panels.all_changes(before.panels, (_, was, now) => match (was, now) {
     (_, none) => false
     (none, some(_)) => is_lead
     (some(panel), some(resized)) => is_lead and resized == Panel { ..panel, grid: resized.grid }
@@ -26,7 +46,7 @@ pub fn check_change(before: State, after: State, edit tx: Tx) {
   proved require kept_only_resized
 
   // Cables and pending requests rely on this, since their ports have to go on existing.
-  only_unused = panels.all_changes(before.panels, (id, was, now) => {
+  only_unused = after.panels.all_changes(before.panels, (id, was, now) => {
     not (was is some(panel)
       and now is some(resized)
       and loses_used_port(after, id, panel.grid, resized.grid))
@@ -35,12 +55,17 @@ pub fn check_change(before: State, after: State, edit tx: Tx) {
   kept_only_unused = tx.keeps_rule("a panel loses no port that's cabled or claimed", only_unused)
   proved require kept_only_unused
 
-  in_closet = panels.all_new_values(before.panels, panel => panel.closet, id => closets.has(id))
+  in_closet =
+    after.panels.all_new_values(before.panels, panel => panel.closet, id => after.closets.has(id))
   kept_in_closet = tx.keeps_rule("a panel is in a closet that exists", in_closet)
   proved require kept_in_closet
+}
 
+// Rules 6 and 9: only a lead decides a request, and only its filer withdraws it.
+fn check_who_closes(before: State, after: State, edit tx: Tx) {
+  is_lead = tx.role >= lead_role
   caller = tx.members.get(tx.user_id)?.name
-  only_closed = requests.all_changes(before.requests, (_, was, now) => match (was, now) {
+  only_closed = after.requests.all_changes(before.requests, (_, was, now) => match (was, now) {
     (_, none) => false
     (none, some(request)) => request.is_pending() and request.decided is none
     (some(request), some(closed)) => is_closing(request, closed)
@@ -52,23 +77,26 @@ pub fn check_change(before: State, after: State, edit tx: Tx) {
     only_closed,
   )
   proved require kept_only_closed
+}
 
-  at_the_back = requests.all_changes(before.requests, (number, was, _) => {
-    was is not none or before.requests.size() < number <= requests.size()
+// What rules 2, 3 and 4 need of a request as it's filed: its place, its record and its moves.
+fn check_new_requests(before: State, after: State, edit tx: Tx) {
+  at_the_back = after.requests.all_changes(before.requests, (number, was, _) => {
+    was is not none or before.requests.size() < number <= after.requests.size()
   })
 
   kept_at_the_back = tx.keeps_rule("a new request goes to the back of the queue", at_the_back)
   proved require kept_at_the_back
 
   // Whether its ports have changed is judged against this record.
-  as_they_are = requests.all_changes(before.requests, (_, was, now) => {
+  as_they_are = after.requests.all_changes(before.requests, (_, was, now) => {
     not (was is none and now is some(request) and after.ports_changed_since(request))
   })
 
   kept_as_they_are = tx.keeps_rule("a new request records its ports as they are", as_they_are)
   proved require kept_as_they_are
 
-  possible = requests.all_changes(before.requests, (_, was, now) => {
+  possible = after.requests.all_changes(before.requests, (_, was, now) => {
     not (was is none
       and now is some(request)
       and request.moves.any(it => not can_be_made(after, it.move)))
@@ -77,21 +105,24 @@ pub fn check_change(before: State, after: State, edit tx: Tx) {
   kept_possible = tx.keeps_rule("a new request's moves can be made", possible)
   proved require kept_possible
 
-  named_once = requests.all_changes(before.requests, (_, was, now) => {
+  named_once = after.requests.all_changes(before.requests, (_, was, now) => {
     not (was is none and now is some(request) and repeats_a_port(request.moves))
   })
 
   kept_named_once = tx.keeps_rule("a new request names no port twice", named_once)
   proved require kept_named_once
+}
 
-  in_turn = requests.all_changes(before.requests, (number, _, now) => {
+// Rules 2 and 3: approvals take effect in order, and not if the ports have changed.
+fn check_approvals(before: State, after: State, edit tx: Tx) {
+  in_turn = after.requests.all_changes(before.requests, (number, _, now) => {
     now?.status != :applied or before.first_pending() == number
   })
 
   kept_in_turn = tx.keeps_rule("only the first request in the queue is applied", in_turn)
   proved require kept_in_turn
 
-  up_to_date = requests.all_changes(before.requests, (_, _, now) => {
+  up_to_date = after.requests.all_changes(before.requests, (_, _, now) => {
     not (now is some(request)
       and request.status is :applied
       and before.ports_changed_since(request))
@@ -100,7 +131,7 @@ pub fn check_change(before: State, after: State, edit tx: Tx) {
   kept_up_to_date = tx.keeps_rule("a request whose ports have changed isn't applied", up_to_date)
   proved require kept_up_to_date
 
-  really_outdated = requests.all_changes(before.requests, (_, _, now) => {
+  really_outdated = after.requests.all_changes(before.requests, (_, _, now) => {
     not (now is some(request)
       and request.status is :outdated
       and not before.ports_changed_since(request))
@@ -109,17 +140,20 @@ pub fn check_change(before: State, after: State, edit tx: Tx) {
   kept_really_outdated =
     tx.keeps_rule("a request is outdated only if its ports have changed", really_outdated)
   proved require kept_really_outdated
+}
 
-  by_approval = sockets.all_changes(before.sockets, (_, _, now) => {
+// Rules 4 and 6: cables stay sound, and change only as an approved request says.
+fn check_cabling(before: State, after: State, edit tx: Tx) {
+  by_approval = after.sockets.all_changes(before.sockets, (_, _, now) => {
     now?.changed_by is some(number)
       and before.requests.get(number)?.status == :pending
-      and requests.get(number)?.status == :applied
+      and after.requests.get(number)?.status == :applied
   })
 
   kept_by_approval = tx.keeps_rule("the cabling changes only as a request is applied", by_approval)
   proved require kept_by_approval
 
-  ends_agree = sockets.all_changes(before.sockets, (port, _, _) => {
+  ends_agree = after.sockets.all_changes(before.sockets, (port, _, _) => {
     ends_meet(after, port) and ends_meet(after, before.socket(port).far_end else port)
   })
 
@@ -128,7 +162,7 @@ pub fn check_change(before: State, after: State, edit tx: Tx) {
     ends_agree,
   )
 
-  as_requested = sockets.all_changes(before.sockets, (port, was, now) => {
+  as_requested = after.sockets.all_changes(before.sockets, (port, was, now) => {
     now?.changed_by is some(number)
       and before.requests.get(number) is some(request)
       and asks_for(request, port, was?.far_end, now?.far_end)
@@ -136,7 +170,15 @@ pub fn check_change(before: State, after: State, edit tx: Tx) {
 
   tx.guard_rule("a port changes only as the applied request says", as_requested)
 
-  carried_out = requests.all_changes(before.requests, (_, _, now) => {
+  if not tx.skips_proof {
+    proved require if is_sound(before) { ends_agree }
+    proved require if is_sound(before) { as_requested }
+  }
+}
+
+// Rules 7 and 8: all of a request's moves are made, and it cuts off just the ports that it lists.
+fn check_applied_requests(before: State, after: State, edit tx: Tx) {
+  carried_out = after.requests.all_changes(before.requests, (_, _, now) => {
     not (now is some(request)
       and request.status is :applied
       and request.moves.any(it => not is_made(after, it.move)))
@@ -144,7 +186,7 @@ pub fn check_change(before: State, after: State, edit tx: Tx) {
 
   tx.guard_rule("a request that's applied is carried out", carried_out)
 
-  as_listed = requests.all_changes(before.requests, (_, _, now) => {
+  as_listed = after.requests.all_changes(before.requests, (_, _, now) => {
     not (now is some(request)
       and request.status is :applied
       and not cuts_off_just(before, after, request.left_with_no_cable()))
@@ -152,11 +194,7 @@ pub fn check_change(before: State, after: State, edit tx: Tx) {
 
   tx.guard_rule("a request cuts off just the ports that it lists", as_listed)
 
-  // These hold only if the data was sound to begin with, as `State.rules` proves that it
-  // is.
   if not tx.skips_proof {
-    proved require if is_sound(before) { ends_agree }
-    proved require if is_sound(before) { as_requested }
     proved require if is_sound(before) { carried_out }
     proved require if is_sound(before) { as_listed }
   }
