@@ -68,11 +68,13 @@ fn already_filed(state: State, moves: Moves, reason: Str, ticket: Str, by: Str) 
 pub fn file(edit state: State, moves: Moves, reason: Reason, ticket: Ticket, stamp: Stamp) -> Int {
   claim if is_sound(old state) { is_sound(state) }
 
-  // It's refused only if one of its moves is faulty, and then none of them is filed.
+  // The next three are the promises to the person who files. It's refused only if one of its moves
+  // is faulty, and then none of them is filed.
   claim if fails {
     identical(state, old state) and any at in 0..moves.size { is_faulty(old state, moves, at) }
   }
 
+  // If they have the very same request pending, they get its number, and nothing changes.
   claim if is_sound(old state) {
     every number: Int {
       if is_waiting(old state, number, moves, reason, ticket, stamp.by) {
@@ -81,28 +83,11 @@ pub fn file(edit state: State, moves: Moves, reason: Reason, ticket: Ticket, sta
     }
   }
 
-  // A repeat changes nothing, and anything else is filed only if none of its moves is faulty. These
-  // also settle what a second call would do, for repeats.stet.
-  spec repeated = already_filed(old state, moves, reason, ticket, stamp.by)
-  claim if repeated is some(found) { succeeds and result == found and identical(state, old state) }
-  claim if repeated is none and succeeds {
-    every at in 0..moves.size { not is_faulty(old state, moves, at) }
-  }
-
-  claim every number: Int {
-    if is_waiting(old state, number, moves, reason, ticket, stamp.by)
-        and is_only_claim(old state, number, moves[0].from) {
-      repeated == number
-    }
-  }
-
-  claim if repeated is none and succeeds {
-    is_waiting(state, result, moves, reason, ticket, stamp.by)
-      and is_only_claim(state, result, moves[0].from)
-  }
-
-  claim if succeeds and not is_waiting(old state, result, moves, reason, ticket, stamp.by) {
-    (old state).requests.row(result) is none
+  // Any other is filed only if none of its moves is faulty, and is then saved just as it was given.
+  spec is_new = succeeds and not is_waiting(old state, result, moves, reason, ticket, stamp.by)
+  claim if is_new {
+    (every at in 0..moves.size { not is_faulty(old state, moves, at) })
+      and (old state).requests.row(result) is none
       and state.requests.row(result) is some(saved)
       and has_moves(saved, moves)
       and saved.reason == reason
@@ -111,6 +96,16 @@ pub fn file(edit state: State, moves: Moves, reason: Reason, ticket: Ticket, sta
       and saved.status is :pending
       and is_current(state, result)
       and state.requests.differs_only_at((old state).requests, result)
+  }
+
+  // The last two are only steps for repeats.stet, which doesn't assume that the data is sound. A
+  // call goes by what `already_filed` finds, and leaves a new request where the next will find it.
+  spec repeated = already_filed(old state, moves, reason, ticket, stamp.by)
+  claim if repeated is some(found) { succeeds and result == found and identical(state, old state) }
+  claim if repeated is none and succeeds {
+    is_new
+      and is_waiting(state, result, moves, reason, ticket, stamp.by)
+      and is_only_claim(state, result, moves[0].from)
   }
 
   if already_filed(state, moves, reason, ticket, stamp.by) is some(earlier) { return earlier }

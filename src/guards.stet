@@ -1,4 +1,5 @@
-// The rules that each change has to pass before it's saved. They read only the rows that changed.
+// The rules that each change has to pass before it's saved. `State.rules`, in state.stet, calls
+// each `check_` function here. They read only the rows that changed.
 // Each is also proved of every route, so none of them turns a fair request into a server error.
 // Those under `is_sound` are proved only of data that was sound to begin with, as `State.rules`
 // proves that it is.
@@ -11,21 +12,8 @@ import ./patch { FiledMove, Move, PatchRequest, Port }
 import ./soundness { is_sound, is_used, socket_at }
 import ./state { Panel, State, lead_role }
 
-pub fn check_change(before: State, after: State, edit tx: Tx) {
-  // A new table won't compile until it's listed here.
-  State { closets: _, panels: _, sockets: _, requests: _, resizes: _ } = after
-
-  check_closets(before, after, edit tx)
-  check_panels(before, after, edit tx)
-  check_who_closes(before, after, edit tx)
-  check_new_requests(before, after, edit tx)
-  check_approvals(before, after, edit tx)
-  check_cabling(before, after, edit tx)
-  check_applied_requests(before, after, edit tx)
-}
-
 // Panels rely on this, since their closets have to go on existing.
-fn check_closets(before: State, after: State, edit tx: Tx) {
+pub fn check_closets(before: State, after: State, edit tx: Tx) {
   is_lead = tx.role >= lead_role
   only_added = after.closets.all_changes(before.closets, (_, was, _) => was is none and is_lead)
   kept_only_added = tx.keeps_rule("closets are only ever added, and by a lead", only_added)
@@ -33,7 +21,7 @@ fn check_closets(before: State, after: State, edit tx: Tx) {
 }
 
 // Rule 12: only a lead corrects a size, and that removes no port that's in use.
-fn check_panels(before: State, after: State, edit tx: Tx) {
+pub fn check_panels(before: State, after: State, edit tx: Tx) {
   is_lead = tx.role >= lead_role
   only_resized = after.panels.all_changes(before.panels, (_, was, now) => match (was, now) {
     (_, none) => false
@@ -62,7 +50,7 @@ fn check_panels(before: State, after: State, edit tx: Tx) {
 }
 
 // Rules 6 and 9: only a lead decides a request, and only its filer withdraws it.
-fn check_who_closes(before: State, after: State, edit tx: Tx) {
+pub fn check_who_closes(before: State, after: State, edit tx: Tx) {
   is_lead = tx.role >= lead_role
   caller = tx.members.get(tx.user_id)?.name
   only_closed = after.requests.all_changes(before.requests, (_, was, now) => match (was, now) {
@@ -80,7 +68,7 @@ fn check_who_closes(before: State, after: State, edit tx: Tx) {
 }
 
 // What rules 2, 3 and 4 need of a request as it's filed: its place, its record and its moves.
-fn check_new_requests(before: State, after: State, edit tx: Tx) {
+pub fn check_new_requests(before: State, after: State, edit tx: Tx) {
   at_the_back = after.requests.all_changes(before.requests, (number, was, _) => {
     was is not none or before.requests.size() < number <= after.requests.size()
   })
@@ -114,7 +102,7 @@ fn check_new_requests(before: State, after: State, edit tx: Tx) {
 }
 
 // Rules 2 and 3: approvals take effect in order, and not if the ports have changed.
-fn check_approvals(before: State, after: State, edit tx: Tx) {
+pub fn check_approvals(before: State, after: State, edit tx: Tx) {
   in_turn = after.requests.all_changes(before.requests, (number, _, now) => {
     now?.status != :applied or before.first_pending() == number
   })
@@ -143,7 +131,7 @@ fn check_approvals(before: State, after: State, edit tx: Tx) {
 }
 
 // Rules 4 and 6: cables stay sound, and change only as an approved request says.
-fn check_cabling(before: State, after: State, edit tx: Tx) {
+pub fn check_cabling(before: State, after: State, edit tx: Tx) {
   by_approval = after.sockets.all_changes(before.sockets, (_, _, now) => {
     now?.changed_by is some(number)
       and before.requests.get(number)?.status == :pending
@@ -177,7 +165,7 @@ fn check_cabling(before: State, after: State, edit tx: Tx) {
 }
 
 // Rules 7 and 8: all of a request's moves are made, and it cuts off just the ports that it lists.
-fn check_applied_requests(before: State, after: State, edit tx: Tx) {
+pub fn check_applied_requests(before: State, after: State, edit tx: Tx) {
   carried_out = after.requests.all_changes(before.requests, (_, _, now) => {
     not (now is some(request)
       and request.status is :applied

@@ -130,7 +130,16 @@ pub State is saved_state.Stored {
   keeps_members = true
 
   fn rules(before: State, after: State, edit tx: Tx) {
-    guards.check_change(before, after, edit tx)
+    // A new table won't compile until it's listed here.
+    State { closets: _, panels: _, sockets: _, requests: _, resizes: _ } = after
+
+    guards.check_closets(before, after, edit tx)
+    guards.check_panels(before, after, edit tx)
+    guards.check_who_closes(before, after, edit tx)
+    guards.check_new_requests(before, after, edit tx)
+    guards.check_approvals(before, after, edit tx)
+    guards.check_cabling(before, after, edit tx)
+    guards.check_applied_requests(before, after, edit tx)
 
     // Only tests skip the proof, to break a rule on purpose.
     if not tx.skips_proof {
