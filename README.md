@@ -1,18 +1,34 @@
 # Patch Request Desk
 
-A web service for a building's wiring closets. Technicians see each patch panel as a live grid of free, cabled and claimed ports, and file requests to join ports or pull cables, which they can withdraw while they're pending. A lead approves or rejects them, and approved moves are applied to the recorded cabling, which can be downloaded for an audit.
+The desk is a web service that records which ports are cabled together in a building's wiring closets. A technician sees each patch panel as a live grid of free, cabled and claimed ports, and files a request to join two ports or to pull a cable. A lead approves or rejects each request, and an approval changes the recorded cabling. Before an audit, anyone at the desk can download a closet's cabling as a sheet.
 
 ## Running it
+
+Build the desk, and start it with its first lead:
 
     stet build
     LEAD_NAME=lee LEAD_PASSWORD='a long password' tmp/main
 
-Open http://127.0.0.1:8080 and sign in as that lead.
+### An example
 
-1. Add a closet and its panels. A switch is a panel too. Add the technicians under "Manage who can use the desk".
-2. Choose a port on a panel's grid to file a request. To move a desk, join its port to the new switch port, and the old cable is pulled when that's approved. To swap desks, replace a switch or record a whole panel, choose "File several moves" on the closet's page. If you made a mistake, press Withdraw on the request's page.
-3. As a lead, open the first request in the Queue, and approve or reject it.
-4. Download a closet's cabling from its page, as CSV.
+This records one cable on an empty desk.
+
+1. Open http://127.0.0.1:8080, and sign in as `lee` with `a long password`.
+2. Under "Add a closet", type the name `IDF-2`, and press "Add closet".
+3. On the closet's page, type the name `PP-1`, leave it at 2 rows and 24 columns, and press "Add panel". Follow the link "IDF-2" back, and add `SW1` in the same way. A switch is a panel too.
+4. Follow "IDF-2" and then "PP-1", and choose port 1 on the grid.
+5. Choose the panel `SW1`, type the port `5`, the ticket `4711` and the reason `new desk`, and press "Request join". You're now on the page of request 1, and both ports are claimed.
+6. Press "Approve". The request's status becomes "Approved and applied".
+7. Follow "Closets", "IDF-2" and "Download its cabling (CSV)". The sheet has a row for the cable:
+
+       Closet,Panel,Port,Row,Column,Far closet,Far panel,Far port,Far row,Far column,Request,Ticket
+       'IDF-2,'PP-1,1,1,1,'IDF-2,'SW1,5,1,5,1,4711
+
+   The `'` keeps a spreadsheet from taking a name for a number or a date.
+
+From day to day, technicians file the requests, and a lead opens each one from the Queue, oldest first. A lead adds them under "Manage who can use the desk", on the Closets page. To move a desk, join its port to the new switch port, and the old cable is pulled when that's approved. If you filed a request by mistake, press "Withdraw" on its page.
+
+### Settings
 
 | Setting | Meaning |
 |-|-|
@@ -25,12 +41,11 @@ Open http://127.0.0.1:8080 and sign in as that lead.
 
 ## Filing several moves
 
-Write a line for each move, with its action, panel, port, far panel and far port:
+To swap desks, replace a switch or record a whole panel, follow "File several moves" on the closet's page. Write a line for each move, with its action, panel, port, far panel and far port. After the example above, this list pulls its cable and adds 25 others:
 
-    join, PP-1, 1, SW1, 2
-    pull, PP-1, 7, SW1, 7
-    join, PP-1, 25-48, SW2, 1-24
-    join, SW1, 48, "Core, A", 1, MDF
+    pull, PP-1, 1, SW1, 5
+    join, PP-1, 2, SW1, 6
+    join, PP-1, 25-48, SW1, 25-48
 
 - Both panels are in the form's closet, unless a sixth field names the far panel's.
 - Commas separate the fields, or tabs if the line has any, so rows can be pasted from a spreadsheet. A field may be quoted as in CSV. Case, extra spaces and blank lines don't matter.
