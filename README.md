@@ -137,53 +137,91 @@ The steps check that the two numbered data files, state.0 and state.1, are there
 
 ## What's proved
 
-Whatever is sent to a desk that started empty:
-- No two pending requests claim the same port, and no request names a port twice.
-- A request is applied only if none that was filed earlier is still pending, and none of its ports has changed since it was filed, even if it changed back.
-- A request is rejected for its changed ports only if they have changed.
-- The cabling changes only as a request is applied, and then just as it says: the cables in its ports go, and its joins add their own. One change makes all of its moves.
-- Applying a request cuts off exactly the ports on its list of those left with no cable. Showing that list is only tested.
-- A cable is pulled only if the request that pulls it recorded that cable when it was filed. A pull removes only the cable that it names.
-- Each port holds at most one cable, and every cable joins two different ports that exist.
-- Only a lead decides a request, adds a closet or a panel, or corrects a panel's size.
-- A request is withdrawn only by the person whose name it was filed under.
-- A withdrawal moves no cable and changes no other request, and a withdrawn request is never applied.
-- A request is never removed, and changes only once, when it's decided or withdrawn. A closet never changes.
-- A panel is never removed, and only its size can change. Correcting that changes no other panel, no cable and no request. It removes no port that's cabled or claimed, and the ports that it adds are free.
+The proofs hold whatever is sent to a desk that started empty. They take the libraries' word for how rows are kept, and for who is signed in with what role. They begin after a form has been read, and end before a page is drawn. Apart from the port numbers, they don't rule out a panic, which fails that call and saves nothing.
 
-For the functions that file a request, decide or withdraw one, correct a size, and number the ports:
+The rules on claims, order, cabling, who is cut off, leads, withdrawals and the ports that a panel may lose are also checked before each change is saved. It's proved that nothing sent to the desk fails those checks, and tests break each one on purpose, to see that it works.
+
+### Filing a request
+
+These are proved:
+- No two pending requests claim the same port, and no request names a port twice.
 - Someone who files the very same request that they have pending gets its number, and nothing changes.
 - Any other request is refused whole if one of its moves is faulty. Otherwise it's saved with the moves, in order, and the reason and ticket that were given. A move is faulty if it doesn't name two different ports that exist, names a port that's claimed or that an earlier move names, joins ports that are already joined, or pulls a cable that isn't there.
-- Approving a pending request whose ports have changed rejects it, and moves no cable.
-- Otherwise, approving the first in the queue applies it, and approving a later one is refused.
-- Any pending request can be rejected, and that moves no cable. No decision changes another request.
-- The person who filed a pending request can always withdraw it, and then nothing claims its ports.
-- Once a request is closed, only the person who closed it can repeat what they did, which changes nothing. Anything else is refused.
-- Filing, deciding or withdrawing twice in a row works the second time if it did the first, and does no more than doing it once.
-- A correction is refused if the panel doesn't exist, or would lose a port that's cabled or claimed, and then nothing changes. Otherwise the panel gets the size that was given, and if it had that size already, nothing changes. What a refusal says is only tested.
-- A port's number and its row and column convert into each other exactly, on a grid of any allowed size. That the numbers run left to right and then top to bottom is only tested.
 
-**Where the proofs stop.** They take the libraries' word for how rows are kept, and for who is signed in with what role. Apart from the port numbers, they don't rule out a panic, which fails that call and saves nothing. They say nothing of what goes in from a form, or out to a page. So these are only tested:
-- The request or the size that's saved is the one that was typed, and a button does what it says, to the request that its page showed, even after a restore.
-- Grids and sheets show each port in its own row and column, with its own cable.
-- A request has the names of the people who filed and closed it. No two people share a name, and package.stet keeps the code from renaming or removing an account.
-- A technician doesn't count as a lead.
-- The lead is shown the cables that a request recorded, the ports that have changed since, and those left with no cable.
-- A typed list is read as the moves that it means, and each faulty line is reported under its own number.
+It's only tested that a form or a typed list is read as the request that it means, that a blank ticket or reason is refused, and that a refused form comes back as it was typed, with each faulty line under its own number.
 
-**Also checked on every change, before it's saved:** the rules on claims, order, cabling, who is cut off, leads, withdrawals and the ports that a panel may lose, for the rows that changed. It's proved that nothing sent to the desk fails those checks, and tests break each one on purpose, to see that it works.
+### Deciding or withdrawing it
 
-**Only tested:**
-- The pages and the sheet: what they show, where each link leads, and what each form sends. The tests press the pages' own buttons.
-- Refusing a blank name, ticket or reason, and a name that looks like another. A form with a bad ticket or reason comes back as it was typed.
-- Signing in, adding people and shutting them out. A stranger, or someone who is shut out, can't tell what the desk holds. A password is saved only as a hash.
-- Refreshing an open page, and warning when that fails. test/live.py runs src/live.js against the built server, with a stand-in for the browser. It's skipped unless `nodejs` is installed.
-- Several people acting at once, and surviving a crash. Neither a crash nor a page or a sheet that's read meanwhile shows a request half made.
-- The steps above for backing up and restoring, which the scripts in test/ read from this file and run, with GNU tar. They try linked, missing and empty files, a copy that fails, and a lead who was shut out after the backup.
-- Opening data that was saved before requests could be withdrawn or hold several moves, or before sizes could be corrected.
+These are proved:
+- A request is applied only if none that was filed earlier is still pending, and none of its ports has changed since it was filed, even if it changed back.
+- Approving a pending request rejects it if its ports have changed, and only then. Otherwise, approving the first in the queue applies it, and approving a later one is refused.
+- Any pending request can be rejected. The person who filed one can always withdraw it, and then nothing claims its ports, and it's never applied.
+- A request is never removed, and changes only once, when it's decided or withdrawn. That changes no other request.
+- Once a request is closed, only the person who closed it can repeat what they did, and anything else is refused. Filing, deciding or withdrawing twice in a row works the second time if it did the first, and does no more than doing it once.
 
-**Not tested:** how the pages look. Nothing has been tried in a real browser.
+It's only tested that a button does what it says, to the request that its page showed, even after a restore, and that Queue and History list the right requests.
+
+### The recorded cabling
+
+These are proved:
+- Each port holds at most one cable, and every cable joins two different ports that exist.
+- The cabling changes only as a request is applied, and then just as it says: the cables in its ports go, and its joins add their own. One change makes all of its moves.
+- A cable is pulled only if the request that pulls it recorded that cable when it was filed. A pull removes only the cable that it names.
+- Applying a request cuts off exactly the ports on its list of those left with no cable.
+
+It's only tested that a request's page shows that list, the cables that it recorded and the ports that have changed since, and that a sheet has each of its closet's cables in the right row and column.
+
+### Panels and their grids
+
+These are proved:
+- A port's number and its row and column convert into each other exactly, on a grid of any allowed size.
+- A closet never changes. A panel is never removed, and only its size can change.
+- A correction is refused if the panel doesn't exist, or would lose a port that's cabled or claimed, and then nothing changes. Otherwise the panel gets the size that was given, and if it had that size already, nothing changes.
+- A correction changes no other panel, no cable and no request, and the ports that it adds are free.
+
+It's only tested that ports are numbered left to right and then top to bottom, that a grid shows each one in its place with its own cable, and that a name is refused if it's blank or looks like another. So are the form for a correction and what its refusals say, and that an open page refreshes, or warns when it can't.
+
+### Who may do what
+
+These are proved:
+- Only a lead decides a request, adds a closet or a panel, or corrects a panel's size.
+- A request is withdrawn only by the person whose name it was filed under.
+
+It's only tested that a technician doesn't count as a lead, that a request has the names of the people who filed and closed it, and that no two people share a name, though package.stet does keep the code from renaming or removing an account. Signing in, adding people and shutting them out are only tested too. Those tests check that a stranger, or someone who is shut out, can't tell what the desk holds, and that a password is saved only as a hash.
+
+### Keeping the data
+
+Nothing here is proved. It's tested that several people can act at once, and that neither a crash nor a page or a sheet that's read meanwhile shows a request half made. Scripts open the data and press a page that earlier builds wrote. They also read the steps to back up and restore from this file, and run them with GNU tar, with linked, missing and empty files, a copy that fails, and a lead who was shut out after the backup.
+
+### What isn't tested
+
+How the pages look isn't tested, and nothing has been tried in a real browser. The tests use stand-ins that follow the pages' own links and press their buttons. The one for refreshing a page is skipped unless `nodejs` is installed.
 
 ## The code
 
-Start with src/desk.stet, which files, decides and withdraws requests, and src/cabling.stet, which makes their moves. src/move_list.stet reads a typed list, and src/resizing.stet corrects a panel's size. src/state.stet has the stored data, src/guards.stet the checks on each change, and src/soundness.stet the terms that the proofs use. src/repeats.stet proves that doing something twice is harmless. Most of the other files each serve a page or two. src/pages.tests uses those pages through the small browser in src/browser.tests.
+Start with src/desk.stet, which files, decides and withdraws requests. These are the other files in src/:
+
+| Job | Files |
+|-|-|
+| The stored data | state.stet, patch.stet, grid.stet |
+| Making a request's moves, and correcting a size | cabling.stet, resizing.stet |
+| The checks on each change | guards.stet |
+| The terms that the proofs use, and the proof that doing something twice is harmless | soundness.stet, repeats.stet |
+| Filing from a port's page or as a list, and what those forms share | filing.stet, list_filing.stet, move_list.stet, filing_form.stet |
+| Queue and History, a request's page, and its buttons | queue.stet, request_page.stet, buttons.stet |
+| Closets, grids, sheets and live updates | closets.stet, panels.stet, audit.stet, live.stet, live.js |
+| Signing in, and managing people | accounts.stet, people.stet |
+| Starting up, and what all of the pages share | main.stet, layout.stet, wording.stet, looks.stet, style.html |
+
+Each rule that NOTES.md numbers is kept in one of these places:
+
+| Rules | Where |
+|-|-|
+| 1 | The unique index `claimed`, in state.stet |
+| 2, 3, 4, 6, 7, 8, 9 and 12 | guards.stet, whose comments give the numbers |
+| 5 | The proofs in grid.stet |
+| 10 | desk.stet, as repeats.stet proves |
+| 11 | `close`, in buttons.stet |
+| 13 | The steps under "Backups" |
+
+A module's tests are in the .tests file of the same name, and the scripts in test/ run the built server. `stet test --scripts` runs them all, and `stet prove` checks the proofs. AGENTS.md says where the tests' helpers are.

@@ -15,7 +15,8 @@ pub fn add_technician(edit lead: Tab, name: Str) -> Tab {
 }
 
 // Returns a lead's tab. Each of the closets North and South has the panels Desks, with 2 rows of 3
-// ports, and Switch, with 2 rows of 4.
+// ports, and Switch, with 2 rows of 4. Unlike the Office, it's small enough to visit every page of,
+// and its closets share their panels' names, so a page that mixes them up is noticed.
 pub fn lead_in_building() -> Tab {
   var tab = sign_in("lee", "lee password")
   for closet in ["North", "South"] {
