@@ -44,13 +44,8 @@ fn file(caller: SignedIn<Text>, request: Request, id: Str, number: Int, form: Fi
   database.write(request, caller, (state, tx) => {
     from = existing_port(state, id, number)
     move = Move { action: form.action, from, to: form.to() }
-    request_number = desk.file(
-      edit state,
-      [move],
-      reason,
-      ticket,
-      accounts.stamp(tx),
-    ) catch refusal {
+    stamp = accounts.stamp(tx)
+    request_number = desk.file(edit state, [move], reason, ticket, stamp) catch refusal {
       status: u16 = if refusal.is_conflict() { 409 } else { 400 }
       why = filing_form.explain_on_port_page(state, move, refusal)
       return port_page(state, from, status, layout.warning("Not filed. {why}"), form)
